@@ -4,7 +4,9 @@
 pub module
 
 import ./conventions
+import ./conversions
 import ./frames
+import ./shuffles
 
 pub type Direction = frames.Direction
 pub type Handedness = frames.Handedness
@@ -18,6 +20,12 @@ pub type MatrixLayout = conventions.MatrixLayout
 pub type MatrixStorage = conventions.MatrixStorage
 pub type VectorShape = conventions.VectorShape
 pub type Winding = conventions.Winding
+
+pub type Conversion = conversions.Conversion
+pub type Kind = shuffles.Kind
+pub type Shuffle = shuffles.Shuffle
+pub type Pick = shuffles.Pick
+pub type Lane = shuffles.Lane
 
 // A glTF model faces +z.
 pub const gltf: Convention = Convention {

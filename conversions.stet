@@ -1,0 +1,110 @@
+// Derives the shuffle that takes each kind of array from one convention to another.
+
+import ./conventions { Convention, QuaternionOrder }
+import ./frames { Axis }
+import ./shuffles { Kind, Lane, Pick, Shuffle }
+
+pub data Conversion { from: Convention, to: Convention }
+
+pub fn Conversion.new(from: Convention, to: Convention) -> Conversion { Conversion { from, to } }
+
+// Whether one convention is left-handed and the other right-handed.
+pub fn Conversion.is_mirrored(self) -> Bool { @from.frame.handedness() != @to.frame.handedness() }
+
+// A conversion keeps what's right, up and forward, so the corners of a triangle still look as if
+// they go the same way round, even if it's mirrored. Only a change of winding reverses them.
+pub fn Conversion.reverses_triangles(self) -> Bool { @from.winding != @to.winding }
+
+pub fn Conversion.shuffle(self, kind: Kind) -> Shuffle {
+  Shuffle.repeating(kind, lane => @pick(kind, lane))
+}
+
+// Says where one number of a converted item comes from.
+internal fn Conversion.pick(self, kind: Kind, lane: Lane) -> Pick {
+  require lane < kind.width
+
+  match kind {
+    :positions => @position_pick(lane)
+    :spins => @spin_pick(lane)
+    :scales => Pick { source: @position_pick(lane).source }
+    :quaternions => @quaternion_pick(lane)
+    :matrices_3x3 => @matrix_pick(lane, rows: 3, columns: 3)
+    :matrices_3x4 => @matrix_pick(lane, rows: 3, columns: 4)
+    :matrices_4x4 => @matrix_pick(lane, rows: 4, columns: 4)
+    :triangle_corners => Pick { source: @source_corner(lane) }
+    :triangle_positions => {
+      pick = @position_pick(lane % 3)
+      Pick { ..pick, source: 3 * @source_corner(lane / 3) + pick.source }
+    }
+  }
+}
+
+fn Conversion.position_pick(self, axis: Axis) -> Pick {
+  (source, target) = if @to.frame.right.axis == axis {
+    (@from.frame.right, @to.frame.right)
+  } else if @to.frame.up.axis == axis {
+    (@from.frame.up, @to.frame.up)
+  } else {
+    (@from.frame.forward, @to.frame.forward)
+  }
+
+  Pick { source: source.axis, is_negated: source.is_negative != target.is_negative }
+}
+
+// A spin is read with the hand of its frame, so the same turn points the other way in a mirror.
+fn Conversion.spin_pick(self, axis: Axis) -> Pick {
+  @position_pick(axis).negated_if(@is_mirrored())
+}
+
+// The vector part is a spin. w is never negated, though -q is the same rotation as q, since the way
+// back would then have to make the same choice.
+fn Conversion.quaternion_pick(self, lane: Lane) -> Pick {
+  require lane < 4
+
+  if lane == w_lane(@to.quaternion_order) { return Pick { source: w_lane(@from.quaternion_order) } }
+  pick = @spin_pick(lane - x_lane(@to.quaternion_order))
+  is_conjugated = @from.quaternion_sense != @to.quaternion_sense
+  Pick { ..pick.negated_if(is_conjugated), source: x_lane(@from.quaternion_order) + pick.source }
+}
+
+table w_lane(order: QuaternionOrder) -> Lane {
+  :xyzw => 3
+  :wxyz => 0
+}
+
+table x_lane(order: QuaternionOrder) -> Lane {
+  :xyzw => 0
+  :wxyz => 1
+}
+
+type Side = Int where 3 <= it <= 4
+
+// If P converts positions, a matrix M for column vectors becomes P M P⁻¹, which converts both its
+// rows and its columns as P does.
+fn Conversion.matrix_pick(self, lane: Lane, rows: Side, columns: Side) -> Pick {
+  require lane < rows * columns
+
+  (row, column) = match @to.matrix_layout {
+    :contiguous_axes => (@homogeneous_pick(lane % rows), @homogeneous_pick(lane / rows))
+    :interleaved_axes => (@homogeneous_pick(lane / columns), @homogeneous_pick(lane % columns))
+  }
+
+  source = match @from.matrix_layout {
+    :contiguous_axes => column.source * rows + row.source
+    :interleaved_axes => row.source * columns + column.source
+  }
+
+  Pick { source, is_negated: row.is_negated != column.is_negated }
+}
+
+// The fourth row and column of a matrix belong to no axis.
+fn Conversion.homogeneous_pick(self, index: Lane) -> Pick {
+  if index < 3 { @position_pick(index) } else { Pick { source: index } }
+}
+
+// The first corner stays first, since flat shading may take its color from there.
+fn Conversion.source_corner(self, corner: Lane) -> Lane {
+  require corner < 3
+
+  if corner > 0 and @reverses_triangles() { 3 - corner } else { corner }
+}

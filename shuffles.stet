@@ -1,0 +1,82 @@
+// The kinds of array, and the shuffle and sign mask that convert one.
+
+// Every kind of item fits in this many numbers.
+internal const lane_count = 16
+
+pub type Lane = Int where 0 <= it < lane_count
+internal type Width = Int where 3 <= it <= lane_count
+
+// What an array holds. The width is how many numbers make one item.
+pub table Kind       | width: Width {
+  // Points, and anything else that points somewhere: velocities, forces and normals.
+  positions          | 3
+  // What turns about an axis: angular velocities, torques and rotation vectors.
+  spins              | 3
+  // A factor for each axis, as in a translation, rotation and scale.
+  scales             | 3
+  quaternions        | 4
+  matrices_3x3       | 9
+  // Three axes and a translation.
+  matrices_3x4       | 12
+  matrices_4x4       | 16
+  // One number for each corner, such as its vertex's index.
+  triangle_corners   | 3
+  // A position for each corner, as in a mesh that has no indexes.
+  triangle_positions | 9
+}
+
+// Where one number of the output comes from.
+pub data Pick { source: Lane, is_negated: Bool = false }
+
+internal fn Pick.negated_if(self, condition: Bool) -> Pick {
+  Pick { ..self, is_negated: @is_negated != condition }
+}
+
+// Converts a vector of 16 numbers: output lane i is picks[i]. The vector holds as many whole items
+// as fit, and any lanes after those are kept as they are.
+pub type Shuffle { pub readonly kind: Kind, pub readonly picks: [Pick; lane_count] }
+
+pub Shuffle is Equal
+
+// Shows one item, as in "[-0, +2, +1]".
+Shuffle is Shown {
+  fn text(self) -> Text {
+    picks =
+      @picks[..@kind.width].map(pick => "{if pick.is_negated { "-" } else { "+" }}{pick.source}")
+    "[{picks.join(", ")}]"
+  }
+}
+
+// Repeats the picks for one item across a vector.
+internal fn Shuffle.repeating(kind: Kind, pick_for: fn(Lane) -> Pick) -> Shuffle {
+  var picks = [Pick { source: 0 }; lane_count]
+  for lane in 0..kind.width { picks[lane] = pick_for(lane) }
+  stride = stride(kind, lane_count)
+  for lane in kind.width..stride {
+    earlier = picks[lane - kind.width]
+    picks[lane] = Pick { ..earlier, source: earlier.source + kind.width }
+  }
+
+  for lane in stride..lane_count { picks[lane] = Pick { source: lane } }
+  Shuffle { kind, picks }
+}
+
+// Returns how many lanes of a vector hold whole items.
+internal fn stride(kind: Kind, lanes: Size) -> Size { lanes - lanes % kind.width }
+
+// Returns how far to advance after each vector of 16 numbers.
+pub fn Shuffle.stride(self) -> Size { stride(@kind, lane_count) }
+
+// Returns the control vector for a permute instruction.
+pub fn Shuffle.sources(self) -> [u8; lane_count] {
+  var sources = [u8(0); lane_count]
+  for lane, pick in @picks { sources[lane] = u8(pick.source) }
+  sources
+}
+
+// Returns a mask whose bit i is set if output lane i is negated.
+pub fn Shuffle.sign_mask(self) -> u16 {
+  var mask: u16 = 0
+  for lane, pick in @picks { mask |= u16(pick.is_negated) << lane }
+  mask
+}
