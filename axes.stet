@@ -26,6 +26,7 @@ pub type Kind = shuffles.Kind
 pub type Shuffle = shuffles.Shuffle
 pub type Pick = shuffles.Pick
 pub type Lane = shuffles.Lane
+pub type IncompleteItem = shuffles.IncompleteItem
 
 // A glTF model faces +z.
 pub const gltf: Convention = Convention {

@@ -1,5 +1,7 @@
 // The kinds of array, and the shuffle and sign mask that convert one.
 
+part kernels
+
 // Every kind of item fits in this many numbers.
 internal const lane_count = 16
 

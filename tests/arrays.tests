@@ -1,0 +1,69 @@
+// Compares the vector code with a plain loop, and checks that no bit is lost.
+
+import axes { Conversion, IncompleteItem, Kind, Shuffle, blender, gltf, ros, unity }
+
+fn plain_apply<T: Plain>(shuffle: Shuffle, numbers: [T], negate: fn(T) -> T) -> List<T> {
+  width = shuffle.kind.width
+  List.filled_by(numbers.size, at => {
+    pick = shuffle.picks[at % width]
+    number = numbers[at - at % width + pick.source]
+    if pick.is_negated { negate(number) } else { number }
+  })
+}
+
+fn whole_items<T: Plain>(numbers: [T], kind: Kind) -> List<T> {
+  copy numbers[..numbers.size - numbers.size % kind.width]
+}
+
+test "floats match the plain loop at every size around a vector's edge" (conversion: Conversion) {
+  for kind in Kind.all {
+    shuffle = conversion.shuffle(kind)
+    for items in 0..=18 {
+      var singles = List.filled_by(items * kind.width, i => F32(i + 1))
+      var doubles = singles.map(x => F64(x))
+      expected = plain_apply(shuffle, doubles, x => -x)
+      shuffle.apply_f32(edit singles)
+      shuffle.apply_f64(edit doubles)
+      expect doubles == expected and singles.map(x => F64(x)) == expected
+    }
+  }
+}
+
+test "there and back restores every bit of any float" (
+  there: Conversion,
+  kind: Kind,
+  drawn: List<F64>,
+) {
+  awkward = [0.0, -0.0, F64.infinity(), -F64.infinity(), F64.nan(), 5e-324, 1e-45, F64.max_value()]
+  original = whole_items(drawn + awkward + awkward + drawn, kind)
+  var doubles = copy original, singles = original.map(x => F32(x))
+  for conversion in [there, Conversion(from: there.to, to: there.from)] {
+    conversion.shuffle(kind).apply_f64(edit doubles)
+    conversion.shuffle(kind).apply_f32(edit singles)
+  }
+
+  expect doubles.map(x => x.bits()) == original.map(x => x.bits())
+  expect singles.map(x => x.bits()) == original.map(x => F32(x).bits())
+}
+
+test "zero changes its sign like any other number" {
+  var point: List<F32> = [0.0, 0.0, 0.0]
+  Conversion(from: gltf, to: unity).shuffle(:positions).apply_f32(edit point)
+  expect point.map(x => x.bits()) == [0x8000_0000, 0, 0]
+}
+
+test "converting a slice leaves its neighbors alone" {
+  var numbers = List.filled_by(60, i => F32(i))
+  original = copy numbers
+  Conversion(from: ros, to: unity).shuffle(:positions).apply_f32(edit numbers[5..50])
+  expect numbers[..5] == original[..5] and numbers[50..] == original[50..]
+  expect numbers[47..50] == [-48.0, 49.0, 47.0]
+}
+
+test "an array that ends partway through an item is refused, and left as it was" {
+  shuffle = Conversion(from: blender, to: unity).shuffle(:quaternions)
+  var singles = List.filled_by(33, i => F32(i)), doubles = List.filled_by(7, i => F64(i))
+  expect shuffle.apply_f32(edit singles) fails IncompleteItem { size: 33, item_size: 4 }
+  expect shuffle.apply_f64(edit doubles) fails IncompleteItem { size: 7, item_size: 4 }
+  expect singles == List.filled_by(33, i => F32(i)) and doubles == List.filled_by(7, i => F64(i))
+}
