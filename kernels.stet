@@ -22,7 +22,7 @@ pub fn Shuffle.apply_f32(self, edit numbers: [F32]) fails IncompleteItem {
   claim if fails { identical(numbers, old numbers) }
 
   check_whole_items(numbers.size, @kind.width)
-  shuffle_floats<F32, lane_count>(self, edit numbers)
+  if @changes_anything() { slide<Floats<F32>>(self, edit numbers) }
 }
 
 pub fn Shuffle.apply_f64(self, edit numbers: [F64]) fails IncompleteItem {
@@ -30,52 +30,113 @@ pub fn Shuffle.apply_f64(self, edit numbers: [F64]) fails IncompleteItem {
   claim if fails { identical(numbers, old numbers) }
 
   check_whole_items(numbers.size, @kind.width)
+  if @changes_anything() { gather_by_kind<Floats<F64>>(self, edit numbers) }
+}
 
-  // AVX2 permutes four F64s in one instruction, but takes many for sixteen.
-  if @kind.width <= 4 {
-    shuffle_floats<F64, 4>(self, edit numbers)
-  } else {
-    shuffle_floats<F64, lane_count>(self, edit numbers)
+// How the loops below reach the numbers in a buffer. `at` counts numbers, not elements.
+trait Storage {
+  type Element
+  type Number: Plain
+
+  count(buffer: [Self.Element]) -> Size uses nothing
+  load(buffer: [Self.Element], at: Int) -> Self.Number uses nothing
+  store(edit buffer: [Self.Element], at: Int, number: Self.Number) uses nothing
+  negate(number: Self.Number) -> Self.Number uses nothing
+}
+
+type Floats<T: Float> {}
+
+Floats<T: Float> is Storage {
+  Element = T
+  Number = T
+
+  inline fn count(buffer: [T]) -> Size { buffer.size }
+  inline fn load(buffer: [T], at: Int) -> T { buffer[at] }
+  inline fn store(edit buffer: [T], at: Int, number: T) { buffer[at] = number }
+  inline fn negate(number: T) -> T { -number }
+}
+
+// Slides a vector along the buffer, and permutes its lanes.
+simd fn slide<S: Storage>(shuffle: Shuffle, edit buffer: [S.Element]) {
+  count = S.count(buffer)
+  var at: Size = 0
+  if count >= lane_count {
+    step = shuffle.stride()
+    var sources = [u32(0); lane_count], flips = [u32(0); lane_count]
+    for k in 0..lane_count {
+      sources[k] = u32(shuffle.picks[k].source)
+      flips[k] = u32(shuffle.picks[k].is_negated)
+    }
+
+    var row = [S.load(buffer, 0); lane_count], out = copy row
+    for k in 0..lane_count { row[k] = S.load(buffer, k) }
+    while at + lane_count <= count {
+      // The mask changes no source, but shows the compiler that one permute will do.
+      for k in 0..lane_count { out[k] = row[Int(sources[k] & (lane_count - 1))] }
+      for k in 0..lane_count {
+        out[k] = if flips[k] != 0 { S.negate(out[k]) } else { out[k] }
+      }
+
+      // The next vector can overlap this one. Loading it after the store would stall the processor.
+      if at + step + lane_count <= count {
+        for k in 0..lane_count { row[k] = S.load(buffer, at + step + k) }
+      }
+
+      for k in 0..lane_count { S.store(edit buffer, at + k, out[k]) }
+      at += step
+    }
+  }
+
+  finish<S>(shuffle, edit buffer, at)
+}
+
+// AVX2 takes many instructions to permute sixteen 64-bit numbers, so it's three times as fast to
+// load each one from its place.
+fn gather_by_kind<S: Storage>(shuffle: Shuffle, edit buffer: [S.Element]) {
+  match shuffle.kind {
+    :matrices_3x3 | :triangle_positions => gather<S, 9>(shuffle, edit buffer)
+    :positions | :spins | :scales | :matrices_3x4 | :triangle_corners =>
+      gather<S, 12>(shuffle, edit buffer)
+    :quaternions | :matrices_4x4 => gather<S, 16>(shuffle, edit buffer)
   }
 }
 
-// Slides a vector of n lanes along the array, where n is a power of two that holds an item.
-simd fn shuffle_floats<T: Float, n>(shuffle: Shuffle, edit numbers: [T]) {
-  require shuffle.kind.width <= n <= lane_count
-
-  if numbers.is_empty() { return }
-  step = stride(shuffle.kind, n)
-  var sources = [u32(0); n], flips = [u32(0); n]
-  for k in 0..n {
-    sources[k] = if k < step { u32(shuffle.picks[k].source) } else { u32(k) }
-    flips[k] = u32(k < step and shuffle.picks[k].is_negated)
-  }
-
-  var at: Size = 0, row = [numbers[0]; n], out = [numbers[0]; n]
-  if n <= numbers.size {
-    for k in 0..n { row[k] = numbers[k] }
-  }
-
-  while at + n <= numbers.size {
-    for k in 0..n { out[k] = row[Int(sources[k] & (n - 1))] }
+// Converts n numbers at a time, which have to be whole items.
+simd fn gather<S: Storage, n>(shuffle: Shuffle, edit buffer: [S.Element]) {
+  count = S.count(buffer)
+  var at: Size = 0
+  if count >= lane_count {
+    // These are padded to whole vectors of four lanes.
+    var sources: [Lane; (n + 3) / 4 * 4] = [0; (n + 3) / 4 * 4]
+    var flips = [u64(0); (n + 3) / 4 * 4], out = [S.load(buffer, 0); (n + 3) / 4 * 4]
     for k in 0..n {
-      out[k] = if flips[k] != 0 { -out[k] } else { out[k] }
+      sources[k] = shuffle.picks[k].source
+      flips[k] = u64(shuffle.picks[k].is_negated)
     }
 
-    // The next vector can overlap this one. Loading it after the store would stall the processor.
-    if at + step + n <= numbers.size {
-      for k in 0..n { row[k] = numbers[at + step + k] }
-    }
+    while at + lane_count <= count {
+      for k in 0..out.size { out[k] = S.load(buffer, at + sources[k]) }
+      for k in 0..out.size {
+        out[k] = if flips[k] != 0 { S.negate(out[k]) } else { out[k] }
+      }
 
-    for k in 0..n { numbers[at + k] = out[k] }
-    at += step
+      for k in 0..n { S.store(edit buffer, at + k, out[k]) }
+      at += n
+    }
   }
 
-  // Less than a vector is left.
-  var rest = [numbers[0]; n]
-  for k in 0..numbers.size - at { rest[k] = numbers[at + k] }
-  for k in 0..numbers.size - at {
+  finish<S>(shuffle, edit buffer, at)
+}
+
+// Converts the numbers from `start` on, which are fewer than a vector holds.
+fn finish<S: Storage>(shuffle: Shuffle, edit buffer: [S.Element], start: Size) {
+  left = S.count(buffer) - start
+  if left == 0 { return }
+  var row = [S.load(buffer, start); lane_count]
+  for k in 0..left { row[k] = S.load(buffer, start + k) }
+  for k in 0..left {
     pick = shuffle.picks[k]
-    numbers[at + k] = if pick.is_negated { -rest[pick.source] } else { rest[pick.source] }
+    number = row[pick.source]
+    S.store(edit buffer, start + k, if pick.is_negated { S.negate(number) } else { number })
   }
 }

@@ -53,7 +53,7 @@ Shuffle is Shown {
 internal fn Shuffle.repeating(kind: Kind, pick_for: fn(Lane) -> Pick) -> Shuffle {
   var picks = [Pick { source: 0 }; lane_count]
   for lane in 0..kind.width { picks[lane] = pick_for(lane) }
-  stride = stride(kind, lane_count)
+  stride = stride(kind)
   for lane in kind.width..stride {
     earlier = picks[lane - kind.width]
     picks[lane] = Pick { ..earlier, source: earlier.source + kind.width }
@@ -63,11 +63,19 @@ internal fn Shuffle.repeating(kind: Kind, pick_for: fn(Lane) -> Pick) -> Shuffle
   Shuffle { kind, picks }
 }
 
+fn Shuffle.changes_anything(self) -> Bool {
+  for lane, pick in @picks {
+    if pick.source != lane or pick.is_negated { return true }
+  }
+
+  false
+}
+
 // Returns how many lanes of a vector hold whole items.
-internal fn stride(kind: Kind, lanes: Size) -> Size { lanes - lanes % kind.width }
+fn stride(kind: Kind) -> Size { lane_count - lane_count % kind.width }
 
 // Returns how far to advance after each vector of 16 numbers.
-pub fn Shuffle.stride(self) -> Size { stride(@kind, lane_count) }
+pub fn Shuffle.stride(self) -> Size { stride(@kind) }
 
 // Returns the control vector for a permute instruction.
 pub fn Shuffle.sources(self) -> [u8; lane_count] {
