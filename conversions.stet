@@ -2,7 +2,7 @@
 
 import ./conventions { Convention, QuaternionOrder }
 import ./frames { Axis }
-import ./shuffles { Kind, Lane, Pick, Shuffle }
+import ./shuffles { IncompleteItem, Kind, Lane, Pick, Shuffle }
 
 pub data Conversion { from: Convention, to: Convention }
 
@@ -15,6 +15,15 @@ pub fn Conversion.is_mirrored(self) -> Bool { @from.frame.handedness() != @to.fr
 // they go the same way round, even if it's mirrored. Only a change of winding reverses them.
 pub fn Conversion.reverses_triangles(self) -> Bool { @from.winding != @to.winding }
 
+pub fn Conversion.apply_f32(self, kind: Kind, edit numbers: [F32]) fails IncompleteItem {
+  @shuffle(kind).apply_f32(edit numbers)
+}
+
+pub fn Conversion.apply_f64(self, kind: Kind, edit numbers: [F64]) fails IncompleteItem {
+  @shuffle(kind).apply_f64(edit numbers)
+}
+
+// Each of the calls above derives this again, so keep it if you convert many short arrays.
 pub fn Conversion.shuffle(self, kind: Kind) -> Shuffle {
   Shuffle.repeating(kind, lane => @pick(kind, lane))
 }
