@@ -22,6 +22,7 @@ pub type VectorShape = conventions.VectorShape
 pub type Winding = conventions.Winding
 
 pub type Conversion = conversions.Conversion
+pub type BrokenChain = conversions.BrokenChain
 pub type Kind = shuffles.Kind
 pub type Shuffle = shuffles.Shuffle
 pub type Pick = shuffles.Pick

@@ -8,6 +8,27 @@ pub data Conversion { from: Convention, to: Convention }
 
 pub fn Conversion.new(from: Convention, to: Convention) -> Conversion { Conversion { from, to } }
 
+// Returns the conversion that undoes this one.
+pub fn Conversion.inverse(self) -> Conversion { Conversion { from: @to, to: @from } }
+
+// One step of a chain didn't start in the convention where the step before it ended.
+pub data BrokenChain { ends_in: Convention, next_starts_in: Convention }
+
+BrokenChain is Shown {
+  fn text(self) -> Text {
+    "a step ends in ({@ends_in}), but the next starts in ({@next_starts_in})"
+  }
+}
+
+// Combines two steps into one that makes a single pass over an array. A gap between them is
+// refused, since the second step would misread its input, and might take a quaternion's w for x.
+pub fn Conversion.then(self, next: Conversion) -> Conversion fails BrokenChain {
+  claim succeeds == (@to == next.from)
+
+  if @to != next.from { fail BrokenChain { ends_in: @to, next_starts_in: next.from } }
+  Conversion { from: @from, to: next.to }
+}
+
 // Whether one convention is left-handed and the other right-handed.
 pub fn Conversion.is_mirrored(self) -> Bool { @from.frame.handedness() != @to.frame.handedness() }
 

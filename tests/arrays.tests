@@ -37,7 +37,7 @@ test "there and back restores every bit of any float" (
   awkward = [0.0, -0.0, F64.infinity(), -F64.infinity(), F64.nan(), 5e-324, 1e-45, F64.max_value()]
   original = whole_items(drawn + awkward + awkward + drawn, kind)
   var doubles = copy original, singles = original.map(x => F32(x))
-  for conversion in [there, Conversion(from: there.to, to: there.from)] {
+  for conversion in [there, there.inverse()] {
     conversion.shuffle(kind).apply_f64(edit doubles)
     conversion.shuffle(kind).apply_f32(edit singles)
   }
