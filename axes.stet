@@ -27,7 +27,9 @@ pub type Kind = shuffles.Kind
 pub type Shuffle = shuffles.Shuffle
 pub type Pick = shuffles.Pick
 pub type Lane = shuffles.Lane
+pub type NumberType = shuffles.NumberType
 pub type IncompleteItem = shuffles.IncompleteItem
+pub type NeedsFloats = shuffles.NeedsFloats
 
 // A glTF model faces +z.
 pub const gltf: Convention = Convention {

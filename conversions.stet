@@ -2,7 +2,7 @@
 
 import ./conventions { Convention, QuaternionOrder }
 import ./frames { Axis }
-import ./shuffles { IncompleteItem, Kind, Lane, Pick, Shuffle }
+import ./shuffles { IncompleteItem, Kind, Lane, NeedsFloats, NumberType, Pick, Shuffle }
 
 pub data Conversion { from: Convention, to: Convention }
 
@@ -42,6 +42,12 @@ pub fn Conversion.apply_f32(self, kind: Kind, edit numbers: [F32]) fails Incompl
 
 pub fn Conversion.apply_f64(self, kind: Kind, edit numbers: [F64]) fails IncompleteItem {
   @shuffle(kind).apply_f64(edit numbers)
+}
+
+// Converts little-endian numbers as they lie in a file or a GPU's buffer.
+pub fn Conversion.apply_bytes(self, kind: Kind, number_type: NumberType, edit bytes: [u8])
+    fails IncompleteItem | NeedsFloats {
+  @shuffle(kind).apply_bytes(number_type, edit bytes)
 }
 
 // Each of the calls above derives this again, so keep it if you convert many short arrays.

@@ -33,6 +33,41 @@ pub fn Shuffle.apply_f64(self, edit numbers: [F64]) fails IncompleteItem {
   if @changes_anything() { gather_by_kind<Floats<F64>>(self, edit numbers) }
 }
 
+// How a buffer of bytes stores its numbers, which are little-endian.
+pub table NumberType | size: Int | is_float: Bool {
+  f16                | 2         | true
+  f32                | 4         | true
+  f64                | 8         | true
+  u16                | 2         | false
+  u32                | 4         | false
+}
+
+// Unsigned integers have no sign to flip, so they can only be triangle corners.
+pub data NeedsFloats { kind: Kind }
+
+NeedsFloats is Shown {
+  fn text(self) -> Text { "{@kind.name} have to be stored as floats" }
+}
+
+// Converts numbers as they lie in a file or a GPU's buffer, at any alignment. It only moves bytes
+// and flips sign bits, so even a NaN's payload is kept.
+pub fn Shuffle.apply_bytes(self, number_type: NumberType, edit bytes: [u8])
+    fails IncompleteItem | NeedsFloats {
+  claim succeeds
+    == ((number_type.is_float or @kind == :triangle_corners)
+      and bytes.size % (@kind.width * number_type.size) == 0)
+  claim if fails { bytes == old bytes }
+
+  if not number_type.is_float and @kind != :triangle_corners { fail NeedsFloats { kind: @kind } }
+  check_whole_items(bytes.size, @kind.width * number_type.size)
+  if not @changes_anything() { return }
+  match number_type {
+    :f16 | :u16 => slide<Bits16>(self, edit bytes)
+    :f32 | :u32 => slide<Bits32>(self, edit bytes)
+    :f64 => gather_by_kind<Bits64>(self, edit bytes)
+  }
+}
+
 // How the loops below reach the numbers in a buffer. `at` counts numbers, not elements.
 trait Storage {
   type Element
@@ -54,6 +89,42 @@ Floats<T: Float> is Storage {
   inline fn load(buffer: [T], at: Int) -> T { buffer[at] }
   inline fn store(edit buffer: [T], at: Int, number: T) { buffer[at] = number }
   inline fn negate(number: T) -> T { -number }
+}
+
+type Bits16 {}
+
+Bits16 is Storage {
+  Element = u8
+  Number = u16
+
+  inline fn count(buffer: [u8]) -> Size { buffer.size / 2 }
+  inline fn load(buffer: [u8], at: Int) -> u16 { buffer.load_le16(2 * at) }
+  inline fn store(edit buffer: [u8], at: Int, number: u16) { buffer.store_le16(2 * at, number) }
+  inline fn negate(number: u16) -> u16 { number ^ (1 << 15) }
+}
+
+type Bits32 {}
+
+Bits32 is Storage {
+  Element = u8
+  Number = u32
+
+  inline fn count(buffer: [u8]) -> Size { buffer.size / 4 }
+  inline fn load(buffer: [u8], at: Int) -> u32 { buffer.load_le32(4 * at) }
+  inline fn store(edit buffer: [u8], at: Int, number: u32) { buffer.store_le32(4 * at, number) }
+  inline fn negate(number: u32) -> u32 { number ^ (1 << 31) }
+}
+
+type Bits64 {}
+
+Bits64 is Storage {
+  Element = u8
+  Number = u64
+
+  inline fn count(buffer: [u8]) -> Size { buffer.size / 8 }
+  inline fn load(buffer: [u8], at: Int) -> u64 { buffer.load_le64(8 * at) }
+  inline fn store(edit buffer: [u8], at: Int, number: u64) { buffer.store_le64(8 * at, number) }
+  inline fn negate(number: u64) -> u64 { number ^ (1 << 63) }
 }
 
 // Slides a vector along the buffer, and permutes its lanes.

@@ -1,6 +1,6 @@
 // Times each kind of array, both in the cache and far too large for it.
 
-import axes { Conversion, Kind, blender, unity }
+import axes { Conversion, Kind, NumberType, blender, unity }
 
 // Both are a whole number of items of every kind.
 const small_bytes = 1152 * 64
@@ -23,14 +23,20 @@ fn main() {
   conversion = Conversion(from: blender, to: unity)
   for size in [small_bytes, large_bytes] {
     var singles = List.filled(size / 4, F32(1)), doubles = List.filled(size / 8, 1.0)
-    Console.print("{"GB/s on {size / 1000} kB".pad_end(20)}     F32     F64")
+    var bytes = List.filled(size, u8(1))
+    Console.print("{"GB/s on {size / 1000} kB".pad_end(20)}     F32     F64 raw f16 raw f32 raw f64")
     for kind in Kind.all {
       shuffle = conversion.shuffle(kind)
       columns = [
         speed(size, () => shuffle.apply_f32(edit singles) catch e { panic("{e}") }),
         speed(size, () => shuffle.apply_f64(edit doubles) catch e { panic("{e}") }),
       ]
-      Console.print("{kind.name.pad_end(20)}{columns.join("")}")
+
+      byte_columns = [NumberType.f16, NumberType.f32, NumberType.f64].map(number_type => {
+        speed(size, () => shuffle.apply_bytes(number_type, edit bytes) catch e { panic("{e}") })
+      })
+
+      Console.print("{kind.name.pad_end(20)}{columns.join("")}{byte_columns.join("")}")
     }
   }
 }

@@ -1,6 +1,9 @@
 // Compares the vector code with a plain loop, and checks that no bit is lost.
 
-import axes { Conversion, IncompleteItem, Kind, Shuffle, blender, gltf, ros, unity }
+import axes {
+  Conversion, IncompleteItem, Kind, NeedsFloats, NumberType, Shuffle, blender, gltf, ros, unity,
+}
+import random
 
 fn plain_apply<T: Plain>(shuffle: Shuffle, numbers: [T], negate: fn(T) -> T) -> List<T> {
   width = shuffle.kind.width
@@ -66,4 +69,58 @@ test "an array that ends partway through an item is refused, and left as it was"
   expect shuffle.apply_f32(edit singles) fails IncompleteItem { size: 33, item_size: 4 }
   expect shuffle.apply_f64(edit doubles) fails IncompleteItem { size: 7, item_size: 4 }
   expect singles == List.filled_by(33, i => F32(i)) and doubles == List.filled_by(7, i => F64(i))
+}
+
+// A little-endian float has its sign in the top bit of its last byte.
+fn plain_apply_bytes(shuffle: Shuffle, size: Int, bytes: [u8]) -> List<u8> {
+  List.filled_by(bytes.size, at => {
+    lane = at / size % shuffle.kind.width
+    pick = shuffle.picks[lane]
+    byte = bytes[at + (pick.source - lane) * size]
+    if pick.is_negated and at % size == size - 1 { byte ^ 0x80 } else { byte }
+  })
+}
+
+test "bytes match the plain loop at any alignment, and come back as they were" (
+  conversion: Conversion,
+  seed: Int,
+) {
+  var rng = random.new(seed)
+  for kind in Kind.all {
+    for number_type in NumberType.all.filter(it => it.is_float or kind == :triangle_corners) {
+      offset = rng.below(8)
+      size = offset + rng.below(19) * kind.width * number_type.size
+      original = List.filled_by(size, _ => u8(rng.below(256)))
+      var bytes = copy original
+      conversion.apply_bytes(kind, number_type, edit bytes[offset..])
+      expect bytes[offset..]
+        == plain_apply_bytes(conversion.shuffle(kind), number_type.size, original[offset..])
+      conversion.inverse().apply_bytes(kind, number_type, edit bytes[offset..])
+      expect bytes == original
+    }
+  }
+}
+
+test "a signaling NaN in bytes keeps its payload" {
+  var bytes = List<u8>()
+  for _ in 0..21 { bytes.put_le32(0x7f80_1234) }
+  Conversion(from: gltf, to: unity).apply_bytes(:positions, :f32, edit bytes)
+  for i in 0..21 {
+    expect bytes.le32(4 * i) == if i % 3 == 0 { 0xff80_1234 } else { 0x7f80_1234 }
+  }
+}
+
+test "bytes are refused if they end partway through an item, or have no sign to flip" {
+  conversion = Conversion(from: gltf, to: unity)
+  var bytes = List.filled_by(26, i => u8(i))
+  expect conversion.apply_bytes(:positions, :f32, edit bytes) fails IncompleteItem {
+    size: 26,
+    item_size: 12,
+  }
+
+  expect conversion.apply_bytes(:positions, :u16, edit bytes[..24]) fails NeedsFloats {
+    kind: :positions,
+  }
+
+  expect bytes == List.filled_by(26, i => u8(i))
 }
