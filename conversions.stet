@@ -2,7 +2,9 @@
 
 import ./conventions { Convention, QuaternionOrder }
 import ./frames { Axis }
-import ./shuffles { IncompleteItem, Kind, Lane, NeedsFloats, NumberType, Pick, Shuffle }
+import ./shuffles {
+  IncompleteItem, Kind, Lane, NeedsFloats, NumberType, Pick, Shuffle, check_whole_items,
+}
 
 pub data Conversion { from: Convention, to: Convention }
 
@@ -50,7 +52,18 @@ pub fn Conversion.apply_bytes(self, kind: Kind, number_type: NumberType, edit by
   @shuffle(kind).apply_bytes(number_type, edit bytes)
 }
 
-// Each of the calls above derives this again, so keep it if you convert many short arrays.
+// Puts the corners of a triangle list in order. A corner can be an index of any size or a whole
+// vertex, and is only moved, so any position in it has to be converted separately.
+pub fn Conversion.apply_corners<T>(self, edit corners: [T]) fails IncompleteItem {
+  claim fails == (corners.size % 3 != 0)
+  claim if fails or not @reverses_triangles() { identical(corners, old corners) }
+
+  check_whole_items(corners.size, 3)
+  if not @reverses_triangles() { return }
+  for triangle in 0..corners.size / 3 { corners.swap(3 * triangle + 1, 3 * triangle + 2) }
+}
+
+// Each call that takes a kind derives this again, so keep it if you convert many short arrays.
 pub fn Conversion.shuffle(self, kind: Kind) -> Shuffle {
   Shuffle.repeating(kind, lane => @pick(kind, lane))
 }

@@ -11,7 +11,7 @@ IncompleteItem is Shown {
   }
 }
 
-fn check_whole_items(size: Size, item_size: Size) fails IncompleteItem {
+internal fn check_whole_items(size: Size, item_size: Size) fails IncompleteItem {
   require item_size > 0
 
   if size % item_size != 0 { fail IncompleteItem { size, item_size } }

@@ -24,7 +24,9 @@ fn main() {
   for size in [small_bytes, large_bytes] {
     var singles = List.filled(size / 4, F32(1)), doubles = List.filled(size / 8, 1.0)
     var bytes = List.filled(size, u8(1))
-    Console.print("{"GB/s on {size / 1000} kB".pad_end(20)}     F32     F64 raw f16 raw f32 raw f64")
+    Console.print(
+      "{"GB/s on {size / 1000} kB".pad_end(20)}     F32     F64 raw f16 raw f32 raw f64"
+    )
     for kind in Kind.all {
       shuffle = conversion.shuffle(kind)
       columns = [
