@@ -3,6 +3,8 @@
 
 pub module
 
+part fitting
+
 import ./conventions
 import ./conversions
 import ./frames

@@ -1,0 +1,106 @@
+import axes { Convention, Conversion, Example, Kind, blender, gltf, opengl, ros, unity, unreal }
+
+fn example(conversion: Conversion, kind: Kind, before: [F64]) -> Example {
+  var after = copy before
+  conversion.apply_f64(kind, edit after)
+  Example { kind, before: copy before, after }
+}
+
+fn counting(kind: Kind) -> List<F64> { List.filled_by(kind.width, i => F64(i + 1)) }
+
+test "one good example of each kind settles a convention" (hidden: Conversion) {
+  examples = Kind.all.map(kind => example(hidden, kind, counting(kind)))
+  expect axes.fitting_targets(examples, from: hidden.from) == [hidden.to]
+  expect axes.fitting_sources(examples, to: hidden.to) == [hidden.from]
+}
+
+test "a position settles the frame, and leaves the rest open" {
+  point = Example { kind: :positions, before: [1.0, 2.0, 3.0], after: [-1.0, 2.0, 3.0] }
+  found = axes.fitting_targets([point], from: gltf)
+  expect found.size == 16 and found.all(convention => convention.frame == unity.frame)
+}
+
+test "the less that a point shows, the more frames fit" {
+  (point, frames) =
+    each(([0.0, 0.0, 0.0], 48), ([0.0, 1.0, 0.0], 8), ([1.0, -1.0, 1.0], 6), ([1.0, 2.0, 0.0], 2))
+  examples = [example(Conversion(from: gltf, to: unreal), :positions, point)]
+  expect axes.fitting_targets(examples, from: gltf).size == frames * 16
+}
+
+test "a spin can't tell a frame from its opposite" {
+  examples = [example(Conversion(from: gltf, to: unity), :spins, [1.0, 2.0, 3.0])]
+  frames = Set.of(axes.fitting_targets(examples, from: gltf).map(found => found.frame))
+  expect frames == Set.of([unity.frame, axes.Frame(:minus_x, :minus_y, :minus_z)])
+}
+
+test "with no examples, everything fits" {
+  empty = Example { kind: :quaternions, before: [], after: [] }
+  expect axes.fitting_targets([], from: gltf) == Convention.all()
+  expect axes.fitting_sources([empty], to: gltf) == Convention.all()
+}
+
+test "nothing fits a change of units, or items that contradict each other" {
+  inches = Example { kind: :positions, before: [1.0, 2.0, 3.0], after: [2.54, 5.08, 7.62] }
+  expect axes.fitting_targets([inches], from: gltf).is_empty()
+
+  before = [1.0, 2.0, 3.0, 1.0, 2.0, 3.0].list()
+  torn = Example { kind: :positions, before, after: [1.0, 2.0, 3.0, -1.0, 2.0, 3.0] }
+  expect axes.fitting_targets([torn], from: gltf).is_empty()
+}
+
+test "rounded numbers fit within a tolerance" {
+  rounded = [Example { kind: :positions, before: [1.25, 2.0, 3.0], after: [-1.0, 2.0, 3.0] }]
+  expect axes.fitting_targets(rounded, from: gltf, tolerance: 0.25).has(unity)
+  expect axes.fitting_targets(rounded, from: gltf, tolerance: 0.24).is_empty()
+}
+
+test "two tools can be picked out of a list" {
+  tools = [gltf, opengl, blender, unity, unreal, ros]
+  point = Example { kind: :positions, before: [1.0, 2.0, 3.0], after: [-2.0, 3.0, 1.0] }
+  expect axes.fitting_conversions([point], from: tools, to: tools)
+    == [Conversion(from: unreal, to: gltf), Conversion(from: ros, to: unity)]
+
+  triangle = Example { kind: :triangle_corners, before: [0.0, 1.0, 2.0], after: [2.0, 1.0, 0.0] }
+  expect axes.fitting_conversions([point, triangle], from: tools, to: tools)
+    == [Conversion(from: ros, to: unity)]
+}
+
+// Every way to write a converted item: negated if it's a quaternion, or started at another corner.
+fn spellings(kind: Kind, item: List<F64>) -> List<List<F64>> {
+  if kind == :quaternions { return [item, item.map(x => -x)] }
+  if kind is not :triangle_corners | :triangle_positions { return [item] }
+  [0, 1, 2].map(corner => item[corner * item.size / 3..] + item[..corner * item.size / 3])
+}
+
+type Small = Int where -1 <= it <= 2
+
+test "a search finds just the conventions that reproduce an example, however it's spelled" (
+  hidden: Conversion,
+  kind: Kind,
+  numbers: [Small; 16],
+  spelling: u8,
+) {
+  before = numbers[..kind.width].map(n => F64(n))
+  choices = spellings(kind, example(hidden, kind, before).after)
+  after = choices[Int(spelling) % choices.size]
+  found = axes.fitting_targets([Example { kind, before, after }], from: hidden.from)
+  expect found.has(hidden.to)
+  expect found == Convention.all().filter(to => {
+    spellings(kind, example(Conversion(hidden.from, to), kind, before).after).has(after)
+  })
+}
+
+test "an example that could never fit is refused, by its position" {
+  good = example(Conversion(from: gltf, to: unity), :positions, [1.0, 2.0, 3.0])
+  short = Example { ..good, after: [1.0, 2.0] }
+  expect axes.fitting_targets([good, short], gltf) fails :sizes_differ(1)
+  expect axes.fitting_targets(
+    [Example { ..good, kind: :quaternions }],
+    gltf,
+  ) fails :incomplete_item(0)
+
+  bad = [1.0, each(F64.nan(), F64.infinity()), 3.0].list()
+  expect axes.fitting_targets([Example { ..good, before: bad }], gltf) fails :not_finite(0)
+  expect axes.fitting_sources([Example { ..good, after: bad }], gltf) fails :not_finite(0)
+  expect axes.fitting_targets([good], gltf, tolerance: each(-1.0, F64.nan())) fails :bad_tolerance
+}
