@@ -1,5 +1,7 @@
 // Derives the shuffle that takes each kind of array from one convention to another.
 
+part conversion_lemmas
+
 import ./conventions { Convention, QuaternionOrder }
 import ./frames { Axis }
 import ./shuffles {
@@ -65,12 +67,17 @@ pub fn Conversion.apply_corners<T>(self, edit corners: [T]) fails IncompleteItem
 
 // Each call that takes a kind derives this again, so keep it if you convert many short arrays.
 pub fn Conversion.shuffle(self, kind: Kind) -> Shuffle {
+  claim result.kind == kind
+  claim every lane in 0..kind.width { result.picks[lane] == @pick(kind, lane) }
+
   Shuffle.repeating(kind, lane => @pick(kind, lane))
 }
 
 // Says where one number of a converted item comes from.
 internal fn Conversion.pick(self, kind: Kind, lane: Lane) -> Pick {
   require lane < kind.width
+
+  claim result.source < kind.width
 
   match kind {
     :positions => @position_pick(lane)

@@ -1,0 +1,34 @@
+// The laws that every derived shuffle obeys. This file is only here for its proofs, and the
+// package's users can't import it.
+
+import ./conversions { Conversion, chained_picks }
+import ./shuffles { Kind, Lane }
+
+// Each lane gets its own number back, after no sign flips or two.
+pub proof fn there_and_back_restores_each_lane(conversion: Conversion, kind: Kind, lane: Lane) {
+  require lane < kind.width
+
+  spec back = conversion.inverse().shuffle(kind).picks[lane]
+  spec there = conversion.shuffle(kind).picks[back.source]
+
+  claim back.source < kind.width
+  claim there.source == lane and there.is_negated == back.is_negated
+}
+
+pub proof fn a_chain_equals_its_steps(
+  first: Conversion,
+  second: Conversion,
+  kind: Kind,
+  lane: Lane,
+) {
+  require first.to == second.from, lane < kind.width
+
+  spec later = second.shuffle(kind).picks[lane]
+  spec earlier = first.shuffle(kind).picks[later.source]
+  spec combined = first.then(second).shuffle(kind).picks[lane]
+
+  claim combined.source == earlier.source
+    and combined.is_negated == (earlier.is_negated != later.is_negated)
+
+  chained_picks(first, second, kind, lane)
+}
