@@ -1,8 +1,12 @@
 // The laws that every derived shuffle obeys. This file is only here for its proofs, and the
 // package's users can't import it.
 
+part geometry_lemmas, proved_geometry
+
+import ./conventions { Convention, MatrixLayout }
 import ./conversions { Conversion, chained_picks }
-import ./shuffles { Kind, Lane }
+import ./frames { Direction, Frame }
+import ./shuffles { Kind, Lane, Pick }
 
 // Each lane gets its own number back, after no sign flips or two.
 pub proof fn there_and_back_restores_each_lane(conversion: Conversion, kind: Kind, lane: Lane) {
