@@ -49,24 +49,23 @@ Convention is Shown {
 
 // Returns all 768 conventions.
 pub fn Convention.all() -> List<Convention> {
-  var all = List<Convention>()
-  for frame in Frame.all() {
-    for quaternion_order in QuaternionOrder.all {
-      for quaternion_sense in QuaternionSense.all {
-        for matrix_layout in MatrixLayout.all {
-          for winding in Winding.all {
-            all.push(Convention {
-              frame,
-              quaternion_order,
-              quaternion_sense,
-              matrix_layout,
-              winding,
-            })
-          }
-        }
-      }
-    }
+  claim every convention: Convention { result.has(convention) }
+
+  Frame.all().flat_map(frame => Convention.all_with(frame))
+}
+
+fn Convention.all_with(frame: Frame) -> List<Convention> {
+  claim every convention: Convention {
+    if convention.frame == frame { result.has(convention) }
   }
 
-  all
+  QuaternionOrder.all.flat_map(quaternion_order => {
+    QuaternionSense.all.flat_map(quaternion_sense => {
+      MatrixLayout.all.flat_map(matrix_layout => {
+        Winding.all.map(winding => {
+          Convention { frame, quaternion_order, quaternion_sense, matrix_layout, winding }
+        })
+      })
+    })
+  })
 }

@@ -28,6 +28,14 @@ pub fn fitting_conversions(
   to: [Convention],
   tolerance: F64 = 0.0,
 ) -> List<Conversion> fails BadSearch {
+  claim succeeds == is_good_search(examples, tolerance)
+  claim if succeeds {
+    every found: Conversion {
+      result.has(found)
+        == (from.has(found.from) and to.has(found.to) and fits_all(found, examples, tolerance))
+    }
+  }
+
   if not (tolerance >= 0.0) { fail BadSearch.bad_tolerance }
   for at, example in examples { example.check(at) }
 
@@ -48,6 +56,13 @@ pub fn fitting_targets(
   from: Convention,
   tolerance: F64 = 0.0,
 ) -> List<Convention> fails BadSearch {
+  claim succeeds == is_good_search(examples, tolerance)
+  claim if succeeds {
+    every to: Convention {
+      result.has(to) == fits_all(Conversion { from, to }, examples, tolerance)
+    }
+  }
+
   fitting_conversions(examples, [from], Convention.all(), tolerance).map(found => found.to)
 }
 
@@ -57,7 +72,23 @@ pub fn fitting_sources(
   to: Convention,
   tolerance: F64 = 0.0,
 ) -> List<Convention> fails BadSearch {
+  claim succeeds == is_good_search(examples, tolerance)
+  claim if succeeds {
+    every from: Convention {
+      result.has(from) == fits_all(Conversion { from, to }, examples, tolerance)
+    }
+  }
+
   fitting_conversions(examples, Convention.all(), [to], tolerance).map(found => found.from)
+}
+
+spec fn is_good_search(examples: [Example], tolerance: F64) -> Bool {
+  tolerance >= 0.0 and every example in examples {
+    example.before.size == example.after.size
+      and example.before.size % example.kind.width == 0
+      and (every x in example.before { x.is_finite() })
+      and every x in example.after { x.is_finite() }
+  }
 }
 
 fn Example.check(self, at: Int) fails BadSearch {

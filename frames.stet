@@ -72,6 +72,8 @@ pub fn Frame.with_handedness(handedness: Handedness, up: Direction, forward: Dir
 
 // Returns all 48 frames.
 pub fn Frame.all() -> List<Frame> {
+  claim every frame: Frame { result.has(frame) }
+
   var frames = List<Frame>()
   for right in Direction.all {
     for up in Direction.all {
