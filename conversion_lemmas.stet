@@ -40,13 +40,7 @@ proof fn chained_matrix_picks(
     whole.matrix_pick(lane, rows, columns),
     first.matrix_pick(later.source, rows, columns),
     later,
-  ) by {
-    cases rows
-    cases columns
-    cases first.from.matrix_layout
-    cases first.to.matrix_layout
-    cases second.to.matrix_layout
-  }
+  )
 
   prove every index in 0..4 {
     is_chained(

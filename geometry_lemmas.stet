@@ -40,9 +40,7 @@ proof fn rotation_is_kept(conversion: Conversion, q: Quaternion, point: Vector) 
   spec moved = converted(conversion, :positions, point)
 
   claim converted(conversion, :positions, rotated(q, point))
-      == rotated(Quaternion { w: q.w, v: spin }, moved) by {
-    cases conversion.is_mirrored()
-  }
+    == rotated(Quaternion { w: q.w, v: spin }, moved)
 
   prove spin == negated_if(conversion.is_mirrored(), axis)
   dot_is_kept(conversion, q.v, q.v)
@@ -113,5 +111,4 @@ proof fn product_is_kept(
   prove matrix_row(conversion.to.matrix_layout, after, row)
     == negated_if(pick.is_negated, converted(conversion, :positions, source_row))
   dot_is_kept(conversion, source_row, point)
-  dot_is_negated(pick.is_negated, converted(conversion, :positions, source_row), moved)
 }

@@ -210,6 +210,7 @@ pub proof fn the_outside_still_faces_out(conversion: Conversion, a: Vector, b: V
     corners[picks[2].source],
   ) == facing(conversion.from, a, b, c)
 
+  // The eye sees each corner where it was, so only their order matters.
   a_point_stays_where_it_is(conversion, a)
   a_point_stays_where_it_is(conversion, b)
   a_point_stays_where_it_is(conversion, c)
