@@ -41,16 +41,22 @@ pub fn Conversion.is_mirrored(self) -> Bool { @from.frame.handedness() != @to.fr
 pub fn Conversion.reverses_triangles(self) -> Bool { @from.winding != @to.winding }
 
 pub fn Conversion.apply_f32(self, kind: Kind, edit numbers: [F32]) fails IncompleteItem {
+  claim never allocates
+
   @shuffle(kind).apply_f32(edit numbers)
 }
 
 pub fn Conversion.apply_f64(self, kind: Kind, edit numbers: [F64]) fails IncompleteItem {
+  claim never allocates
+
   @shuffle(kind).apply_f64(edit numbers)
 }
 
 // Converts little-endian numbers as they lie in a file or a GPU's buffer.
 pub fn Conversion.apply_bytes(self, kind: Kind, number_type: NumberType, edit bytes: [u8])
     fails IncompleteItem | NeedsFloats {
+  claim never allocates
+
   @shuffle(kind).apply_bytes(number_type, edit bytes)
 }
 
@@ -67,6 +73,8 @@ pub fn Conversion.apply_corners<T>(self, edit corners: [T]) fails IncompleteItem
 
 // Each call that takes a kind derives this again, so keep it if you convert many short arrays.
 pub fn Conversion.shuffle(self, kind: Kind) -> Shuffle {
+  claim never panics
+  claim never allocates
   claim result.kind == kind
   claim every lane in 0..kind.width { result.picks[lane] == @pick(kind, lane) }
 
