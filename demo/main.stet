@@ -1,0 +1,45 @@
+// Takes a tiny scene from Blender to Unity, and then works out an unknown tool's convention.
+
+import axes { Conversion, Example, Kind, blender, gltf, unity }
+
+fn convert_a_scene() {
+  // The two steps are combined, so each array is only passed over once.
+  conversion = Conversion(from: blender, to: gltf).then(Conversion(from: gltf, to: unity))
+  for kind in [Kind.positions, Kind.spins, Kind.quaternions, Kind.triangle_corners] {
+    Console.print("{kind.name.pad_end(17)}{conversion.shuffle(kind)}")
+  }
+
+  var vertices: List<F32> = [1.0, 2.0, 3.0, 4.0, 5.0, 6.0, 7.0, 8.0, 10.0]
+  var rotation: List<F32> = [0.5, 0.1, 0.7, 0.5]
+  var indexes: List<u16> = [0, 1, 2]
+  conversion.apply_f32(:positions, edit vertices)
+  conversion.apply_f32(:quaternions, edit rotation)
+  conversion.apply_corners(edit indexes)
+  Console.print("In Unity, the vertices are {vertices},")
+  Console.print("the rotation is {rotation} and the indexes are {indexes}.")
+}
+
+// Each example is something that we know in glTF, beside what the unknown tool shows for it.
+fn identify_a_tool() {
+  examples = [
+    Example { kind: :positions, before: [1.0, 2.0, 3.0], after: [3.0, -1.0, 2.0] },
+    Example { kind: :quaternions, before: [0.2, 0.4, 0.1, 0.889], after: [0.89, -0.1, 0.2, -0.4] },
+    Example { kind: :triangle_corners, before: [0.0, 1.0, 2.0], after: [2.0, 1.0, 0.0] },
+  ]
+
+  for count in 1..=examples.size {
+    found = axes.fitting_targets(examples[..count], from: gltf, tolerance: 0.005)
+    Console.print("With {count.with_noun("example", "examples")}, {found.size} conventions fit.")
+  }
+
+  // No example had a matrix, so both layouts are left.
+  for convention in axes.fitting_targets(examples, from: gltf, tolerance: 0.005) {
+    Console.print("  {convention}")
+  }
+}
+
+fn main() {
+  convert_a_scene()
+  Console.print("")
+  identify_a_tool()
+}
