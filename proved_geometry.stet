@@ -202,7 +202,7 @@ pub proof fn the_outside_still_faces_out(conversion: Conversion, a: Vector, b: V
   ]
   spec picks = conversion.shuffle(:triangle_corners).picks
 
-  claim picks[0].source < 3 and picks[1].source < 3 and picks[2].source < 3
+  claim every lane in 0..3 { picks[lane].source < 3 and not picks[lane].is_negated }
   claim facing(
     conversion.to,
     corners[picks[0].source],
