@@ -13,3 +13,12 @@
 5. A chain that's combined into one conversion gives the same bits as its steps do.
 6. A search by examples returns every convention that fits them, and no other.
 7. An array that's refused is left as it was.
+
+## Other rules that a user would notice
+- A spin is read with the hand of its own frame, so that a point's velocity is spin × point in every convention. A passive convention changes only quaternions.
+- A quaternion's w is never negated, and nothing is normalized.
+- A sign flip turns 0 into -0.
+- Reversing a triangle exchanges its second and third corners, so the first stays first.
+- In a search, q and -q are the same rotation, a triangle may start at any corner, and 0 equals -0.
+- A search's tolerance is 0 unless it's given. It's absolute, and applies to every number, even an index.
+- A search refuses an example whose sizes don't match or whose numbers aren't finite, and a tolerance that's negative or NaN. With no examples, every candidate fits.
