@@ -54,7 +54,7 @@ pub fn Convention.all() -> List<Convention> {
   Frame.all().flat_map(frame => Convention.all_with(frame))
 }
 
-fn Convention.all_with(frame: Frame) -> List<Convention> {
+internal fn Convention.all_with(frame: Frame) -> List<Convention> {
   claim every convention: Convention {
     if convention.frame == frame { result.has(convention) }
   }

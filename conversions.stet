@@ -1,11 +1,12 @@
 // Derives the shuffle that takes each kind of array from one convention to another.
 
-part conversion_lemmas
+part conversion_lemmas, lookup
 
 import ./conventions { Convention, QuaternionOrder }
-import ./frames { Axis }
+import ./frames { Axis, Direction, Frame }
 import ./shuffles {
-  IncompleteItem, Kind, Lane, NeedsFloats, NumberType, Pick, Shuffle, check_whole_items,
+  IncompleteItem, Kind, Lane, NeedsFloats, NumberType, PackedPicks, Pick, Shuffle,
+  check_whole_items,
 }
 
 pub data Conversion { from: Convention, to: Convention }
@@ -40,24 +41,24 @@ pub fn Conversion.is_mirrored(self) -> Bool { @from.frame.handedness() != @to.fr
 // they go the same way round, even if it's mirrored. Only a change of winding reverses them.
 pub fn Conversion.reverses_triangles(self) -> Bool { @from.winding != @to.winding }
 
-pub fn Conversion.apply_f32(self, kind: Kind, edit numbers: [F32]) fails IncompleteItem {
+pub inline fn Conversion.apply_f32(self, kind: Kind, edit numbers: [F32]) fails IncompleteItem {
   claim never allocates
 
-  @shuffle(kind).apply_f32(edit numbers)
+  shuffles.convert_f32(kind, @packed(kind), edit numbers)
 }
 
-pub fn Conversion.apply_f64(self, kind: Kind, edit numbers: [F64]) fails IncompleteItem {
+pub inline fn Conversion.apply_f64(self, kind: Kind, edit numbers: [F64]) fails IncompleteItem {
   claim never allocates
 
-  @shuffle(kind).apply_f64(edit numbers)
+  shuffles.convert_f64(kind, @packed(kind), edit numbers)
 }
 
 // Converts little-endian numbers as they lie in a file or a GPU's buffer.
-pub fn Conversion.apply_bytes(self, kind: Kind, number_type: NumberType, edit bytes: [u8])
+pub inline fn Conversion.apply_bytes(self, kind: Kind, number_type: NumberType, edit bytes: [u8])
     fails IncompleteItem | NeedsFloats {
   claim never allocates
 
-  @shuffle(kind).apply_bytes(number_type, edit bytes)
+  shuffles.convert_bytes(kind, @packed(kind), number_type, edit bytes)
 }
 
 // Puts the corners of a triangle list in order. A corner can be an index of any size or a whole
@@ -71,7 +72,7 @@ pub fn Conversion.apply_corners<T>(self, edit corners: [T]) fails IncompleteItem
   for triangle in 0..corners.size / 3 { corners.swap(3 * triangle + 1, 3 * triangle + 2) }
 }
 
-// Each call that takes a kind derives this again, so keep it if you convert many short arrays.
+// Derives the shuffle for a kind. The calls above look theirs up in a table that this one fills.
 pub fn Conversion.shuffle(self, kind: Kind) -> Shuffle {
   claim never panics
   claim never allocates

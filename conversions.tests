@@ -53,3 +53,10 @@ test "a vector holds five positions, and keeps its last lane" {
   expect shuffle.sources() == [0, 2, 1, 3, 5, 4, 6, 8, 7, 9, 11, 10, 12, 14, 13, 15]
   expect shuffle.sign_mask() == 0b0_100_100_100_100_100
 }
+
+// test/every_pair.stet tries every conversion, through the built code.
+test "the table holds the shuffle that's derived" (conversion: Conversion) {
+  for kind in Kind.all {
+    expect conversion.packed(kind) == conversion.shuffle(kind).packed()
+  }
+}

@@ -21,16 +21,14 @@ pub fn Shuffle.apply_f32(self, edit numbers: [F32]) fails IncompleteItem {
   claim fails == (numbers.size % @kind.width != 0)
   claim if fails { identical(numbers, old numbers) }
 
-  check_whole_items(numbers.size, @kind.width)
-  if @changes_anything() { slide<Floats<F32>>(self, edit numbers) }
+  convert_f32(@kind, self, edit numbers)
 }
 
 pub fn Shuffle.apply_f64(self, edit numbers: [F64]) fails IncompleteItem {
   claim fails == (numbers.size % @kind.width != 0)
   claim if fails { identical(numbers, old numbers) }
 
-  check_whole_items(numbers.size, @kind.width)
-  if @changes_anything() { gather_by_kind<Floats<F64>>(self, edit numbers) }
+  convert_f64(@kind, self, edit numbers)
 }
 
 // How a buffer of bytes stores its numbers, which are little-endian.
@@ -58,14 +56,43 @@ pub fn Shuffle.apply_bytes(self, number_type: NumberType, edit bytes: [u8])
       and bytes.size % (@kind.width * number_type.size) == 0)
   claim if fails { bytes == old bytes }
 
-  if not number_type.is_float and @kind != :triangle_corners { fail NeedsFloats { kind: @kind } }
-  check_whole_items(bytes.size, @kind.width * number_type.size)
-  if not @changes_anything() { return }
+  convert_bytes(@kind, self, number_type, edit bytes)
+}
+
+internal inline fn convert_f32<P: Picks>(kind: Kind, picks: P, edit numbers: [F32])
+    fails IncompleteItem {
+  check_whole_items(numbers.size, kind.width)
+  if changes_anything(picks) { slide<Floats<F32>, P>(kind, picks, edit numbers) }
+}
+
+internal inline fn convert_f64<P: Picks>(kind: Kind, picks: P, edit numbers: [F64])
+    fails IncompleteItem {
+  check_whole_items(numbers.size, kind.width)
+  if changes_anything(picks) { gather_by_kind<Floats<F64>, P>(kind, picks, edit numbers) }
+}
+
+internal inline fn convert_bytes<P: Picks>(
+  kind: Kind,
+  picks: P,
+  number_type: NumberType,
+  edit bytes: [u8],
+) fails IncompleteItem | NeedsFloats {
+  if not number_type.is_float and kind != :triangle_corners { fail NeedsFloats { kind } }
+  check_whole_items(bytes.size, kind.width * number_type.size)
+  if not changes_anything(picks) { return }
   match number_type {
-    :f16 | :u16 => slide<Bits16>(self, edit bytes)
-    :f32 | :u32 => slide<Bits32>(self, edit bytes)
-    :f64 => gather_by_kind<Bits64>(self, edit bytes)
+    :f16 | :u16 => slide<Bits16, P>(kind, picks, edit bytes)
+    :f32 | :u32 => slide<Bits32, P>(kind, picks, edit bytes)
+    :f64 => gather_by_kind<Bits64, P>(kind, picks, edit bytes)
   }
+}
+
+fn changes_anything<P: Picks>(picks: P) -> Bool {
+  for lane in 0..lane_count {
+    if picks.source(lane) != lane or picks.is_negated(lane) { return true }
+  }
+
+  false
 }
 
 // How the loops below reach the numbers in a buffer. `at` counts numbers, not elements.
@@ -128,15 +155,15 @@ Bits64 is Storage {
 }
 
 // Slides a vector along the buffer, and permutes its lanes.
-simd fn slide<S: Storage>(shuffle: Shuffle, edit buffer: [S.Element]) {
+simd fn slide<S: Storage, P: Picks>(kind: Kind, picks: P, edit buffer: [S.Element]) {
   count = S.count(buffer)
   var at: Size = 0
   if count >= lane_count {
-    step = shuffle.stride()
+    step = stride(kind)
     var sources = [u32(0); lane_count], flips = [u32(0); lane_count]
     for k in 0..lane_count {
-      sources[k] = u32(shuffle.picks[k].source)
-      flips[k] = u32(shuffle.picks[k].is_negated)
+      sources[k] = u32(picks.source(k))
+      flips[k] = u32(picks.is_negated(k))
     }
 
     var row = [S.load(buffer, 0); lane_count], out = copy row
@@ -158,22 +185,22 @@ simd fn slide<S: Storage>(shuffle: Shuffle, edit buffer: [S.Element]) {
     }
   }
 
-  finish<S>(shuffle, edit buffer, at)
+  finish<S, P>(picks, edit buffer, at)
 }
 
 // AVX2 takes many instructions to permute sixteen 64-bit numbers, so it's three times as fast to
 // load each one from its place.
-fn gather_by_kind<S: Storage>(shuffle: Shuffle, edit buffer: [S.Element]) {
-  match shuffle.kind {
-    :matrices_3x3 | :triangle_positions => gather<S, 9>(shuffle, edit buffer)
+fn gather_by_kind<S: Storage, P: Picks>(kind: Kind, picks: P, edit buffer: [S.Element]) {
+  match kind {
+    :matrices_3x3 | :triangle_positions => gather<S, P, 9>(picks, edit buffer)
     :positions | :spins | :scales | :matrices_3x4 | :triangle_corners =>
-      gather<S, 12>(shuffle, edit buffer)
-    :quaternions | :matrices_4x4 => gather<S, 16>(shuffle, edit buffer)
+      gather<S, P, 12>(picks, edit buffer)
+    :quaternions | :matrices_4x4 => gather<S, P, 16>(picks, edit buffer)
   }
 }
 
 // Converts n numbers at a time, which have to be whole items.
-simd fn gather<S: Storage, n>(shuffle: Shuffle, edit buffer: [S.Element]) {
+simd fn gather<S: Storage, P: Picks, n>(picks: P, edit buffer: [S.Element]) {
   count = S.count(buffer)
   var at: Size = 0
   if count >= lane_count {
@@ -181,8 +208,8 @@ simd fn gather<S: Storage, n>(shuffle: Shuffle, edit buffer: [S.Element]) {
     var sources: [Lane; (n + 3) / 4 * 4] = [0; (n + 3) / 4 * 4]
     var flips = [u64(0); (n + 3) / 4 * 4], out = [S.load(buffer, 0); (n + 3) / 4 * 4]
     for k in 0..n {
-      sources[k] = shuffle.picks[k].source
-      flips[k] = u64(shuffle.picks[k].is_negated)
+      sources[k] = picks.source(k)
+      flips[k] = u64(picks.is_negated(k))
     }
 
     while at + lane_count <= count {
@@ -196,18 +223,17 @@ simd fn gather<S: Storage, n>(shuffle: Shuffle, edit buffer: [S.Element]) {
     }
   }
 
-  finish<S>(shuffle, edit buffer, at)
+  finish<S, P>(picks, edit buffer, at)
 }
 
 // Converts the numbers from `start` on, which are fewer than a vector holds.
-fn finish<S: Storage>(shuffle: Shuffle, edit buffer: [S.Element], start: Size) {
+fn finish<S: Storage, P: Picks>(picks: P, edit buffer: [S.Element], start: Size) {
   left = S.count(buffer) - start
   if left == 0 { return }
   var row = [S.load(buffer, start); lane_count]
   for k in 0..left { row[k] = S.load(buffer, start + k) }
   for k in 0..left {
-    pick = shuffle.picks[k]
-    number = row[pick.source]
-    S.store(edit buffer, start + k, if pick.is_negated { S.negate(number) } else { number })
+    number = row[picks.source(k)]
+    S.store(edit buffer, start + k, if picks.is_negated(k) { S.negate(number) } else { number })
   }
 }

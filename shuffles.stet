@@ -2,6 +2,8 @@
 
 part kernels
 
+import arrays
+
 // Every kind of item fits in this many numbers.
 internal const lane_count = 16
 
@@ -63,12 +65,33 @@ internal fn Shuffle.repeating(kind: Kind, pick_for: fn(Lane) -> Pick) -> Shuffle
   Shuffle { kind, picks }
 }
 
-fn Shuffle.changes_anything(self) -> Bool {
-  for lane, pick in @picks {
-    if pick.source != lane or pick.is_negated { return true }
-  }
+// A shuffle's picks in a byte each, which a vector can load at once. The low four bits are the
+// source, and the byte is negative if the number is negated.
+internal type PackedPicks { lanes: [i8; lane_count] }
 
-  false
+internal fn Shuffle.packed(self) -> PackedPicks {
+  PackedPicks {
+    lanes: arrays.map(
+      @picks,
+      pick => i8(if pick.is_negated { pick.source - 128 } else { pick.source }),
+    ),
+  }
+}
+
+// The kernels read a shuffle in either form.
+internal trait Picks {
+  source(self, lane: Lane) -> Lane uses nothing
+  is_negated(self, lane: Lane) -> Bool uses nothing
+}
+
+pub Shuffle is Picks {
+  inline fn source(self, lane: Lane) -> Lane { @picks[lane].source }
+  inline fn is_negated(self, lane: Lane) -> Bool { @picks[lane].is_negated }
+}
+
+pub PackedPicks is Picks {
+  inline fn source(self, lane: Lane) -> Lane { Int(@lanes[lane]) & (lane_count - 1) }
+  inline fn is_negated(self, lane: Lane) -> Bool { @lanes[lane] < 0 }
 }
 
 // Returns how many lanes of a vector hold whole items.

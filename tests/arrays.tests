@@ -28,6 +28,12 @@ test "floats match the plain loop at every size around a vector's edge" (convers
       shuffle.apply_f32(edit singles)
       shuffle.apply_f64(edit doubles)
       expect doubles == expected and singles.map(x => F64(x)) == expected
+
+      // A conversion's own calls read their shuffle from a table.
+      twice = plain_apply(shuffle, doubles, x => -x)
+      conversion.apply_f32(kind, edit singles)
+      conversion.apply_f64(kind, edit doubles)
+      expect doubles == twice and singles.map(x => F64(x)) == twice
     }
   }
 }
