@@ -17,14 +17,14 @@ internal fn check_whole_items(size: Size, item_size: Size) fails IncompleteItem 
   if size % item_size != 0 { fail IncompleteItem { size, item_size } }
 }
 
-pub fn Shuffle.apply_f32(self, edit numbers: [F32]) fails IncompleteItem {
+pub inline fn Shuffle.apply_f32(self, edit numbers: [F32]) fails IncompleteItem {
   claim fails == (numbers.size % @kind.width != 0)
   claim if fails { identical(numbers, old numbers) }
 
   convert_f32(@kind, self, edit numbers)
 }
 
-pub fn Shuffle.apply_f64(self, edit numbers: [F64]) fails IncompleteItem {
+pub inline fn Shuffle.apply_f64(self, edit numbers: [F64]) fails IncompleteItem {
   claim fails == (numbers.size % @kind.width != 0)
   claim if fails { identical(numbers, old numbers) }
 
@@ -49,7 +49,7 @@ NeedsFloats is Shown {
 
 // Converts numbers as they lie in a file or a GPU's buffer, at any alignment. It only moves bytes
 // and flips sign bits, so even a NaN's payload is kept.
-pub fn Shuffle.apply_bytes(self, number_type: NumberType, edit bytes: [u8])
+pub inline fn Shuffle.apply_bytes(self, number_type: NumberType, edit bytes: [u8])
     fails IncompleteItem | NeedsFloats {
   claim succeeds
     == ((number_type.is_float or @kind == :triangle_corners)
@@ -62,13 +62,13 @@ pub fn Shuffle.apply_bytes(self, number_type: NumberType, edit bytes: [u8])
 internal inline fn convert_f32<P: Picks>(kind: Kind, picks: P, edit numbers: [F32])
     fails IncompleteItem {
   check_whole_items(numbers.size, kind.width)
-  if changes_anything(picks) { slide<Floats<F32>, P>(kind, picks, edit numbers) }
+  convert<Floats<F32, 4>, P>(kind, picks, edit numbers)
 }
 
 internal inline fn convert_f64<P: Picks>(kind: Kind, picks: P, edit numbers: [F64])
     fails IncompleteItem {
   check_whole_items(numbers.size, kind.width)
-  if changes_anything(picks) { gather_by_kind<Floats<F64>, P>(kind, picks, edit numbers) }
+  convert<Floats<F64, 8>, P>(kind, picks, edit numbers)
 }
 
 internal inline fn convert_bytes<P: Picks>(
@@ -79,11 +79,57 @@ internal inline fn convert_bytes<P: Picks>(
 ) fails IncompleteItem | NeedsFloats {
   if not number_type.is_float and kind != :triangle_corners { fail NeedsFloats { kind } }
   check_whole_items(bytes.size, kind.width * number_type.size)
-  if not changes_anything(picks) { return }
   match number_type {
-    :f16 | :u16 => slide<Bits16, P>(kind, picks, edit bytes)
-    :f32 | :u32 => slide<Bits32, P>(kind, picks, edit bytes)
-    :f64 => gather_by_kind<Bits64, P>(kind, picks, edit bytes)
+    :f16 | :u16 => convert<Bits16, P>(kind, picks, edit bytes)
+    :f32 | :u32 => convert<Bits32, P>(kind, picks, edit bytes)
+    :f64 => convert<Bits64, P>(kind, picks, edit bytes)
+  }
+}
+
+// A scene's nodes are converted an item at a time. Their sizes are usually known where this is
+// inlined, so only one branch is built, and a position or a quaternion takes no call.
+inline fn convert<S: Storage, P: Picks>(kind: Kind, picks: P, edit buffer: [S.Element]) {
+  count = S.count(buffer)
+  if count == 3 {
+    convert_item<S, P, 3>(picks, edit buffer)
+  } else if count == 4 {
+    convert_item<S, P, 4>(picks, edit buffer)
+  } else if count == lane_count and S.size <= 4 {
+    convert_vector<S, P>(picks, edit buffer)
+  } else {
+    convert_array<S, P>(kind, picks, edit buffer)
+  }
+}
+
+inline fn convert_item<S: Storage, P: Picks, n>(picks: P, edit buffer: [S.Element]) {
+  var out = [S.load(buffer, 0); n]
+  for k in 0..n {
+    number = S.load(buffer, picks.source(k))
+    out[k] = if picks.is_negated(k) { S.negate(number) } else { number }
+  }
+
+  for k in 0..n { S.store(edit buffer, k, out[k]) }
+}
+
+simd fn convert_vector<S: Storage, P: Picks>(picks: P, edit buffer: [S.Element]) {
+  require S.count(buffer) == lane_count
+
+  var row = [S.load(buffer, 0); lane_count], out = copy row
+  for k in 0..lane_count { row[k] = S.load(buffer, k) }
+  for k in 0..lane_count { out[k] = row[picks.source(k)] }
+  for k in 0..lane_count {
+    out[k] = if picks.is_negated(k) { S.negate(out[k]) } else { out[k] }
+  }
+
+  for k in 0..lane_count { S.store(edit buffer, k, out[k]) }
+}
+
+fn convert_array<S: Storage, P: Picks>(kind: Kind, picks: P, edit buffer: [S.Element]) {
+  if not changes_anything(picks) { return }
+  if S.size == 8 {
+    gather_by_kind<S, P>(kind, picks, edit buffer)
+  } else {
+    slide<S, P>(kind, picks, edit buffer)
   }
 }
 
@@ -100,17 +146,21 @@ trait Storage {
   type Element
   type Number: Plain
 
+  // How many bytes a number has.
+  const size: Int
+
   count(buffer: [Self.Element]) -> Size uses nothing
   load(buffer: [Self.Element], at: Int) -> Self.Number uses nothing
   store(edit buffer: [Self.Element], at: Int, number: Self.Number) uses nothing
   negate(number: Self.Number) -> Self.Number uses nothing
 }
 
-type Floats<T: Float> {}
+type Floats<T: Float, bytes> {}
 
-Floats<T: Float> is Storage {
+Floats<T: Float, bytes> is Storage {
   Element = T
   Number = T
+  size = bytes
 
   inline fn count(buffer: [T]) -> Size { buffer.size }
   inline fn load(buffer: [T], at: Int) -> T { buffer[at] }
@@ -123,6 +173,7 @@ type Bits16 {}
 Bits16 is Storage {
   Element = u8
   Number = u16
+  size = 2
 
   inline fn count(buffer: [u8]) -> Size { buffer.size / 2 }
   inline fn load(buffer: [u8], at: Int) -> u16 { buffer.load_le16(2 * at) }
@@ -135,6 +186,7 @@ type Bits32 {}
 Bits32 is Storage {
   Element = u8
   Number = u32
+  size = 4
 
   inline fn count(buffer: [u8]) -> Size { buffer.size / 4 }
   inline fn load(buffer: [u8], at: Int) -> u32 { buffer.load_le32(4 * at) }
@@ -147,6 +199,7 @@ type Bits64 {}
 Bits64 is Storage {
   Element = u8
   Number = u64
+  size = 8
 
   inline fn count(buffer: [u8]) -> Size { buffer.size / 8 }
   inline fn load(buffer: [u8], at: Int) -> u64 { buffer.load_le64(8 * at) }
