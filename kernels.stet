@@ -152,6 +152,7 @@ trait Storage {
   count(buffer: [Self.Element]) -> Size uses nothing
   load(buffer: [Self.Element], at: Int) -> Self.Number uses nothing
   store(edit buffer: [Self.Element], at: Int, number: Self.Number) uses nothing
+  prefetch(buffer: [Self.Element], at: Int) uses nothing
   negate(number: Self.Number) -> Self.Number uses nothing
 }
 
@@ -165,6 +166,7 @@ Floats<T: Float, bytes> is Storage {
   inline fn count(buffer: [T]) -> Size { buffer.size }
   inline fn load(buffer: [T], at: Int) -> T { buffer[at] }
   inline fn store(edit buffer: [T], at: Int, number: T) { buffer[at] = number }
+  inline fn prefetch(buffer: [T], at: Int) { buffer.prefetch(at) }
   inline fn negate(number: T) -> T { -number }
 }
 
@@ -178,6 +180,7 @@ Bits16 is Storage {
   inline fn count(buffer: [u8]) -> Size { buffer.size / 2 }
   inline fn load(buffer: [u8], at: Int) -> u16 { buffer.load_le16(2 * at) }
   inline fn store(edit buffer: [u8], at: Int, number: u16) { buffer.store_le16(2 * at, number) }
+  inline fn prefetch(buffer: [u8], at: Int) { buffer.prefetch(2 * at) }
   inline fn negate(number: u16) -> u16 { number ^ (1 << 15) }
 }
 
@@ -191,6 +194,7 @@ Bits32 is Storage {
   inline fn count(buffer: [u8]) -> Size { buffer.size / 4 }
   inline fn load(buffer: [u8], at: Int) -> u32 { buffer.load_le32(4 * at) }
   inline fn store(edit buffer: [u8], at: Int, number: u32) { buffer.store_le32(4 * at, number) }
+  inline fn prefetch(buffer: [u8], at: Int) { buffer.prefetch(4 * at) }
   inline fn negate(number: u32) -> u32 { number ^ (1 << 31) }
 }
 
@@ -204,8 +208,13 @@ Bits64 is Storage {
   inline fn count(buffer: [u8]) -> Size { buffer.size / 8 }
   inline fn load(buffer: [u8], at: Int) -> u64 { buffer.load_le64(8 * at) }
   inline fn store(edit buffer: [u8], at: Int, number: u64) { buffer.store_le64(8 * at, number) }
+  inline fn prefetch(buffer: [u8], at: Int) { buffer.prefetch(8 * at) }
   inline fn negate(number: u64) -> u64 { number ^ (1 << 63) }
 }
+
+// How far ahead the loops ask for memory. A processor's own prefetching stops at the end of a page.
+// Past the end of a short array, this often reaches the one that was allocated next.
+const prefetch_bytes = 4096
 
 // Slides a vector along the buffer, and permutes its lanes.
 simd fn slide<S: Storage, P: Picks>(kind: Kind, picks: P, edit buffer: [S.Element]) {
@@ -222,6 +231,8 @@ simd fn slide<S: Storage, P: Picks>(kind: Kind, picks: P, edit buffer: [S.Elemen
     var row = [S.load(buffer, 0); lane_count], out = copy row
     for k in 0..lane_count { row[k] = S.load(buffer, k) }
     while at + lane_count <= count {
+      S.prefetch(buffer, at + prefetch_bytes / S.size)
+
       // The mask changes no source, but shows the compiler that one permute will do.
       for k in 0..lane_count { out[k] = row[Int(sources[k] & (lane_count - 1))] }
       for k in 0..lane_count {
@@ -266,6 +277,9 @@ simd fn gather<S: Storage, P: Picks, n>(picks: P, edit buffer: [S.Element]) {
     }
 
     while at + lane_count <= count {
+      // A pass covers two lines of the cache.
+      S.prefetch(buffer, at + prefetch_bytes / S.size)
+      S.prefetch(buffer, at + (prefetch_bytes + 64) / S.size)
       for k in 0..out.size { out[k] = S.load(buffer, at + sources[k]) }
       for k in 0..out.size {
         out[k] = if flips[k] != 0 { S.negate(out[k]) } else { out[k] }
