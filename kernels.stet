@@ -94,8 +94,12 @@ inline fn convert<S: Storage, P: Picks>(kind: Kind, picks: P, edit buffer: [S.El
     convert_item<S, P, 3>(picks, edit buffer)
   } else if count == 4 {
     convert_item<S, P, 4>(picks, edit buffer)
-  } else if count == lane_count and S.size <= 4 {
-    convert_vector<S, P>(picks, edit buffer)
+  } else if count == lane_count {
+    if P.is_packed and S.size <= 4 {
+      convert_vector<S, P>(picks, edit buffer)
+    } else {
+      convert_singly<S, P>(picks, edit buffer)
+    }
   } else {
     convert_array<S, P>(kind, picks, edit buffer)
   }
@@ -111,22 +115,26 @@ inline fn convert_item<S: Storage, P: Picks, n>(picks: P, edit buffer: [S.Elemen
   for k in 0..n { S.store(edit buffer, k, out[k]) }
 }
 
+// It's quicker to move 16 numbers singly than to pack their picks first.
+fn convert_singly<S: Storage, P: Picks>(picks: P, edit buffer: [S.Element]) {
+  require S.count(buffer) == lane_count
+
+  hint.no_inline()
+  convert_item<S, P, lane_count>(picks, edit buffer)
+}
+
 simd fn convert_vector<S: Storage, P: Picks>(picks: P, edit buffer: [S.Element]) {
   require S.count(buffer) == lane_count
 
-  var row = [S.load(buffer, 0); lane_count], out = copy row
-  for k in 0..lane_count { row[k] = S.load(buffer, k) }
-  for k in 0..lane_count { out[k] = row[picks.source(k)] }
-  for k in 0..lane_count {
-    out[k] = if picks.is_negated(k) { S.negate(out[k]) } else { out[k] }
-  }
-
-  for k in 0..lane_count { S.store(edit buffer, k, out[k]) }
+  store_row<S>(edit buffer, 0, Control.of(picks).permute<S>(load_row<S>(buffer, 0)))
 }
 
 fn convert_array<S: Storage, P: Picks>(kind: Kind, picks: P, edit buffer: [S.Element]) {
+  hint.no_inline()
   if not changes_anything(picks) { return }
-  if S.size == 8 {
+  if S.count(buffer) < lane_count {
+    finish<S, P>(picks, edit buffer, 0)
+  } else if S.size == 8 {
     gather_by_kind<S, P>(kind, picks, edit buffer)
   } else {
     slide<S, P>(kind, picks, edit buffer)
@@ -218,38 +226,71 @@ const prefetch_bytes = 4096
 
 // Slides a vector along the buffer, and permutes its lanes.
 simd fn slide<S: Storage, P: Picks>(kind: Kind, picks: P, edit buffer: [S.Element]) {
+  require S.count(buffer) >= lane_count
+
   count = S.count(buffer)
-  var at: Size = 0
-  if count >= lane_count {
-    step = stride(kind)
-    var sources = [u32(0); lane_count], flips = [u32(0); lane_count]
-    for k in 0..lane_count {
-      sources[k] = u32(picks.source(k))
-      flips[k] = u32(picks.is_negated(k))
-    }
+  step = stride(kind)
+  control = Control.of(picks)
+  var at: Size = 0, row = load_row<S>(buffer, 0)
+  while at + step + lane_count <= count {
+    S.prefetch(buffer, at + prefetch_bytes / S.size)
+    out = control.permute<S>(row)
 
-    var row = [S.load(buffer, 0); lane_count], out = copy row
-    for k in 0..lane_count { row[k] = S.load(buffer, k) }
-    while at + lane_count <= count {
-      S.prefetch(buffer, at + prefetch_bytes / S.size)
-
-      // The mask changes no source, but shows the compiler that one permute will do.
-      for k in 0..lane_count { out[k] = row[Int(sources[k] & (lane_count - 1))] }
-      for k in 0..lane_count {
-        out[k] = if flips[k] != 0 { S.negate(out[k]) } else { out[k] }
-      }
-
-      // The next vector can overlap this one. Loading it after the store would stall the processor.
-      if at + step + lane_count <= count {
-        for k in 0..lane_count { row[k] = S.load(buffer, at + step + k) }
-      }
-
-      for k in 0..lane_count { S.store(edit buffer, at + k, out[k]) }
-      at += step
-    }
+    // The next vector can overlap this one. Loading it after the store would stall the processor.
+    row = load_row<S>(buffer, at + step)
+    store_row<S>(edit buffer, at, out)
+    at += step
   }
 
-  finish<S, P>(picks, edit buffer, at)
+  store_row<S>(edit buffer, at, control.permute<S>(row))
+
+  // The last vector ends with the buffer, and keeps the lanes that are already done.
+  last = count - lane_count
+  done = at + step - last
+  if done < lane_count {
+    store_row<S>(edit buffer, last, control.after(done).permute<S>(load_row<S>(buffer, last)))
+  }
+}
+
+// Packed picks, widened to a vector register.
+type Control { lanes: [i32; lane_count] }
+
+inline fn Control.of<P: Picks>(picks: P) -> Control {
+  var lanes = [i32(0); lane_count]
+  for k in 0..lane_count { lanes[k] = picks.packed_lane(k) }
+  Control { lanes }
+}
+
+// Returns the shuffle for a vector whose first item comes after some lanes that are kept.
+inline fn Control.after(self, kept: Lane) -> Control {
+  var lanes = [i32(0); lane_count]
+  for k in 0..lane_count { lanes[k] = i32(k) - i32(kept) }
+  for k in 0..lane_count { lanes[k] = @lanes[Int(lanes[k] & (lane_count - 1))] }
+  for k in 0..lane_count {
+    lanes[k] = if i32(k) < i32(kept) { i32(k) } else { lanes[k] + i32(kept) }
+  }
+
+  Control { lanes }
+}
+
+inline fn Control.permute<S: Storage>(self, row: [S.Number; lane_count]) -> [S.Number; lane_count] {
+  var out = copy row
+  for k in 0..lane_count { out[k] = row[Int(@lanes[k] & (lane_count - 1))] }
+  for k in 0..lane_count {
+    out[k] = if @lanes[k] < 0 { S.negate(out[k]) } else { out[k] }
+  }
+
+  out
+}
+
+inline fn load_row<S: Storage>(buffer: [S.Element], at: Size) -> [S.Number; lane_count] {
+  var row = [S.load(buffer, at); lane_count]
+  for k in 0..lane_count { row[k] = S.load(buffer, at + k) }
+  row
+}
+
+inline fn store_row<S: Storage>(edit buffer: [S.Element], at: Size, row: [S.Number; lane_count]) {
+  for k in 0..lane_count { S.store(edit buffer, at + k, row[k]) }
 }
 
 // AVX2 takes many instructions to permute sixteen 64-bit numbers, so it's three times as fast to
@@ -297,10 +338,15 @@ simd fn gather<S: Storage, P: Picks, n>(picks: P, edit buffer: [S.Element]) {
 fn finish<S: Storage, P: Picks>(picks: P, edit buffer: [S.Element], start: Size) {
   left = S.count(buffer) - start
   if left == 0 { return }
-  var row = [S.load(buffer, start); lane_count]
-  for k in 0..left { row[k] = S.load(buffer, start + k) }
-  for k in 0..left {
-    number = row[picks.source(k)]
-    S.store(edit buffer, start + k, if picks.is_negated(k) { S.negate(number) } else { number })
+  var out = [S.load(buffer, start); lane_count]
+  for k in 0..lane_count {
+    if k == left { break }
+    number = S.load(buffer, start + picks.source(k))
+    out[k] = if picks.is_negated(k) { S.negate(number) } else { number }
+  }
+
+  for k in 0..lane_count {
+    if k == left { break }
+    S.store(edit buffer, start + k, out[k])
   }
 }

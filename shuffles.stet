@@ -3,6 +3,7 @@
 part kernels
 
 import arrays
+import hint
 
 // Every kind of item fits in this many numbers.
 internal const lane_count = 16
@@ -69,33 +70,42 @@ internal fn Shuffle.repeating(kind: Kind, pick_for: fn(Lane) -> Pick) -> Shuffle
 // source, and the byte is negative if the number is negated.
 internal type PackedPicks { lanes: [i8; lane_count] }
 
-internal fn Shuffle.packed(self) -> PackedPicks {
-  PackedPicks {
-    lanes: arrays.map(
-      @picks,
-      pick => i8(if pick.is_negated { pick.source - 128 } else { pick.source }),
-    ),
-  }
-}
+internal fn Shuffle.packed(self) -> PackedPicks { PackedPicks { lanes: arrays.map(@picks, pack) } }
+
+inline fn pack(pick: Pick) -> i8 { i8(pick.source - 128 * Int(pick.is_negated)) }
 
 // The kernels read a shuffle in either form.
 internal trait Picks {
+  const is_packed: Bool
+
   source(self, lane: Lane) -> Lane uses nothing
   is_negated(self, lane: Lane) -> Bool uses nothing
+  packed_lane(self, lane: Lane) -> i8 uses nothing
 }
 
 pub Shuffle is Picks {
+  is_packed = false
+
   inline fn source(self, lane: Lane) -> Lane { @picks[lane].source }
   inline fn is_negated(self, lane: Lane) -> Bool { @picks[lane].is_negated }
+  inline fn packed_lane(self, lane: Lane) -> i8 { pack(@picks[lane]) }
 }
 
 pub PackedPicks is Picks {
+  is_packed = true
+
   inline fn source(self, lane: Lane) -> Lane { Int(@lanes[lane]) & (lane_count - 1) }
   inline fn is_negated(self, lane: Lane) -> Bool { @lanes[lane] < 0 }
+  inline fn packed_lane(self, lane: Lane) -> i8 { @lanes[lane] }
 }
 
 // Returns how many lanes of a vector hold whole items.
-fn stride(kind: Kind) -> Size { lane_count - lane_count % kind.width }
+table stride(kind: Kind) -> Width {
+  :matrices_3x3 or :triangle_positions                 => 9
+  :matrices_3x4                                        => 12
+  :positions or :spins or :scales or :triangle_corners => 15
+  :quaternions or :matrices_4x4                        => 16
+}
 
 // Returns how far to advance after each vector of 16 numbers.
 pub fn Shuffle.stride(self) -> Size { stride(@kind) }
