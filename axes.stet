@@ -6,9 +6,9 @@ pub module
 part fitting
 
 import ./conventions
-import ./conversions
+import ./conversions { Motion }
 import ./frames
-import ./shuffles
+import ./shuffles { PackedPicks, Picks }
 
 pub type Direction = frames.Direction
 pub type Handedness = frames.Handedness

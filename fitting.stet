@@ -36,9 +36,7 @@ pub fn fitting_conversions(
     }
   }
 
-  if not (tolerance >= 0.0) { fail BadSearch.bad_tolerance }
-  for at, example in examples { example.check(at) }
-
+  check_search(examples, tolerance)
   var found = List<Conversion>()
   for source in from {
     for target in to {
@@ -63,7 +61,8 @@ pub fn fitting_targets(
     }
   }
 
-  fitting_conversions(examples, [from], Convention.all(), tolerance).map(found => found.to)
+  check_search(examples, tolerance)
+  fitting_conventions(examples, tolerance, from, :target)
 }
 
 // Returns every convention that the examples could have been converted from.
@@ -79,7 +78,45 @@ pub fn fitting_sources(
     }
   }
 
-  fitting_conversions(examples, Convention.all(), [to], tolerance).map(found => found.from)
+  check_search(examples, tolerance)
+  fitting_conventions(examples, tolerance, to, :source)
+}
+
+// Which end of a conversion a search is looking for.
+type End = source | target
+
+fn End.conversion(self, known: Convention, candidate: Convention) -> Conversion {
+  match self {
+    :source => Conversion { from: candidate, to: known }
+    :target => Conversion { from: known, to: candidate }
+  }
+}
+
+const all_frames: List<Frame> = Frame.all()
+
+// The 16 ways to store rotations, matrices and triangles. Their frame is replaced.
+const storages: List<Convention> = Convention.all_with(gltf.frame)
+
+// Most frames can be ruled out at once, with all 16 of their conventions.
+fn fitting_conventions(
+  examples: [Example],
+  tolerance: F64,
+  known: Convention,
+  wanted: End,
+) -> List<Convention> {
+  var found = List<Convention>()
+  for frame in all_frames {
+    motion = wanted.conversion(known, Convention { ..known, frame }).motion()
+    if not examples.all(example => example.might_fit(motion, tolerance)) { continue }
+    for storage in storages {
+      candidate = Convention { ..storage, frame }
+      if fits_all(wanted.conversion(known, candidate), examples, tolerance) {
+        found.push(candidate)
+      }
+    }
+  }
+
+  found
 }
 
 spec fn is_good_search(examples: [Example], tolerance: F64) -> Bool {
@@ -91,6 +128,11 @@ spec fn is_good_search(examples: [Example], tolerance: F64) -> Bool {
   }
 }
 
+fn check_search(examples: [Example], tolerance: F64) fails BadSearch {
+  if not (tolerance >= 0.0) { fail BadSearch.bad_tolerance }
+  for at, example in examples { example.check(at) }
+}
+
 fn Example.check(self, at: Int) fails BadSearch {
   if @before.size != @after.size { fail :sizes_differ(at) }
   if @before.size % @kind.width != 0 { fail :incomplete_item(at) }
@@ -100,16 +142,28 @@ fn Example.check(self, at: Int) fails BadSearch {
 }
 
 fn fits_all(conversion: Conversion, examples: [Example], tolerance: F64) -> Bool {
-  examples.all(example => example.fits(conversion.shuffle(example.kind), tolerance))
+  examples.all(example => example.fits(conversion.packed(example.kind), tolerance))
 }
 
-fn Example.fits(self, shuffle: Shuffle, tolerance: F64) -> Bool {
+// Whether the example fits this motion of the axes, with some way of storing its kind.
+fn Example.might_fit(self, motion: Motion, tolerance: F64) -> Bool {
+  (first, count) = conversions.variants(@kind)
+  for variant in first..first + count {
+    if @fits(conversions.packed_shuffle(motion, variant), tolerance) { return true }
+  }
+
+  false
+}
+
+fn Example.fits(self, picks: PackedPicks, tolerance: F64) -> Bool {
   width = @kind.width
-  for item in 0..@before.size / width {
-    at = item * width
-    if not item_fits(shuffle, @before[at..at + width], @after[at..at + width], tolerance) {
+  var at: Size = 0
+  while at < @before.size {
+    if not item_fits(@kind, picks, @before[at..at + width], @after[at..at + width], tolerance) {
       return false
     }
+
+    at += width
   }
 
   true
@@ -117,32 +171,34 @@ fn Example.fits(self, shuffle: Shuffle, tolerance: F64) -> Bool {
 
 // Another tool may write the same thing in another way: q and -q are one rotation, and a triangle
 // can start at any of its corners.
-fn item_fits(shuffle: Shuffle, before: [F64], after: [F64], tolerance: F64) -> Bool {
-  match shuffle.kind {
+fn item_fits(kind: Kind, picks: PackedPicks, before: [F64], after: [F64], tolerance: F64) -> Bool {
+  match kind {
     :positions | :spins | :scales | :matrices_3x3 | :matrices_3x4 | :matrices_4x4 =>
-      matches(shuffle, before, after, tolerance)
-    :quaternions => [1.0, -1.0].any(sign => matches(shuffle, before, after, tolerance, sign: sign))
+      matches(picks, before, after, tolerance)
+    :quaternions => [1.0, -1.0].any(sign => matches(picks, before, after, tolerance, sign: sign))
     :triangle_corners =>
-      [0, 1, 2].any(start => matches(shuffle, before, after, tolerance, start: start))
+      [0, 1, 2].any(start => matches(picks, before, after, tolerance, start: start))
     :triangle_positions =>
-      [0, 3, 6].any(start => matches(shuffle, before, after, tolerance, start: start))
+      [0, 3, 6].any(start => matches(picks, before, after, tolerance, start: start))
   }
 }
 
 // Compares a converted item with `after`, which is multiplied by `sign` and read round from
 // `start`.
 fn matches(
-  shuffle: Shuffle,
+  picks: PackedPicks,
   before: [F64],
   after: [F64],
   tolerance: F64,
   sign: F64 = 1.0,
   start: Size = 0,
 ) -> Bool {
+  var at = start
   for lane in 0..after.size {
-    pick = shuffle.picks[lane]
-    converted = if pick.is_negated { -before[pick.source] } else { before[pick.source] }
-    if (converted - sign * after[(start + lane) % after.size]).abs() > tolerance { return false }
+    number = before[picks.source(lane)]
+    converted = if picks.is_negated(lane) { -number } else { number }
+    if (converted - sign * after[at]).abs() > tolerance { return false }
+    at = if at + 1 < after.size { at + 1 } else { 0 }
   }
 
   true

@@ -11,26 +11,40 @@ internal type Motion = Int where 0 <= it < motion_count
 
 // The kinds have this many variants in all.
 const variant_count = 27
-type Variant = Int where 0 <= it < variant_count
+internal type Variant = Int where 0 <= it < variant_count
 
 // Returns what `shuffle` would, without deriving it.
 internal inline fn Conversion.packed(self, kind: Kind) -> read PackedPicks {
-  packed_shuffles[motion_count * @variant(kind) + motion(@from.frame, @to.frame)]
+  packed_shuffle(@motion(), @variant(kind))
+}
+
+internal inline fn packed_shuffle(motion: Motion, variant: Variant) -> read PackedPicks {
+  packed_shuffles[motion_count * variant + motion]
+}
+
+// Returns a kind's first variant, and how many it has.
+internal table variants(kind: Kind) -> (Variant, Int) {
+  :positions          => (0, 1)
+  :spins              => (1, 1)
+  :scales             => (2, 1)
+  :quaternions        => (3, 8)
+  :matrices_3x3       => (11, 4)
+  :matrices_3x4       => (15, 4)
+  :matrices_4x4       => (19, 4)
+  :triangle_corners   => (23, 2)
+  :triangle_positions => (25, 2)
 }
 
 inline fn Conversion.variant(self, kind: Kind) -> Variant {
-  orders = 2 * Int(@from.quaternion_order) + Int(@to.quaternion_order)
-  layouts = 2 * Int(@from.matrix_layout) + Int(@to.matrix_layout)
-  match kind {
-    :positions => 0
-    :spins => 1
-    :scales => 2
-    :quaternions => 3 + 2 * orders + Int(@from.quaternion_sense != @to.quaternion_sense)
-    :matrices_3x3 => 11 + layouts
-    :matrices_3x4 => 15 + layouts
-    :matrices_4x4 => 19 + layouts
-    :triangle_corners => 23 + Int(@reverses_triangles())
-    :triangle_positions => 25 + Int(@reverses_triangles())
+  variants(kind).0 + match kind {
+    :positions | :spins | :scales => 0
+    :quaternions => {
+      orders = 2 * Int(@from.quaternion_order) + Int(@to.quaternion_order)
+      2 * orders + Int(@from.quaternion_sense != @to.quaternion_sense)
+    }
+    :matrices_3x3 | :matrices_3x4 | :matrices_4x4 =>
+      2 * Int(@from.matrix_layout) + Int(@to.matrix_layout)
+    :triangle_corners | :triangle_positions => Int(@reverses_triangles())
   }
 }
 
@@ -41,8 +55,8 @@ inline fn frame_number(frame: Frame) -> Int {
   12 * Int(frame.right) + 2 * Int(frame.up) + Int(frame.forward) % 2
 }
 
-internal inline fn motion(from: Frame, to: Frame) -> Motion {
-  Int(motions[frame_numbers * frame_number(from) + frame_number(to)])
+internal inline fn Conversion.motion(self) -> Motion {
+  Int(motions[frame_numbers * frame_number(@from.frame) + frame_number(@to.frame)])
 }
 
 type StoredMotion = u8 where it < motion_count
@@ -84,7 +98,7 @@ fn all_shuffles() -> [PackedPicks; motion_count * variant_count] {
   for (kind, example) in one_of_each_variant(start) {
     for frame in frames {
       conversion = Conversion(example.from, Convention { ..example.to, frame })
-      all[motion_count * conversion.variant(kind) + motion(start.frame, frame)] =
+      all[motion_count * conversion.variant(kind) + conversion.motion()] =
         conversion.shuffle(kind).packed()
     }
   }

@@ -1,4 +1,5 @@
 import axes { Convention, Conversion, Example, Kind, blender, gltf, opengl, ros, unity, unreal }
+import random { Rng }
 
 fn example(conversion: Conversion, kind: Kind, before: [F64]) -> Example {
   var after = copy before
@@ -103,4 +104,50 @@ test "an example that could never fit is refused, by its position" {
   expect axes.fitting_targets([Example { ..good, before: bad }], gltf) fails :not_finite(0)
   expect axes.fitting_sources([Example { ..good, after: bad }], gltf) fails :not_finite(0)
   expect axes.fitting_targets([good], gltf, tolerance: each(-1.0, F64.nan())) fails :bad_tolerance
+}
+
+// Tries a conversion with its derived shuffle, and every spelling of each item.
+fn plain_fits(conversion: Conversion, seen: Example, tolerance: F64) -> Bool {
+  var converted = copy seen.before
+  conversion.shuffle(seen.kind).apply_f64(edit converted)
+  width = seen.kind.width
+  for at in 0..converted.size by width {
+    after = seen.after[at..at + width]
+    is_matched = spellings(seen.kind, copy converted[at..at + width]).any(item => {
+      List.filled_by(width, lane => (item[lane] - after[lane]).abs()).all(gap => gap <= tolerance)
+    })
+
+    if not is_matched { return false }
+  }
+
+  true
+}
+
+// Each example has up to two items, and few values, so that many conventions nearly fit.
+fn rounded_example(edit rng: Rng, hidden: Conversion) -> Example {
+  kind = Kind.all[rng.below(Kind.all.size)]
+  exact =
+    example(hidden, kind, List.filled_by(rng.below(3) * kind.width, _ => F64(rng.below(4) - 1)))
+  Example { ..exact, after: exact.after.map(x => x + F64(rng.below(3) - 1) / 4.0) }
+}
+
+test "a search for mixed, rounded examples matches a plain one, in order" (
+  hidden: Conversion,
+  seed: Int,
+) {
+  var rng = random.new(seed)
+  examples = List.filled_by(1 + rng.below(4), _ => rounded_example(edit rng, hidden))
+  tolerance = [0.125, 0.25, 1.0, 2.0][rng.below(4)]
+  targets = Convention.all().filter(to => {
+    examples.all(seen => plain_fits(Conversion(hidden.from, to), seen, tolerance))
+  })
+
+  sources = Convention.all().filter(from => {
+    examples.all(seen => plain_fits(Conversion(from, hidden.to), seen, tolerance))
+  })
+
+  expect axes.fitting_targets(examples, hidden.from, tolerance) == targets
+  expect axes.fitting_sources(examples, hidden.to, tolerance) == sources
+  expect axes.fitting_conversions(examples, Convention.all(), [hidden.to], tolerance)
+    == sources.map(from => Conversion(from, hidden.to))
 }
