@@ -55,17 +55,18 @@ pub fn Convention.all() -> List<Convention> {
 }
 
 internal fn Convention.all_with(frame: Frame) -> List<Convention> {
-  claim every convention: Convention {
-    if convention.frame == frame { result.has(convention) }
+  claim every convention: Convention { result.has(convention) == (convention.frame == frame) }
+
+  var all = List<Convention>()
+  for quaternion_order in QuaternionOrder.all {
+    for quaternion_sense in QuaternionSense.all {
+      for matrix_layout in MatrixLayout.all {
+        for winding in Winding.all {
+          all.push(Convention { frame, quaternion_order, quaternion_sense, matrix_layout, winding })
+        }
+      }
+    }
   }
 
-  QuaternionOrder.all.flat_map(quaternion_order => {
-    QuaternionSense.all.flat_map(quaternion_sense => {
-      MatrixLayout.all.flat_map(matrix_layout => {
-        Winding.all.map(winding => {
-          Convention { frame, quaternion_order, quaternion_sense, matrix_layout, winding }
-        })
-      })
-    })
-  })
+  all
 }

@@ -43,12 +43,16 @@ pub fn Conversion.reverses_triangles(self) -> Bool { @from.winding != @to.windin
 
 pub inline fn Conversion.apply_f32(self, kind: Kind, edit numbers: [F32]) fails IncompleteItem {
   claim never allocates
+  claim fails == (numbers.size % kind.width != 0)
+  claim if fails { identical(numbers, old numbers) }
 
   shuffles.convert_f32(kind, @packed(kind), edit numbers)
 }
 
 pub inline fn Conversion.apply_f64(self, kind: Kind, edit numbers: [F64]) fails IncompleteItem {
   claim never allocates
+  claim fails == (numbers.size % kind.width != 0)
+  claim if fails { identical(numbers, old numbers) }
 
   shuffles.convert_f64(kind, @packed(kind), edit numbers)
 }
@@ -57,6 +61,10 @@ pub inline fn Conversion.apply_f64(self, kind: Kind, edit numbers: [F64]) fails 
 pub inline fn Conversion.apply_bytes(self, kind: Kind, number_type: NumberType, edit bytes: [u8])
     fails IncompleteItem | NeedsFloats {
   claim never allocates
+  claim succeeds
+    == ((number_type.is_float or kind == :triangle_corners)
+      and bytes.size % (kind.width * number_type.size) == 0)
+  claim if fails { bytes == old bytes }
 
   shuffles.convert_bytes(kind, @packed(kind), number_type, edit bytes)
 }

@@ -94,29 +94,47 @@ fn End.conversion(self, known: Convention, candidate: Convention) -> Conversion 
 
 const all_frames: List<Frame> = Frame.all()
 
-// The 16 ways to store rotations, matrices and triangles. Their frame is replaced.
-const storages: List<Convention> = Convention.all_with(gltf.frame)
-
-// Most frames can be ruled out at once, with all 16 of their conventions.
 fn fitting_conventions(
   examples: [Example],
   tolerance: F64,
   known: Convention,
   wanted: End,
 ) -> List<Convention> {
+  claim every other: Convention {
+    result.has(other) == fits_all(wanted.conversion(known, other), examples, tolerance)
+  }
+
   var found = List<Convention>()
-  for frame in all_frames {
-    motion = wanted.conversion(known, Convention { ..known, frame }).motion()
-    if not examples.all(example => example.might_fit(motion, tolerance)) { continue }
-    for storage in storages {
-      candidate = Convention { ..storage, frame }
-      if fits_all(wanted.conversion(known, candidate), examples, tolerance) {
-        found.push(candidate)
-      }
+  for done, frame in all_frames {
+    invariant every other: Convention {
+      found.has(other)
+        == (all_frames[..done].has(other.frame)
+          and fits_all(wanted.conversion(known, other), examples, tolerance))
     }
+
+    found.append(fitting_with_frame(frame, examples, tolerance, known, wanted))
   }
 
   found
+}
+
+// Returns the conventions with this frame that fit. Most frames can be ruled out at once.
+fn fitting_with_frame(
+  frame: Frame,
+  examples: [Example],
+  tolerance: F64,
+  known: Convention,
+  wanted: End,
+) -> List<Convention> {
+  claim every other: Convention {
+    result.has(other)
+      == (other.frame == frame and fits_all(wanted.conversion(known, other), examples, tolerance))
+  }
+
+  motion = wanted.conversion(known, Convention { ..known, frame }).motion()
+  if not might_fit_all(motion, examples, tolerance) { return [] }
+  Convention.all_with(frame)
+    .filter(other => fits_all(wanted.conversion(known, other), examples, tolerance))
 }
 
 spec fn is_good_search(examples: [Example], tolerance: F64) -> Bool {
@@ -129,6 +147,8 @@ spec fn is_good_search(examples: [Example], tolerance: F64) -> Bool {
 }
 
 fn check_search(examples: [Example], tolerance: F64) fails BadSearch {
+  claim succeeds == is_good_search(examples, tolerance)
+
   if not (tolerance >= 0.0) { fail BadSearch.bad_tolerance }
   for at, example in examples { example.check(at) }
 }
@@ -145,8 +165,20 @@ fn fits_all(conversion: Conversion, examples: [Example], tolerance: F64) -> Bool
   examples.all(example => example.fits(conversion.packed(example.kind), tolerance))
 }
 
+fn might_fit_all(motion: Motion, examples: [Example], tolerance: F64) -> Bool {
+  claim every conversion: Conversion {
+    if conversion.motion() == motion and fits_all(conversion, examples, tolerance) { result }
+  }
+
+  examples.all(example => example.might_fit(motion, tolerance))
+}
+
 // Whether the example fits this motion of the axes, with some way of storing its kind.
 fn Example.might_fit(self, motion: Motion, tolerance: F64) -> Bool {
+  claim every conversion: Conversion {
+    if conversion.motion() == motion and @fits(conversion.packed(@kind), tolerance) { result }
+  }
+
   (first, count) = conversions.variants(@kind)
   for variant in first..first + count {
     if @fits(conversions.packed_shuffle(motion, variant), tolerance) { return true }
