@@ -115,11 +115,10 @@ inline fn convert_item<S: Storage, P: Picks, n>(picks: P, edit buffer: [S.Elemen
   for k in 0..n { S.store(edit buffer, k, out[k]) }
 }
 
-// It's quicker to move 16 numbers singly than to pack their picks first.
+// It's quicker to move 16 numbers singly than to pack their picks first, or to permute 64-bit ones.
 fn convert_singly<S: Storage, P: Picks>(picks: P, edit buffer: [S.Element]) {
   require S.count(buffer) == lane_count
 
-  hint.no_inline()
   convert_item<S, P, lane_count>(picks, edit buffer)
 }
 
@@ -130,7 +129,6 @@ simd fn convert_vector<S: Storage, P: Picks>(picks: P, edit buffer: [S.Element])
 }
 
 fn convert_array<S: Storage, P: Picks>(kind: Kind, picks: P, edit buffer: [S.Element]) {
-  hint.no_inline()
   if not changes_anything(picks) { return }
   if S.count(buffer) < lane_count {
     finish<S, P>(picks, edit buffer, 0)

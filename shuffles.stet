@@ -2,9 +2,6 @@
 
 part kernels
 
-import arrays
-import hint
-
 // Every kind of item fits in this many numbers.
 internal const lane_count = 16
 
@@ -70,7 +67,11 @@ internal fn Shuffle.repeating(kind: Kind, pick_for: fn(Lane) -> Pick) -> Shuffle
 // source, and the byte is negative if the number is negated.
 internal type PackedPicks { lanes: [i8; lane_count] }
 
-internal fn Shuffle.packed(self) -> PackedPicks { PackedPicks { lanes: arrays.map(@picks, pack) } }
+internal fn Shuffle.packed(self) -> PackedPicks {
+  var lanes = [i8(0); lane_count]
+  for lane, pick in @picks { lanes[lane] = pack(pick) }
+  PackedPicks { lanes }
+}
 
 inline fn pack(pick: Pick) -> i8 { i8(pick.source - 128 * Int(pick.is_negated)) }
 
