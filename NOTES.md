@@ -4,6 +4,7 @@
 - **Does a mirror always reverse triangles?** We say no. Each convention names the winding that it shows from outside, and corners are reversed exactly when the two differ. So glTF to Unity mirrors and reverses, but glTF to Unreal mirrors and doesn't reverse.
 - **Which ways of storing rotations count?** Quaternions (w first or last, active or passive), matrices (either layout) and spin vectors. Euler angles and units of length need arithmetic, so they're left out.
 - **Is a matrix's input converted too?** Yes. A matrix maps a convention's space to the same convention's space, as a node's transform does. A projection into clip space isn't such a matrix.
+- **May a conversion use several cores by itself?** We say no. Large arrays would convert up to four times as fast on four cores, but a parallel loop counts as allocating, which would break rule 8 and any caller's `claim never allocates`. Callers can run their own parallel loop.
 
 ## Rules that must always hold
 1. Converting there and back restores every bit.
@@ -13,6 +14,7 @@
 5. A chain that's combined into one conversion gives the same bits as its steps do.
 6. A search by examples returns every convention that fits them, and no other.
 7. An array that's refused is left as it was.
+8. Converting floats or bytes never allocates.
 
 ## Other rules that a user would notice
 - A spin is read with the hand of its own frame, so that a point's velocity is spin × point in every convention. A passive convention changes only quaternions.

@@ -66,7 +66,20 @@ Arrays are tightly packed, and are converted in place. One that ends partway thr
 | `fitting_targets(examples, from)`, `fitting_sources(examples, to)` | Returns every convention that fits, given the other one. A `tolerance` allows for rounded numbers. |
 | `fitting_conversions(examples, from, to)` | Does the same for two lists of candidates. |
 
-On one core of a recent x86-64 server, a 288 MB array converts at 19 to 30 GB/s, and F32s in the cache at about 40 to 150 GB/s. bench/main.stet measures that.
+## Speed
+A conversion looks its shuffles up in a constant table of 26 kB, so there's nothing to prepare, and no need to keep a shuffle for short arrays. These times are for one core of a recent x86-64 server.
+
+| Job | Speed |
+|-|-|
+| One position, quaternion, scale or 4x4 matrix of F32s | 1.5 to 4 ns a call |
+| An array of F32s in the cache | 50 to 125 GB/s |
+| An array of 288 MB | 17 to 28 GB/s, and mostly about 25, which is all that one core gets from memory |
+| A search from a few examples | About 3 µs |
+| A game level of 5 million vertices, 50,000 nodes and more, in 240 MB | 9.5 ms |
+
+bench/main.stet times the arrays, and bench/level.stet the level.
+
+No call starts a thread, since that would allocate. To use more cores, give each its own arrays, as in `meshes.parallel_each((_, edit mesh) => …)`, or its own whole items of one array, by `parallel_chunks`. Four cores then convert that level nearly three times as fast.
 
 ## What's proved
 These hold of the shuffle that's derived for one item, between any two conventions (proved.stet and proved_geometry.stet).
@@ -78,12 +91,13 @@ These hold of the shuffle that's derived for one item, between any two conventio
 - Deriving a shuffle never panics.
 
 It's also proved that:
-- A shuffle refuses an array exactly when it ends partway through an item, or holds integers that aren't corners, and then leaves it as it was. So does `apply_corners`, whose proof is checked for corners of type Int.
+- A conversion or a shuffle refuses an array exactly when it ends partway through an item, or holds integers that aren't corners, and then leaves it as it was. So does `apply_corners`, whose proof is checked for corners of type Int.
 - `apply_f32`, `apply_f64` and `apply_bytes` never allocate.
-- `fitting_targets` and `fitting_sources` consider all 768 conventions, and each search returns just the candidates that pass its comparison with the examples.
+- Each search returns just the candidates that pass its comparison with the examples. For `fitting_targets` and `fitting_sources` those are all 768 conventions, so a frame that they skip has none that would pass.
 
 ## What's only tested
-- The code that applies a shuffle to a whole array, and so that a round trip restores every bit of one. It's compared with a plain loop, at every size around a vector's edge and on large arrays. Its indexes are checked at run time.
+- That the table holds the derived shuffles. A conversion's `apply_f32`, `apply_f64` and `apply_bytes` read theirs from it, and so do searches. test/every_pair.stet compares the two for every kind and every pair of conventions.
+- The code that applies a shuffle to an item or a whole array, and so that a round trip restores every bit. It's compared with a plain loop, at every size around a vector's edge and on large arrays. Its indexes are checked at run time.
 - That `apply_corners` reverses triangles as the shuffle does, and what `sources()` and `sign_mask()` return.
 - That rotations in floats agree to within rounding.
 - A search's comparison of an example with a shuffle.
