@@ -50,3 +50,13 @@ proof fn chained_matrix_picks(
     )
   }
 }
+
+internal proof fn staying_moves_nothing(convention: Convention, kind: Kind, lane: Lane) {
+  require lane < kind.width
+
+  spec conversion = Conversion { from: convention, to: convention }
+
+  claim conversion.pick(kind, lane) == Pick { source: lane } by { cases kind }
+
+  prove every axis in 0..3 { conversion.position_pick(axis) == Pick { source: axis } }
+}

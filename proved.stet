@@ -4,7 +4,7 @@
 part geometry_lemmas, proved_geometry
 
 import ./conventions { Convention, MatrixLayout }
-import ./conversions { Conversion, chained_picks }
+import ./conversions { Conversion, chained_picks, staying_moves_nothing }
 import ./frames { Direction, Frame }
 import ./shuffles { Kind, Lane, Pick }
 
@@ -17,6 +17,9 @@ pub proof fn there_and_back_restores_each_lane(conversion: Conversion, kind: Kin
 
   claim back.source < kind.width
   claim there.source == lane and there.is_negated == back.is_negated
+
+  chained_picks(conversion, conversion.inverse(), kind, lane)
+  staying_moves_nothing(conversion.from, kind, lane)
 }
 
 pub proof fn a_chain_equals_its_steps(

@@ -37,6 +37,20 @@ internal fn Pick.negated_if(self, condition: Bool) -> Pick {
 // Converts a vector of 16 numbers: output lane i is picks[i]. The vector holds as many whole items
 // as fit, and any lanes after those are kept as they are.
 pub type Shuffle { pub readonly kind: Kind, pub readonly picks: [Pick; lane_count] }
+  claim is_repeating(@kind, @picks)
+
+// Each whole item in the vector is converted as the first is, from its own numbers.
+spec fn is_repeating(kind: Kind, picks: [Pick; lane_count]) -> Bool {
+  (every lane in 0..kind.width { picks[lane].source < kind.width })
+    and (every lane in 0..stride(kind) { repeats_first(kind.width, picks, lane) })
+    and every lane in stride(kind)..lane_count { picks[lane] == Pick { source: lane } }
+}
+
+spec fn repeats_first(width: Width, picks: [Pick; lane_count], lane: Lane) -> Bool {
+  first = picks[lane % width]
+  picks[lane].source == lane - lane % width + first.source
+    and picks[lane].is_negated == first.is_negated
+}
 
 pub Shuffle is Equal
 
@@ -51,6 +65,11 @@ Shuffle is Shown {
 
 // Repeats the picks for one item across a vector.
 internal fn Shuffle.repeating(kind: Kind, pick_for: fn(Lane) -> Pick) -> Shuffle {
+  proved require every lane in 0..kind.width { pick_for(lane).source < kind.width }
+
+  claim result.kind == kind
+  claim every lane in 0..kind.width { result.picks[lane] == pick_for(lane) }
+
   var picks = [Pick { source: 0 }; lane_count]
   for lane in 0..kind.width { picks[lane] = pick_for(lane) }
   stride = stride(kind)
@@ -60,6 +79,7 @@ internal fn Shuffle.repeating(kind: Kind, pick_for: fn(Lane) -> Pick) -> Shuffle
   }
 
   for lane in stride..lane_count { picks[lane] = Pick { source: lane } }
+  prove is_repeating(kind, picks) by { cases kind }
   Shuffle { kind, picks }
 }
 
@@ -109,10 +129,16 @@ table stride(kind: Kind) -> Width {
 }
 
 // Returns how far to advance after each vector of 16 numbers.
-pub fn Shuffle.stride(self) -> Size { stride(@kind) }
+pub fn Shuffle.stride(self) -> Size {
+  claim result % @kind.width == 0 and result <= lane_count < result + @kind.width
+
+  stride(@kind)
+}
 
 // Returns the control vector for a permute instruction.
 pub fn Shuffle.sources(self) -> [u8; lane_count] {
+  claim every lane in 0..lane_count { result[lane] == @picks[lane].source }
+
   var sources = [u8(0); lane_count]
   for lane, pick in @picks { sources[lane] = u8(pick.source) }
   sources
@@ -120,6 +146,8 @@ pub fn Shuffle.sources(self) -> [u8; lane_count] {
 
 // Returns a mask whose bit i is set if output lane i is negated.
 pub fn Shuffle.sign_mask(self) -> u16 {
+  claim every lane in 0..lane_count { ((result >> lane) & 1 == 1) == @picks[lane].is_negated }
+
   var mask: u16 = 0
   for lane, pick in @picks { mask |= u16(pick.is_negated) << lane }
   mask

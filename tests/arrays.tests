@@ -38,6 +38,31 @@ test "floats match the plain loop at every size around a vector's edge" (convers
   }
 }
 
+// What a user's own SIMD code does: load 16 numbers, permute them, flip signs, store and advance.
+fn apply_own_vectors(shuffle: Shuffle, edit numbers: [F32]) {
+  (sources, mask) = (shuffle.sources(), shuffle.sign_mask())
+  var at = 0
+  while at + 16 <= numbers.size {
+    row = copy numbers[at..at + 16]
+    for lane, source in sources {
+      numbers[at + lane] = if (mask >> lane) & 1 == 1 { -row[source] } else { row[source] }
+    }
+
+    at += shuffle.stride()
+  }
+}
+
+test "a user's own vector loop converts whole items, and keeps the rest" (conversion: Conversion) {
+  for kind in Kind.all {
+    shuffle = conversion.shuffle(kind)
+    var own = List.filled_by(2 * shuffle.stride() + 16, i => F32(i + 1))
+    var expected = copy own
+    apply_own_vectors(shuffle, edit own)
+    conversion.apply_f32(kind, edit expected[..3 * shuffle.stride()])
+    expect own == expected
+  }
+}
+
 test "there and back restores every bit of any float" (
   there: Conversion,
   kind: Kind,
