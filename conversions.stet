@@ -6,7 +6,7 @@ import ./conventions { Convention, QuaternionOrder }
 import ./frames { Axis, Direction, Frame }
 import ./shuffles {
   IncompleteItem, Kind, Lane, NeedsFloats, NumberType, PackedPicks, Pick, Shuffle,
-  check_whole_items,
+  check_whole_items, first_item_decides, unpacked,
 }
 
 pub data Conversion { from: Convention, to: Convention }

@@ -15,12 +15,22 @@ internal type Variant = Int where 0 <= it < variant_count
 
 // Returns what `shuffle` would, without deriving it.
 internal inline fn Conversion.packed(self, kind: Kind) -> read PackedPicks {
+  claim unpacked(result) == @shuffle(kind).picks
+
+  spec sample = samples.by_slot[@slot(kind)]
+  proof same_slot(self, kind, sample.1, sample.0)
   packed_shuffle(@motion(), @variant(kind))
 }
 
 internal inline fn packed_shuffle(motion: Motion, variant: Variant) -> read PackedPicks {
-  packed_shuffles[motion_count * variant + motion]
+  shuffle_table.slots[slot(motion, variant)]
 }
+
+const slot_count = motion_count * variant_count
+
+inline fn slot(motion: Motion, variant: Variant) -> Int { motion_count * variant + motion }
+
+fn Conversion.slot(self, kind: Kind) -> Int { slot(@motion(), @variant(kind)) }
 
 // Returns a kind's first variant, and how many it has.
 internal table variants(kind: Kind) -> (Variant, Int) {
@@ -50,31 +60,48 @@ inline fn Conversion.variant(self, kind: Kind) -> Variant {
 
 // Some of these numbers belong to no frame, which keeps them quick to work out.
 const frame_numbers = 72
+const pair_count = frame_numbers * frame_numbers
 
 inline fn frame_number(frame: Frame) -> Int {
   12 * Int(frame.right) + 2 * Int(frame.up) + Int(frame.forward) % 2
 }
 
+inline fn pair_number(from: Frame, to: Frame) -> Int {
+  frame_numbers * frame_number(from) + frame_number(to)
+}
+
 internal inline fn Conversion.motion(self) -> Motion {
-  Int(motions[frame_numbers * frame_number(@from.frame) + frame_number(@to.frame)])
+  claim result == derive_motion(@from.frame, @to.frame)
+
+  Int(motion_table.motions[pair_number(@from.frame, @to.frame)])
+}
+
+fn derive_motion(from: Frame, to: Frame) -> Motion {
+  conversion = Conversion(plain_convention(from), plain_convention(to))
+  (x, y, z) =
+    (conversion.position_pick(0), conversion.position_pick(1), conversion.position_pick(2))
+  order = 2 * x.source + Int(y.source > z.source)
+  signs = 4 * Int(x.is_negated) + 2 * Int(y.is_negated) + Int(z.is_negated)
+  8 * order + signs
 }
 
 type StoredMotion = u8 where it < motion_count
 
-const motions: [StoredMotion; frame_numbers * frame_numbers] = all_motions()
+// The build checks each table against its type's `where`, which is all that proofs know about it.
+type MotionTable { motions: [StoredMotion; pair_count] } where holds_every_motion(motions)
 
-fn all_motions() -> [StoredMotion; frame_numbers * frame_numbers] {
-  var all: [StoredMotion; frame_numbers * frame_numbers] = [0; frame_numbers * frame_numbers]
+fn holds_every_motion(motions: [StoredMotion; pair_count]) -> Bool {
+  frames = Frame.all()
+  frames.all(from => frames.all(to => motions[pair_number(from, to)] == derive_motion(from, to)))
+}
+
+const motion_table: MotionTable = MotionTable { motions: all_motions() }
+
+fn all_motions() -> [StoredMotion; pair_count] {
+  var all: [StoredMotion; pair_count] = [0; pair_count]
   frames = Frame.all()
   for from in frames {
-    for to in frames {
-      conversion = Conversion(plain_convention(from), plain_convention(to))
-      (x, y, z) =
-        (conversion.position_pick(0), conversion.position_pick(1), conversion.position_pick(2))
-      order = 2 * x.source + Int(y.source > z.source)
-      signs = 4 * Int(x.is_negated) + 2 * Int(y.is_negated) + Int(z.is_negated)
-      all[frame_numbers * frame_number(from) + frame_number(to)] = u8(8 * order + signs)
-    }
+    for to in frames { all[pair_number(from, to)] = u8(derive_motion(from, to)) }
   }
 
   all
@@ -89,17 +116,37 @@ fn plain_convention(frame: Frame) -> Convention {
   }
 }
 
-const packed_shuffles: [PackedPicks; motion_count * variant_count] = all_shuffles()
+// One conversion stands for all those that share its slot, since they're proved to have its
+// shuffle.
+type Samples { by_slot: [(Kind, Conversion); slot_count] }
+  where every at in 0..slot_count { by_slot[at].1.slot(by_slot[at].0) == at }
 
-fn all_shuffles() -> [PackedPicks; motion_count * variant_count] {
+const samples: Samples = Samples { by_slot: one_for_each_slot() }
+
+type ShuffleTable { slots: [PackedPicks; slot_count] }
+  where every at in 0..slot_count { slots[at] == sample_shuffle(at).packed() }
+
+const shuffle_table: ShuffleTable = ShuffleTable { slots: all_shuffles() }
+
+fn sample_shuffle(at: Int) -> Shuffle {
+  (kind, conversion) = samples.by_slot[at]
+  conversion.shuffle(kind)
+}
+
+fn all_shuffles() -> [PackedPicks; slot_count] {
+  var all = [sample_shuffle(0).packed(); slot_count]
+  for at, edit picks in all { picks = sample_shuffle(at).packed() }
+  all
+}
+
+fn one_for_each_slot() -> [(Kind, Conversion); slot_count] {
   frames = Frame.all()
   start = plain_convention(frames[0])
-  var all = [Conversion(start, start).shuffle(:positions).packed(); motion_count * variant_count]
+  var all = [(Kind.positions, Conversion(start, start)); slot_count]
   for (kind, example) in one_of_each_variant(start) {
     for frame in frames {
       conversion = Conversion(example.from, Convention { ..example.to, frame })
-      all[motion_count * conversion.variant(kind) + conversion.motion()] =
-        conversion.shuffle(kind).packed()
+      all[conversion.slot(kind)] = (kind, conversion)
     }
   }
 

@@ -88,6 +88,8 @@ internal fn Shuffle.repeating(kind: Kind, pick_for: fn(Lane) -> Pick) -> Shuffle
 internal type PackedPicks { lanes: [i8; lane_count] }
 
 internal fn Shuffle.packed(self) -> PackedPicks {
+  claim unpacked(result) == @picks
+
   var lanes = [i8(0); lane_count]
   for lane, pick in @picks { lanes[lane] = pack(pick) }
   PackedPicks { lanes }
@@ -104,6 +106,12 @@ internal trait Picks {
   packed_lane(self, lane: Lane) -> i8 uses nothing
 }
 
+// The picks that the kernels find in either form.
+internal spec fn unpacked<P: Picks>(picks: P) -> [Pick] {
+  range_list(0, lane_count)
+    .map(lane => Pick { source: picks.source(lane), is_negated: picks.is_negated(lane) })
+}
+
 pub Shuffle is Picks {
   is_packed = false
 
@@ -118,6 +126,12 @@ pub PackedPicks is Picks {
   inline fn source(self, lane: Lane) -> Lane { Int(@lanes[lane]) & (lane_count - 1) }
   inline fn is_negated(self, lane: Lane) -> Bool { @lanes[lane] < 0 }
   inline fn packed_lane(self, lane: Lane) -> i8 { @lanes[lane] }
+}
+
+internal proof fn first_item_decides(a: Shuffle, b: Shuffle) {
+  require a.kind == b.kind, every lane in 0..a.kind.width { a.picks[lane] == b.picks[lane] }
+
+  claim a.picks == b.picks by { cases a.kind }
 }
 
 // Returns how many lanes of a vector hold whole items.
