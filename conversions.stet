@@ -6,7 +6,7 @@ import ./conventions { Convention, QuaternionOrder }
 import ./frames { Axis, Direction, Frame }
 import ./shuffles {
   IncompleteItem, Kind, Lane, NeedsFloats, NumberType, PackedPicks, Pick, Shuffle,
-  check_whole_items, first_item_decides, unpacked,
+  check_whole_items, first_item_decides, is_shuffled, unpacked,
 }
 
 pub data Conversion { from: Convention, to: Convention }
@@ -45,6 +45,9 @@ pub inline fn Conversion.apply_f32(self, kind: Kind, edit numbers: [F32]) fails 
   claim never allocates
   claim fails == (numbers.size % kind.width != 0)
   claim if fails { identical(numbers, old numbers) }
+  claim if succeeds {
+    is_shuffled(kind, @shuffle(kind).picks, old numbers, numbers)
+  }
 
   shuffles.convert_f32(kind, @packed(kind), edit numbers)
 }
@@ -53,6 +56,9 @@ pub inline fn Conversion.apply_f64(self, kind: Kind, edit numbers: [F64]) fails 
   claim never allocates
   claim fails == (numbers.size % kind.width != 0)
   claim if fails { identical(numbers, old numbers) }
+  claim if succeeds {
+    is_shuffled(kind, @shuffle(kind).picks, old numbers, numbers)
+  }
 
   shuffles.convert_f64(kind, @packed(kind), edit numbers)
 }

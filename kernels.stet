@@ -17,9 +17,20 @@ internal fn check_whole_items(size: Size, item_size: Size) fails IncompleteItem 
   if size % item_size != 0 { fail IncompleteItem { size, item_size } }
 }
 
+// What converting floats means: each number is the one that its pick names in the same item, bit
+// for bit, and is negated if the pick says so.
+internal spec fn is_shuffled<T: Float>(kind: Kind, picks: [Pick], before: [T], after: [T]) -> Bool {
+  picks.size == lane_count and after.size == before.size and every at in 0..before.size {
+    lane = at % kind.width
+    before.get(at - lane + picks[lane].source) is some(number)
+      and identical(after[at], if picks[lane].is_negated { -number } else { number })
+  }
+}
+
 pub inline fn Shuffle.apply_f32(self, edit numbers: [F32]) fails IncompleteItem {
   claim fails == (numbers.size % @kind.width != 0)
   claim if fails { identical(numbers, old numbers) }
+  claim if succeeds { is_shuffled(@kind, @picks, old numbers, numbers) }
 
   convert_f32(@kind, self, edit numbers)
 }
@@ -27,6 +38,7 @@ pub inline fn Shuffle.apply_f32(self, edit numbers: [F32]) fails IncompleteItem 
 pub inline fn Shuffle.apply_f64(self, edit numbers: [F64]) fails IncompleteItem {
   claim fails == (numbers.size % @kind.width != 0)
   claim if fails { identical(numbers, old numbers) }
+  claim if succeeds { is_shuffled(@kind, @picks, old numbers, numbers) }
 
   convert_f64(@kind, self, edit numbers)
 }
@@ -61,12 +73,24 @@ pub inline fn Shuffle.apply_bytes(self, number_type: NumberType, edit bytes: [u8
 
 internal inline fn convert_f32<P: Picks>(kind: Kind, picks: P, edit numbers: [F32])
     fails IncompleteItem {
+  proved require is_repeating(kind, unpacked(picks))
+
+  claim fails == (numbers.size % kind.width != 0)
+  claim if fails { identical(numbers, old numbers) }
+  claim if succeeds { is_shuffled(kind, unpacked(picks), old numbers, numbers) }
+
   check_whole_items(numbers.size, kind.width)
   convert<Floats<F32, 4>, P>(kind, picks, edit numbers)
 }
 
 internal inline fn convert_f64<P: Picks>(kind: Kind, picks: P, edit numbers: [F64])
     fails IncompleteItem {
+  proved require is_repeating(kind, unpacked(picks))
+
+  claim fails == (numbers.size % kind.width != 0)
+  claim if fails { identical(numbers, old numbers) }
+  claim if succeeds { is_shuffled(kind, unpacked(picks), old numbers, numbers) }
+
   check_whole_items(numbers.size, kind.width)
   convert<Floats<F64, 8>, P>(kind, picks, edit numbers)
 }
@@ -77,6 +101,8 @@ internal inline fn convert_bytes<P: Picks>(
   number_type: NumberType,
   edit bytes: [u8],
 ) fails IncompleteItem | NeedsFloats {
+  proved require is_repeating(kind, unpacked(picks))
+
   if not number_type.is_float and kind != :triangle_corners { fail NeedsFloats { kind } }
   check_whole_items(bytes.size, kind.width * number_type.size)
   match number_type {
@@ -89,7 +115,13 @@ internal inline fn convert_bytes<P: Picks>(
 // A scene's nodes are converted an item at a time. Their sizes are usually known where this is
 // inlined, so only one branch is built, and a position or a quaternion takes no call.
 inline fn convert<S: Storage, P: Picks>(kind: Kind, picks: P, edit buffer: [S.Element]) {
+  proved require is_repeating(kind, unpacked(picks)), S.numbers(buffer).size % kind.width == 0
+
+  claim buffer.size == (old buffer).size
+  claim is_all_done<S>(kind, unpacked(picks), S.numbers(old buffer), S.numbers(buffer))
+
   count = S.count(buffer)
+  proof if count <= lane_count { first_window(kind, unpacked(picks), count) }
   if count == 3 {
     convert_item<S, P, 3>(picks, edit buffer)
   } else if count == 4 {
@@ -103,21 +135,42 @@ inline fn convert<S: Storage, P: Picks>(kind: Kind, picks: P, edit buffer: [S.El
   } else {
     convert_array<S, P>(kind, picks, edit buffer)
   }
+
+  proof if count is 3 | 4 | 16 {
+    window_is_all<S>(kind, unpacked(picks), S.numbers(old buffer), S.numbers(buffer))
+  }
 }
 
 inline fn convert_item<S: Storage, P: Picks, n>(picks: P, edit buffer: [S.Element]) {
+  proved require S.numbers(buffer).size == n, every lane in 0..n { picks.source(lane) < n }
+
+  claim buffer.size == (old buffer).size
+  claim is_window_done<S>(unpacked(picks), S.numbers(old buffer), S.numbers(buffer), 0, n)
+
   var out = [S.load(buffer, 0); n]
   for k in 0..n {
+    invariant every lane in 0..k {
+      is_picked<S>(unpacked(picks)[lane], S.numbers(buffer), 0, out[lane])
+    }
+
     number = S.load(buffer, picks.source(k))
     out[k] = if picks.is_negated(k) { S.negate(number) } else { number }
   }
 
-  for k in 0..n { S.store(edit buffer, k, out[k]) }
+  for k in 0..n {
+    invariant buffer.size == (old buffer).size
+    invariant is_window_done<S>(unpacked(picks), S.numbers(old buffer), S.numbers(buffer), 0, k)
+
+    S.store(edit buffer, k, out[k])
+  }
 }
 
 // It's quicker to move 16 numbers singly than to pack their picks first, or to permute 64-bit ones.
 fn convert_singly<S: Storage, P: Picks>(picks: P, edit buffer: [S.Element]) {
   require S.count(buffer) == lane_count
+
+  claim buffer.size == (old buffer).size
+  claim is_window_done<S>(unpacked(picks), S.numbers(old buffer), S.numbers(buffer), 0, lane_count)
 
   convert_item<S, P, lane_count>(picks, edit buffer)
 }
@@ -125,13 +178,23 @@ fn convert_singly<S: Storage, P: Picks>(picks: P, edit buffer: [S.Element]) {
 simd fn convert_vector<S: Storage, P: Picks>(picks: P, edit buffer: [S.Element]) {
   require S.count(buffer) == lane_count
 
+  claim buffer.size == (old buffer).size
+  claim is_window_done<S>(unpacked(picks), S.numbers(old buffer), S.numbers(buffer), 0, lane_count)
+
   store_row<S>(edit buffer, 0, Control.of(picks).permute<S>(load_row<S>(buffer, 0)))
 }
 
 fn convert_array<S: Storage, P: Picks>(kind: Kind, picks: P, edit buffer: [S.Element]) {
+  proved require is_repeating(kind, unpacked(picks)), S.numbers(buffer).size % kind.width == 0
+
+  claim buffer.size == (old buffer).size
+  claim is_all_done<S>(kind, unpacked(picks), S.numbers(old buffer), S.numbers(buffer))
+
   if not changes_anything(picks) { return }
   if S.count(buffer) < lane_count {
+    proof first_window(kind, unpacked(picks), S.count(buffer))
     finish<S, P>(picks, edit buffer, 0)
+    proof window_is_all<S>(kind, unpacked(picks), S.numbers(old buffer), S.numbers(buffer))
   } else if S.size == 8 {
     gather_by_kind<S, P>(kind, picks, edit buffer)
   } else {
@@ -140,6 +203,10 @@ fn convert_array<S: Storage, P: Picks>(kind: Kind, picks: P, edit buffer: [S.Ele
 }
 
 fn changes_anything<P: Picks>(picks: P) -> Bool {
+  claim if not result {
+    every lane in 0..lane_count { unpacked(picks)[lane] == Pick { source: lane } }
+  }
+
   for lane in 0..lane_count {
     if picks.source(lane) != lane or picks.is_negated(lane) { return true }
   }
@@ -155,6 +222,8 @@ trait Storage {
   // How many bytes a number has.
   const size: Int
 
+  spec numbers(buffer: [Self.Element]) -> [Self.Number]
+
   count(buffer: [Self.Element]) -> Size uses nothing
   load(buffer: [Self.Element], at: Int) -> Self.Number uses nothing
   store(edit buffer: [Self.Element], at: Int, number: Self.Number) uses nothing
@@ -168,6 +237,8 @@ Floats<T: Float, bytes> is Storage {
   Element = T
   Number = T
   size = bytes
+
+  spec fn numbers(buffer: [T]) -> [T] { buffer }
 
   inline fn count(buffer: [T]) -> Size { buffer.size }
   inline fn load(buffer: [T], at: Int) -> T { buffer[at] }
@@ -183,6 +254,10 @@ Bits16 is Storage {
   Number = u16
   size = 2
 
+  spec fn numbers(buffer: [u8]) -> [u16] {
+    range_list(0, buffer.size / 2).map(at => buffer.load_le16(2 * at))
+  }
+
   inline fn count(buffer: [u8]) -> Size { buffer.size / 2 }
   inline fn load(buffer: [u8], at: Int) -> u16 { buffer.load_le16(2 * at) }
   inline fn store(edit buffer: [u8], at: Int, number: u16) { buffer.store_le16(2 * at, number) }
@@ -196,6 +271,10 @@ Bits32 is Storage {
   Element = u8
   Number = u32
   size = 4
+
+  spec fn numbers(buffer: [u8]) -> [u32] {
+    range_list(0, buffer.size / 4).map(at => buffer.load_le32(4 * at))
+  }
 
   inline fn count(buffer: [u8]) -> Size { buffer.size / 4 }
   inline fn load(buffer: [u8], at: Int) -> u32 { buffer.load_le32(4 * at) }
@@ -211,6 +290,10 @@ Bits64 is Storage {
   Number = u64
   size = 8
 
+  spec fn numbers(buffer: [u8]) -> [u64] {
+    range_list(0, buffer.size / 8).map(at => buffer.load_le64(8 * at))
+  }
+
   inline fn count(buffer: [u8]) -> Size { buffer.size / 8 }
   inline fn load(buffer: [u8], at: Int) -> u64 { buffer.load_le64(8 * at) }
   inline fn store(edit buffer: [u8], at: Int, number: u64) { buffer.store_le64(8 * at, number) }
@@ -225,35 +308,70 @@ const prefetch_bytes = 4096
 // Slides a vector along the buffer, and permutes its lanes.
 simd fn slide<S: Storage, P: Picks>(kind: Kind, picks: P, edit buffer: [S.Element]) {
   require S.count(buffer) >= lane_count
+  proved require is_repeating(kind, unpacked(picks)), S.numbers(buffer).size % kind.width == 0
 
+  claim buffer.size == (old buffer).size
+  claim is_all_done<S>(kind, unpacked(picks), S.numbers(old buffer), S.numbers(buffer))
+
+  spec before = S.numbers(buffer)
   count = S.count(buffer)
   step = stride(kind)
   control = Control.of(picks)
   var at: Size = 0, row = load_row<S>(buffer, 0)
+  proof whole_items(kind, 0, count)
   while at + step + lane_count <= count {
+    invariant buffer.size == (old buffer).size
+      and at + lane_count <= count
+      and lane_of(kind, at) == 0
+    invariant is_done<S>(kind, unpacked(picks), before, S.numbers(buffer), at)
+    invariant every k in 0..lane_count { identical(row[k], before[at + k]) }
+
+    spec earlier = S.numbers(buffer)
     S.prefetch(buffer, at + prefetch_bytes / S.size)
     out = control.permute<S>(row)
 
     // The next vector can overlap this one. Loading it after the store would stall the processor.
     row = load_row<S>(buffer, at + step)
     store_row<S>(edit buffer, at, out)
+    proof window_is_next<S>(kind, unpacked(picks), before, earlier, S.numbers(buffer), at, step)
+    proof whole_items(kind, at, step)
     at += step
   }
 
+  spec after_loop = S.numbers(buffer)
   store_row<S>(edit buffer, at, control.permute<S>(row))
+  proof window_is_next<S>(kind, unpacked(picks), before, after_loop, S.numbers(buffer), at, step)
+  proof whole_items(kind, at, step)
 
   // The last vector ends with the buffer, and keeps the lanes that are already done.
   last = count - lane_count
   done = at + step - last
   if done < lane_count {
+    spec before_last = S.numbers(buffer)
+    proof tail_is_whole(kind, unpacked(picks), at + step, count)
     store_row<S>(edit buffer, last, control.after(done).permute<S>(load_row<S>(buffer, last)))
+    proof window_is_next<S>(
+      kind,
+      unpacked(picks),
+      before,
+      before_last,
+      S.numbers(buffer),
+      at + step,
+      lane_count - done,
+    )
   }
 }
 
 // Packed picks, widened to a vector register.
 type Control { lanes: [i32; lane_count] }
 
+spec fn Control.pick(self, lane: Lane) -> Pick {
+  Pick { source: Int(@lanes[lane] & (lane_count - 1)), is_negated: @lanes[lane] < 0 }
+}
+
 inline fn Control.of<P: Picks>(picks: P) -> Control {
+  claim every k in 0..lane_count { result.pick(k) == unpacked(picks)[k] }
+
   var lanes = [i32(0); lane_count]
   for k in 0..lane_count { lanes[k] = picks.packed_lane(k) }
   Control { lanes }
@@ -261,6 +379,14 @@ inline fn Control.of<P: Picks>(picks: P) -> Control {
 
 // Returns the shuffle for a vector whose first item comes after some lanes that are kept.
 inline fn Control.after(self, kept: Lane) -> Control {
+  proved require every k in 0..lane_count - kept { @pick(k).source < lane_count - kept }
+
+  claim every k in 0..kept { result.pick(k) == Pick { source: k } }
+  claim every k in kept..lane_count {
+    result.pick(k).source == kept + @pick(k - kept).source
+      and result.pick(k).is_negated == @pick(k - kept).is_negated
+  }
+
   var lanes = [i32(0); lane_count]
   for k in 0..lane_count { lanes[k] = i32(k) - i32(kept) }
   for k in 0..lane_count { lanes[k] = @lanes[Int(lanes[k] & (lane_count - 1))] }
@@ -272,6 +398,10 @@ inline fn Control.after(self, kept: Lane) -> Control {
 }
 
 inline fn Control.permute<S: Storage>(self, row: [S.Number; lane_count]) -> [S.Number; lane_count] {
+  claim every k in 0..lane_count {
+    identical(result[k], signed<S>(@pick(k), row[@pick(k).source]))
+  }
+
   var out = copy row
   for k in 0..lane_count { out[k] = row[Int(@lanes[k] & (lane_count - 1))] }
   for k in 0..lane_count {
@@ -282,30 +412,59 @@ inline fn Control.permute<S: Storage>(self, row: [S.Number; lane_count]) -> [S.N
 }
 
 inline fn load_row<S: Storage>(buffer: [S.Element], at: Size) -> [S.Number; lane_count] {
+  proved require at + lane_count <= S.numbers(buffer).size
+
+  claim every k in 0..lane_count { identical(result[k], S.numbers(buffer)[at + k]) }
+
   var row = [S.load(buffer, at); lane_count]
   for k in 0..lane_count { row[k] = S.load(buffer, at + k) }
   row
 }
 
 inline fn store_row<S: Storage>(edit buffer: [S.Element], at: Size, row: [S.Number; lane_count]) {
+  proved require at + lane_count <= S.numbers(buffer).size
+
+  claim buffer.size == (old buffer).size
+  claim every i in 0..S.numbers(buffer).size {
+    identical(
+      S.numbers(buffer)[i],
+      if at <= i < at + lane_count { row[i - at] } else { S.numbers(old buffer)[i] },
+    )
+  }
+
   for k in 0..lane_count { S.store(edit buffer, at + k, row[k]) }
 }
 
 // AVX2 takes many instructions to permute sixteen 64-bit numbers, so it's three times as fast to
 // load each one from its place.
 fn gather_by_kind<S: Storage, P: Picks>(kind: Kind, picks: P, edit buffer: [S.Element]) {
+  proved require is_repeating(kind, unpacked(picks)), S.numbers(buffer).size % kind.width == 0
+
+  claim buffer.size == (old buffer).size
+  claim is_all_done<S>(kind, unpacked(picks), S.numbers(old buffer), S.numbers(buffer))
+
   match kind {
-    :matrices_3x3 | :triangle_positions => gather<S, P, 9>(picks, edit buffer)
+    :matrices_3x3 | :triangle_positions => gather<S, P, 9>(proof_only(kind), picks, edit buffer)
     :positions | :spins | :scales | :matrices_3x4 | :triangle_corners =>
-      gather<S, P, 12>(picks, edit buffer)
-    :quaternions | :matrices_4x4 => gather<S, P, 16>(picks, edit buffer)
+      gather<S, P, 12>(proof_only(kind), picks, edit buffer)
+    :quaternions | :matrices_4x4 => gather<S, P, 16>(proof_only(kind), picks, edit buffer)
   }
 }
 
 // Converts n numbers at a time, which have to be whole items.
-simd fn gather<S: Storage, P: Picks, n>(picks: P, edit buffer: [S.Element]) {
+simd fn gather<S: Storage, P: Picks, n>(kind: ProofOnly<Kind>, picks: P, edit buffer: [S.Element]) {
+  proved require is_repeating(kind, unpacked(picks)), S.numbers(buffer).size % kind.width == 0
+  proved require n % kind.width == 0
+
+  claim buffer.size == (old buffer).size
+  claim is_all_done<S>(kind, unpacked(picks), S.numbers(old buffer), S.numbers(buffer))
+
+  spec before = S.numbers(buffer)
   count = S.count(buffer)
   var at: Size = 0
+  proof whole_items(kind, 0, count)
+  proof whole_items(kind, 0, n)
+  proof tail_is_whole(kind, unpacked(picks), 0, n)
   if count >= lane_count {
     // These are padded to whole vectors of four lanes.
     var sources: [Lane; (n + 3) / 4 * 4] = [0; (n + 3) / 4 * 4]
@@ -316,6 +475,11 @@ simd fn gather<S: Storage, P: Picks, n>(picks: P, edit buffer: [S.Element]) {
     }
 
     while at + lane_count <= count {
+      invariant buffer.size == (old buffer).size and at <= count and lane_of(kind, at) == 0
+      invariant is_done<S>(kind, unpacked(picks), before, S.numbers(buffer), at)
+
+      spec earlier = S.numbers(buffer)
+
       // A pass covers two lines of the cache.
       S.prefetch(buffer, at + prefetch_bytes / S.size)
       S.prefetch(buffer, at + (prefetch_bytes + 64) / S.size)
@@ -324,26 +488,68 @@ simd fn gather<S: Storage, P: Picks, n>(picks: P, edit buffer: [S.Element]) {
         out[k] = if flips[k] != 0 { S.negate(out[k]) } else { out[k] }
       }
 
-      for k in 0..n { S.store(edit buffer, at + k, out[k]) }
+      prove every k in 0..n { is_picked<S>(unpacked(picks)[k], earlier, at, out[k]) }
+      for k in 0..n {
+        invariant buffer.size == (old buffer).size
+        invariant is_window_done<S>(unpacked(picks), earlier, S.numbers(buffer), at, k)
+
+        S.store(edit buffer, at + k, out[k])
+      }
+
+      proof window_is_next<S>(kind, unpacked(picks), before, earlier, S.numbers(buffer), at, n)
+      proof whole_items(kind, at, n)
       at += n
     }
   }
 
+  spec after_loop = S.numbers(buffer)
+  proof tail_is_whole(kind, unpacked(picks), at, count)
   finish<S, P>(picks, edit buffer, at)
+  proof window_is_next<S>(
+    kind,
+    unpacked(picks),
+    before,
+    after_loop,
+    S.numbers(buffer),
+    at,
+    count - at,
+  )
 }
 
 // Converts the numbers from `start` on, which are fewer than a vector holds.
 fn finish<S: Storage, P: Picks>(picks: P, edit buffer: [S.Element], start: Size) {
+  spec size = S.numbers(old buffer).size
+
+  proved require start <= size < start + lane_count
+  proved require every lane in 0..size - start { picks.source(lane) < size - start }
+
+  claim buffer.size == (old buffer).size
+  claim is_window_done<S>(
+    unpacked(picks),
+    S.numbers(old buffer),
+    S.numbers(buffer),
+    start,
+    size - start,
+  )
+
   left = S.count(buffer) - start
   if left == 0 { return }
   var out = [S.load(buffer, start); lane_count]
   for k in 0..lane_count {
+    invariant k <= left
+    invariant every lane in 0..k {
+      is_picked<S>(unpacked(picks)[lane], S.numbers(buffer), start, out[lane])
+    }
+
     if k == left { break }
     number = S.load(buffer, start + picks.source(k))
     out[k] = if picks.is_negated(k) { S.negate(number) } else { number }
   }
 
   for k in 0..lane_count {
+    invariant k <= left and buffer.size == (old buffer).size
+    invariant is_window_done<S>(unpacked(picks), S.numbers(old buffer), S.numbers(buffer), start, k)
+
     if k == left { break }
     S.store(edit buffer, start + k, out[k])
   }

@@ -1,6 +1,6 @@
 // The kinds of array, and the shuffle and sign mask that convert one.
 
-part kernels
+part kernel_lemmas, kernels
 
 // Every kind of item fits in this many numbers.
 internal const lane_count = 16
@@ -40,13 +40,16 @@ pub type Shuffle { pub readonly kind: Kind, pub readonly picks: [Pick; lane_coun
   claim is_repeating(@kind, @picks)
 
 // Each whole item in the vector is converted as the first is, from its own numbers.
-spec fn is_repeating(kind: Kind, picks: [Pick; lane_count]) -> Bool {
-  (every lane in 0..kind.width { picks[lane].source < kind.width })
+spec fn is_repeating(kind: Kind, picks: [Pick]) -> Bool {
+  picks.size == lane_count
+    and (every lane in 0..kind.width { picks[lane].source < kind.width })
     and (every lane in 0..stride(kind) { repeats_first(kind.width, picks, lane) })
     and every lane in stride(kind)..lane_count { picks[lane] == Pick { source: lane } }
 }
 
-spec fn repeats_first(width: Width, picks: [Pick; lane_count], lane: Lane) -> Bool {
+spec fn repeats_first(width: Width, picks: [Pick], lane: Lane) -> Bool {
+  require picks.size == lane_count
+
   first = picks[lane % width]
   picks[lane].source == lane - lane % width + first.source
     and picks[lane].is_negated == first.is_negated
@@ -108,6 +111,11 @@ internal trait Picks {
 
 // The picks that the kernels find in either form.
 internal spec fn unpacked<P: Picks>(picks: P) -> [Pick] {
+  claim result.size == lane_count
+  claim every lane in 0..lane_count {
+    result[lane] == Pick { source: picks.source(lane), is_negated: picks.is_negated(lane) }
+  }
+
   range_list(0, lane_count)
     .map(lane => Pick { source: picks.source(lane), is_negated: picks.is_negated(lane) })
 }

@@ -1,0 +1,150 @@
+// What the loops in kernels.stet have done so far, and steps toward their claims.
+
+part of shuffles
+
+spec fn signed<S: Storage>(pick: Pick, number: S.Number) -> S.Number {
+  if pick.is_negated { S.negate(number) } else { number }
+}
+
+// Whether `number` is what a pick makes of the item or vector that begins at `start`.
+spec fn is_picked<S: Storage>(
+  pick: Pick,
+  before: [S.Number],
+  start: Int,
+  number: S.Number,
+) -> Bool {
+  0 <= start + pick.source < before.size
+    and identical(number, signed<S>(pick, before[start + pick.source]))
+}
+
+// The numbers before `end` are converted, and the rest are as they were.
+spec fn is_done<S: Storage>(
+  kind: Kind,
+  picks: [Pick],
+  before: [S.Number],
+  now: [S.Number],
+  end: Int,
+) -> Bool {
+  picks.size == lane_count and now.size == before.size and every at in 0..before.size {
+    if at < end {
+      is_picked<S>(picks[lane_of(kind, at)], before, at - lane_of(kind, at), now[at])
+    } else {
+      identical(now[at], before[at])
+    }
+  }
+}
+
+spec fn lane_of(kind: Kind, at: Int) -> Int {
+  opaque
+
+  require at >= 0
+  claim 0 <= result < kind.width
+
+  at % kind.width
+}
+
+// The first `size` picks have converted the numbers from `start` on, and the rest are as they were.
+spec fn is_window_done<S: Storage>(
+  picks: [Pick],
+  before: [S.Number],
+  now: [S.Number],
+  start: Int,
+  size: Int,
+) -> Bool {
+  size <= picks.size and now.size == before.size and every at in 0..before.size {
+    if start <= at < start + size {
+      is_picked<S>(picks[at - start], before, start, now[at])
+    } else {
+      identical(now[at], before[at])
+    }
+  }
+}
+
+spec fn is_all_done<S: Storage>(
+  kind: Kind,
+  picks: [Pick],
+  before: [S.Number],
+  after: [S.Number],
+) -> Bool {
+  is_done<S>(kind, picks, before, after, before.size)
+}
+
+proof fn whole_items(kind: Kind, at: Int, size: Int) {
+  require at >= 0, size >= 0, at == 0 or lane_of(kind, at) == 0
+  require size % kind.width == 0 or size == stride(kind)
+
+  claim lane_of(kind, at) == 0 and lane_of(kind, at + size) == 0 by { cases kind }
+}
+
+// Whole items that fit in a vector take their numbers from one another.
+proof fn tail_is_whole(kind: Kind, picks: [Pick], start: Int, end: Int) {
+  require is_repeating(kind, picks), 0 <= start <= end <= start + lane_count
+  require lane_of(kind, start) == 0, lane_of(kind, end) == 0
+
+  claim end - start <= stride(kind) by { cases kind }
+  claim every lane in 0..end - start { picks[lane].source < end - start } by { cases kind }
+}
+
+proof fn first_window(kind: Kind, picks: [Pick], size: Int) {
+  require is_repeating(kind, picks), 0 <= size <= lane_count, size % kind.width == 0
+
+  claim size <= stride(kind)
+  claim every lane in 0..size { picks[lane].source < size }
+
+  whole_items(kind, 0, size)
+  tail_is_whole(kind, picks, 0, size)
+}
+
+// A vector that starts with an item picks each number as its own item would.
+proof fn lanes_line_up(kind: Kind, picks: [Pick], start: Int, at: Int) {
+  require is_repeating(kind, picks),
+    0 <= start <= at < start + stride(kind),
+    lane_of(kind, start) == 0
+
+  spec lane = lane_of(kind, at)
+
+  claim at - lane + picks[lane].source == start + picks[at - start].source
+  claim picks[lane].is_negated == picks[at - start].is_negated
+
+  prove lane == (at - start) % kind.width by { cases kind }
+}
+
+proof fn window_is_next<S: Storage>(
+  kind: Kind,
+  picks: [Pick],
+  before: [S.Number],
+  earlier: [S.Number],
+  now: [S.Number],
+  start: Int,
+  size: Int,
+) {
+  require is_repeating(kind, picks),
+    start >= 0,
+    lane_of(kind, start) == 0,
+    0 <= size <= stride(kind)
+  require is_done<S>(kind, picks, before, earlier, start)
+  require is_window_done<S>(picks, earlier, now, start, size)
+
+  claim is_done<S>(kind, picks, before, now, start + size)
+
+  prove every at in start..min(start + size, before.size) {
+    is_picked<S>(picks[lane_of(kind, at)], before, at - lane_of(kind, at), now[at])
+  } by {
+    lanes_line_up(kind, picks, start, at)
+  }
+}
+
+proof fn window_is_all<S: Storage>(
+  kind: Kind,
+  picks: [Pick],
+  before: [S.Number],
+  after: [S.Number],
+) {
+  require is_repeating(kind, picks), before.size <= stride(kind)
+  require is_window_done<S>(picks, before, after, 0, before.size)
+
+  claim is_all_done<S>(kind, picks, before, after)
+
+  whole_items(kind, 0, 0)
+  window_is_next<S>(kind, picks, before, before, after, 0, before.size)
+}
