@@ -6,7 +6,7 @@ import ./conventions { Convention, QuaternionOrder }
 import ./frames { Axis, Direction, Frame }
 import ./shuffles {
   IncompleteItem, Kind, Lane, NeedsFloats, NumberType, PackedPicks, Pick, Shuffle,
-  check_whole_items, first_item_decides, is_shuffled, unpacked,
+  are_bytes_shuffled, check_whole_items, first_item_decides, is_shuffled, unpacked,
 }
 
 pub data Conversion { from: Convention, to: Convention }
@@ -71,6 +71,9 @@ pub inline fn Conversion.apply_bytes(self, kind: Kind, number_type: NumberType, 
     == ((number_type.is_float or kind == :triangle_corners)
       and bytes.size % (kind.width * number_type.size) == 0)
   claim if fails { bytes == old bytes }
+  claim if succeeds {
+    are_bytes_shuffled(kind, @shuffle(kind).picks, number_type.size, old bytes, bytes)
+  }
 
   shuffles.convert_bytes(kind, @packed(kind), number_type, edit bytes)
 }

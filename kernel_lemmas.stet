@@ -148,3 +148,47 @@ proof fn window_is_all<S: Storage>(
   whole_items(kind, 0, 0)
   window_is_next<S>(kind, picks, before, before, after, 0, before.size)
 }
+
+proof fn numbers_are_their_bytes(kind: Kind, picks: [Pick], size: Int, before: [u8], after: [u8]) {
+  require after.size == before.size
+  require match size {
+    2 => is_all_done<Bits16>(kind, picks, Bits16.numbers(before), Bits16.numbers(after))
+    4 => is_all_done<Bits32>(kind, picks, Bits32.numbers(before), Bits32.numbers(after))
+    8 => is_all_done<Bits64>(kind, picks, Bits64.numbers(before), Bits64.numbers(after))
+    else => false
+  }
+
+  claim are_bytes_shuffled(kind, picks, size, before, after)
+
+  prove every at in 0..before.size / size {
+    lane = lane_of(kind, at)
+    is_copied(size, before, at - lane + picks[lane].source, after, at, picks[lane].is_negated)
+  } by {
+    pick = picks[lane_of(kind, at)]
+    source = at - lane_of(kind, at) + pick.source
+    if size == 2 { copied_16(before, source, after, at, pick) }
+    if size == 4 { copied_32(before, source, after, at, pick) }
+    if size == 8 { copied_64(before, source, after, at, pick) }
+  }
+}
+
+proof fn copied_16(before: [u8], source: Int, after: [u8], target: Int, pick: Pick) {
+  require 0 <= source < before.size / 2, 0 <= target < after.size / 2
+  require after.load_le16(2 * target) == signed<Bits16>(pick, before.load_le16(2 * source))
+
+  claim is_copied(2, before, source, after, target, pick.is_negated)
+}
+
+proof fn copied_32(before: [u8], source: Int, after: [u8], target: Int, pick: Pick) {
+  require 0 <= source < before.size / 4, 0 <= target < after.size / 4
+  require after.load_le32(4 * target) == signed<Bits32>(pick, before.load_le32(4 * source))
+
+  claim is_copied(4, before, source, after, target, pick.is_negated)
+}
+
+proof fn copied_64(before: [u8], source: Int, after: [u8], target: Int, pick: Pick) {
+  require 0 <= source < before.size / 8, 0 <= target < after.size / 8
+  require after.load_le64(8 * target) == signed<Bits64>(pick, before.load_le64(8 * source))
+
+  claim is_copied(8, before, source, after, target, pick.is_negated)
+}

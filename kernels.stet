@@ -59,6 +59,37 @@ NeedsFloats is Shown {
   fn text(self) -> Text { "{@kind.name} have to be stored as floats" }
 }
 
+// What converting bytes means: each number has the bytes of the one that its pick names in the same
+// item. If the pick negates it, the top bit of its last byte is flipped.
+internal spec fn are_bytes_shuffled(
+  kind: Kind,
+  picks: [Pick],
+  size: Int,
+  before: [u8],
+  after: [u8],
+) -> Bool {
+  require size > 0
+
+  picks.size == lane_count and after.size == before.size and every at in 0..before.size / size {
+    lane = at % kind.width
+    is_copied(size, before, at - lane + picks[lane].source, after, at, picks[lane].is_negated)
+  }
+}
+
+internal spec fn is_copied(
+  size: Int,
+  before: [u8],
+  source: Int,
+  after: [u8],
+  target: Int,
+  is_negated: Bool,
+) -> Bool {
+  every k in 0..size {
+    sign: u8 = if is_negated and k == size - 1 { 0x80 } else { 0 }
+    before.get(size * source + k) is some(byte) and after.get(size * target + k) == byte ^ sign
+  }
+}
+
 // Converts numbers as they lie in a file or a GPU's buffer, at any alignment. It only moves bytes
 // and flips sign bits, so even a NaN's payload is kept.
 pub inline fn Shuffle.apply_bytes(self, number_type: NumberType, edit bytes: [u8])
@@ -67,6 +98,9 @@ pub inline fn Shuffle.apply_bytes(self, number_type: NumberType, edit bytes: [u8
     == ((number_type.is_float or @kind == :triangle_corners)
       and bytes.size % (@kind.width * number_type.size) == 0)
   claim if fails { bytes == old bytes }
+  claim if succeeds {
+    are_bytes_shuffled(@kind, @picks, number_type.size, old bytes, bytes)
+  }
 
   convert_bytes(@kind, self, number_type, edit bytes)
 }
@@ -103,6 +137,14 @@ internal inline fn convert_bytes<P: Picks>(
 ) fails IncompleteItem | NeedsFloats {
   proved require is_repeating(kind, unpacked(picks))
 
+  claim succeeds
+    == ((number_type.is_float or kind == :triangle_corners)
+      and bytes.size % (kind.width * number_type.size) == 0)
+  claim if fails { bytes == old bytes }
+  claim if succeeds {
+    are_bytes_shuffled(kind, unpacked(picks), number_type.size, old bytes, bytes)
+  }
+
   if not number_type.is_float and kind != :triangle_corners { fail NeedsFloats { kind } }
   check_whole_items(bytes.size, kind.width * number_type.size)
   match number_type {
@@ -110,6 +152,8 @@ internal inline fn convert_bytes<P: Picks>(
     :f32 | :u32 => convert<Bits32, P>(kind, picks, edit bytes)
     :f64 => convert<Bits64, P>(kind, picks, edit bytes)
   }
+
+  proof numbers_are_their_bytes(kind, unpacked(picks), number_type.size, old bytes, bytes)
 }
 
 // A scene's nodes are converted an item at a time. Their sizes are usually known where this is
