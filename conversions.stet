@@ -42,6 +42,8 @@ pub fn Conversion.is_mirrored(self) -> Bool { @from.frame.handedness() != @to.fr
 pub fn Conversion.reverses_triangles(self) -> Bool { @from.winding != @to.winding }
 
 pub inline fn Conversion.apply_f32(self, kind: Kind, edit numbers: [F32]) fails IncompleteItem {
+  claim never panics
+  claim terminates
   claim never allocates
   claim fails == (numbers.size % kind.width != 0)
   claim if fails { identical(numbers, old numbers) }
@@ -53,6 +55,8 @@ pub inline fn Conversion.apply_f32(self, kind: Kind, edit numbers: [F32]) fails 
 }
 
 pub inline fn Conversion.apply_f64(self, kind: Kind, edit numbers: [F64]) fails IncompleteItem {
+  claim never panics
+  claim terminates
   claim never allocates
   claim fails == (numbers.size % kind.width != 0)
   claim if fails { identical(numbers, old numbers) }
@@ -66,6 +70,8 @@ pub inline fn Conversion.apply_f64(self, kind: Kind, edit numbers: [F64]) fails 
 // Converts little-endian numbers as they lie in a file or a GPU's buffer.
 pub inline fn Conversion.apply_bytes(self, kind: Kind, number_type: NumberType, edit bytes: [u8])
     fails IncompleteItem | NeedsFloats {
+  claim never panics
+  claim terminates
   claim never allocates
   claim succeeds
     == ((number_type.is_float or kind == :triangle_corners)
@@ -81,6 +87,9 @@ pub inline fn Conversion.apply_bytes(self, kind: Kind, number_type: NumberType, 
 // Puts the corners of a triangle list in order. A corner can be an index of any size or a whole
 // vertex, and is only moved, so any position in it has to be converted separately.
 pub fn Conversion.apply_corners<T>(self, edit corners: [T]) fails IncompleteItem {
+  claim never panics
+  claim terminates
+  claim never allocates
   claim fails == (corners.size % 3 != 0)
   claim if fails or not @reverses_triangles() { identical(corners, old corners) }
 
@@ -92,6 +101,7 @@ pub fn Conversion.apply_corners<T>(self, edit corners: [T]) fails IncompleteItem
 // Derives the shuffle for a kind. The calls above look theirs up in a table that this one fills.
 pub fn Conversion.shuffle(self, kind: Kind) -> Shuffle {
   claim never panics
+  claim terminates
   claim never allocates
   claim result.kind == kind
   claim every lane in 0..kind.width { result.picks[lane] == @pick(kind, lane) }

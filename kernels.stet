@@ -28,6 +28,9 @@ internal spec fn is_shuffled<T: Float>(kind: Kind, picks: [Pick], before: [T], a
 }
 
 pub inline fn Shuffle.apply_f32(self, edit numbers: [F32]) fails IncompleteItem {
+  claim never panics
+  claim terminates
+  claim never allocates
   claim fails == (numbers.size % @kind.width != 0)
   claim if fails { identical(numbers, old numbers) }
   claim if succeeds { is_shuffled(@kind, @picks, old numbers, numbers) }
@@ -36,6 +39,9 @@ pub inline fn Shuffle.apply_f32(self, edit numbers: [F32]) fails IncompleteItem 
 }
 
 pub inline fn Shuffle.apply_f64(self, edit numbers: [F64]) fails IncompleteItem {
+  claim never panics
+  claim terminates
+  claim never allocates
   claim fails == (numbers.size % @kind.width != 0)
   claim if fails { identical(numbers, old numbers) }
   claim if succeeds { is_shuffled(@kind, @picks, old numbers, numbers) }
@@ -94,6 +100,9 @@ internal spec fn is_copied(
 // and flips sign bits, so even a NaN's payload is kept.
 pub inline fn Shuffle.apply_bytes(self, number_type: NumberType, edit bytes: [u8])
     fails IncompleteItem | NeedsFloats {
+  claim never panics
+  claim terminates
+  claim never allocates
   claim succeeds
     == ((number_type.is_float or @kind == :triangle_corners)
       and bytes.size % (@kind.width * number_type.size) == 0)
