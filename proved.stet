@@ -1,12 +1,12 @@
-// The laws that every derived shuffle obeys. This file is only here for its proofs, and the
+// The laws that every conversion obeys. This file is only here for its proofs, and the
 // package's users can't import it.
 
-part geometry_lemmas, proved_geometry
+part array_lemmas, geometry_lemmas, proved_arrays, proved_geometry
 
 import ./conventions { Convention, MatrixLayout }
 import ./conversions { Conversion, chained_picks, staying_moves_nothing }
 import ./frames { Direction, Frame }
-import ./shuffles { Kind, Lane, Pick }
+import ./shuffles { Kind, Lane, NumberType, Pick, are_bytes_shuffled, is_copied, is_shuffled }
 
 // Each lane gets its own number back, after no sign flips or two.
 pub proof fn there_and_back_restores_each_lane(conversion: Conversion, kind: Kind, lane: Lane) {

@@ -1,0 +1,218 @@
+// Steps toward the laws in proved_arrays.stet.
+
+part of proved
+
+// Where the number that ends up at `at` comes from.
+spec fn source_of(conversion: Conversion, kind: Kind, at: Int) -> Int {
+  require at >= 0
+
+  at - at % kind.width + conversion.shuffle(kind).picks[at % kind.width].source
+}
+
+spec fn negates(conversion: Conversion, kind: Kind, at: Int) -> Bool {
+  require at >= 0
+
+  conversion.shuffle(kind).picks[at % kind.width].is_negated
+}
+
+proof fn sources_chain(first: Conversion, second: Conversion, kind: Kind, at: Int) {
+  require first.to == second.from, at >= 0
+
+  spec whole = Conversion { from: first.from, to: second.to }
+  spec middle = source_of(second, kind, at)
+
+  claim middle >= 0
+  claim source_of(whole, kind, at) == source_of(first, kind, middle)
+  claim negates(whole, kind, at) == (negates(first, kind, middle) != negates(second, kind, at))
+
+  chained_picks(first, second, kind, at % kind.width)
+  prove middle % kind.width == second.pick(kind, at % kind.width).source by { cases kind }
+}
+
+proof fn floats_chain<T: Float>(
+  first: Conversion,
+  second: Conversion,
+  kind: Kind,
+  before: [T],
+  halfway: [T],
+  after: [T],
+) {
+  require first.to == second.from
+  require is_shuffled(kind, first.shuffle(kind).picks, before, halfway)
+  require is_shuffled(kind, second.shuffle(kind).picks, halfway, after)
+
+  spec whole = Conversion { from: first.from, to: second.to }
+
+  claim is_shuffled(kind, whole.shuffle(kind).picks, before, after)
+
+  prove every at in 0..before.size {
+    before.get(source_of(whole, kind, at)) is some(number)
+      and identical(after[at], if negates(whole, kind, at) { -number } else { number })
+  } by {
+    sources_chain(first, second, kind, at)
+  }
+}
+
+proof fn floats_go_back<T: Float>(
+  conversion: Conversion,
+  kind: Kind,
+  before: [T],
+  there: [T],
+  back: [T],
+) {
+  require is_shuffled(kind, conversion.shuffle(kind).picks, before, there)
+  require is_shuffled(kind, conversion.inverse().shuffle(kind).picks, there, back)
+
+  claim identical(back, before)
+
+  floats_chain(conversion, conversion.inverse(), kind, before, there, back)
+  prove every at in 0..before.size { identical(back[at], before[at]) } by {
+    staying_moves_nothing(conversion.from, kind, at % kind.width)
+  }
+}
+
+proof fn bytes_chain(
+  first: Conversion,
+  second: Conversion,
+  kind: Kind,
+  size: Int,
+  before: [u8],
+  halfway: [u8],
+  after: [u8],
+) {
+  require first.to == second.from, size is 2 | 4 | 8
+  require are_bytes_shuffled(kind, first.shuffle(kind).picks, size, before, halfway)
+  require are_bytes_shuffled(kind, second.shuffle(kind).picks, size, halfway, after)
+
+  spec whole = Conversion { from: first.from, to: second.to }
+
+  claim are_bytes_shuffled(kind, whole.shuffle(kind).picks, size, before, after)
+
+  prove every at in 0..before.size / size {
+    is_copied(size, before, source_of(whole, kind, at), after, at, negates(whole, kind, at))
+  } by {
+    middle = source_of(second, kind, at)
+    sources_chain(first, second, kind, at)
+    copy_is_inside(size, halfway, middle, after, at, negates(second, kind, at))
+    copied_twice(
+      size,
+      before,
+      source_of(first, kind, middle),
+      halfway,
+      middle,
+      after,
+      at,
+      negates(first, kind, middle),
+      negates(second, kind, at),
+    )
+  }
+}
+
+proof fn copy_is_inside(
+  size: Int,
+  before: [u8],
+  source: Int,
+  after: [u8],
+  target: Int,
+  is_negated: Bool,
+) {
+  require size is 2 | 4 | 8, is_copied(size, before, source, after, target, is_negated)
+
+  claim 0 <= source < before.size / size by { cases size }
+}
+
+proof fn copied_twice(
+  size: Int,
+  before: [u8],
+  source: Int,
+  halfway: [u8],
+  middle: Int,
+  after: [u8],
+  target: Int,
+  first_negates: Bool,
+  second_negates: Bool,
+) {
+  require is_copied(size, before, source, halfway, middle, first_negates)
+  require is_copied(size, halfway, middle, after, target, second_negates)
+
+  claim is_copied(size, before, source, after, target, first_negates != second_negates)
+}
+
+proof fn bytes_have_one_answer(
+  conversion: Conversion,
+  kind: Kind,
+  number_type: NumberType,
+  before: [u8],
+  a: [u8],
+  b: [u8],
+) {
+  spec size = number_type.size
+
+  require before.size % (kind.width * size) == 0
+  require are_bytes_shuffled(kind, conversion.shuffle(kind).picks, size, before, a)
+  require are_bytes_shuffled(kind, conversion.shuffle(kind).picks, size, before, b)
+
+  claim a == b
+
+  prove before.size % size == 0 by { cases kind, number_type }
+  prove every i in 0..before.size { a[i] == b[i] } by {
+    at = i / size
+    prove at < before.size / size by { cases number_type }
+    copies_agree(
+      size,
+      before,
+      source_of(conversion, kind, at),
+      a,
+      b,
+      i,
+      negates(conversion, kind, at),
+    )
+  }
+}
+
+proof fn copies_agree(
+  size: Int,
+  before: [u8],
+  source: Int,
+  a: [u8],
+  b: [u8],
+  i: Int,
+  is_negated: Bool,
+) {
+  require size is 2 | 4 | 8, 0 <= i < a.size, a.size == b.size
+  require is_copied(size, before, source, a, i / size, is_negated)
+  require is_copied(size, before, source, b, i / size, is_negated)
+
+  claim a[i] == b[i] by { cases size }
+}
+
+proof fn bytes_go_back(
+  conversion: Conversion,
+  kind: Kind,
+  number_type: NumberType,
+  before: [u8],
+  there: [u8],
+  back: [u8],
+) {
+  spec size = number_type.size
+
+  require before.size % (kind.width * size) == 0
+  require are_bytes_shuffled(kind, conversion.shuffle(kind).picks, size, before, there)
+  require are_bytes_shuffled(kind, conversion.inverse().shuffle(kind).picks, size, there, back)
+
+  claim back == before
+
+  staying = Conversion { from: conversion.from, to: conversion.from }
+  bytes_chain(conversion, conversion.inverse(), kind, size, before, there, back)
+  prove every at in 0..before.size / size {
+    source_of(staying, kind, at) == at and not negates(staying, kind, at)
+  } by {
+    staying_moves_nothing(conversion.from, kind, at % kind.width)
+  }
+
+  prove every at in 0..before.size / size { is_copied(size, before, at, before, at, false) } by {
+    cases number_type
+  }
+
+  bytes_have_one_answer(staying, kind, number_type, before, back, before)
+}

@@ -1,0 +1,103 @@
+// The laws of whole arrays. Each function makes the calls that a user would.
+
+part of proved
+
+pub fn f32s_come_back(conversion: Conversion, kind: Kind, edit numbers: [F32]) {
+  require numbers.size % kind.width == 0
+
+  claim succeeds and identical(numbers, old numbers)
+
+  conversion.apply_f32(kind, edit numbers)
+  spec there = numbers
+  conversion.inverse().apply_f32(kind, edit numbers)
+  proof floats_go_back(conversion, kind, old numbers, there, numbers)
+}
+
+pub fn f64s_come_back(conversion: Conversion, kind: Kind, edit numbers: [F64]) {
+  require numbers.size % kind.width == 0
+
+  claim succeeds and identical(numbers, old numbers)
+
+  conversion.apply_f64(kind, edit numbers)
+  spec there = numbers
+  conversion.inverse().apply_f64(kind, edit numbers)
+  proof floats_go_back(conversion, kind, old numbers, there, numbers)
+}
+
+pub fn bytes_come_back(
+  conversion: Conversion,
+  kind: Kind,
+  number_type: NumberType,
+  edit bytes: [u8],
+) {
+  require number_type.is_float or kind == :triangle_corners
+  require bytes.size % (kind.width * number_type.size) == 0
+
+  claim succeeds and bytes == old bytes
+
+  conversion.apply_bytes(kind, number_type, edit bytes)
+  spec there = bytes
+  conversion.inverse().apply_bytes(kind, number_type, edit bytes)
+  proof bytes_go_back(conversion, kind, number_type, old bytes, there, bytes)
+}
+
+pub fn a_chain_of_f32s_equals_its_steps(
+  first: Conversion,
+  second: Conversion,
+  kind: Kind,
+  numbers: [F32],
+) -> (List<F32>, List<F32>) {
+  require first.to == second.from, numbers.size % kind.width == 0
+
+  claim succeeds and identical(result.0, result.1)
+
+  var stepped = copy numbers, at_once = copy numbers
+  first.apply_f32(kind, edit stepped)
+  spec halfway = stepped
+  second.apply_f32(kind, edit stepped)
+  first.then(second).apply_f32(kind, edit at_once)
+  proof floats_chain(first, second, kind, numbers, halfway, stepped)
+  (stepped, at_once)
+}
+
+pub fn a_chain_of_f64s_equals_its_steps(
+  first: Conversion,
+  second: Conversion,
+  kind: Kind,
+  numbers: [F64],
+) -> (List<F64>, List<F64>) {
+  require first.to == second.from, numbers.size % kind.width == 0
+
+  claim succeeds and identical(result.0, result.1)
+
+  var stepped = copy numbers, at_once = copy numbers
+  first.apply_f64(kind, edit stepped)
+  spec halfway = stepped
+  second.apply_f64(kind, edit stepped)
+  first.then(second).apply_f64(kind, edit at_once)
+  proof floats_chain(first, second, kind, numbers, halfway, stepped)
+  (stepped, at_once)
+}
+
+pub fn a_chain_of_bytes_equals_its_steps(
+  first: Conversion,
+  second: Conversion,
+  kind: Kind,
+  number_type: NumberType,
+  bytes: [u8],
+) -> (List<u8>, List<u8>) {
+  require first.to == second.from, number_type.is_float or kind == :triangle_corners
+  require bytes.size % (kind.width * number_type.size) == 0
+
+  claim succeeds and result.0 == result.1
+
+  var stepped = copy bytes, at_once = copy bytes
+  first.apply_bytes(kind, number_type, edit stepped)
+  spec halfway = stepped
+  second.apply_bytes(kind, number_type, edit stepped)
+  whole = first.then(second)
+  whole.apply_bytes(kind, number_type, edit at_once)
+  proof bytes_chain(first, second, kind, number_type.size, bytes, halfway, stepped)
+  proof bytes_have_one_answer(whole, kind, number_type, bytes, stepped, at_once)
+  (stepped, at_once)
+}
