@@ -92,6 +92,12 @@ pub fn Conversion.apply_corners<T>(self, edit corners: [T]) fails IncompleteItem
   claim never allocates
   claim fails == (corners.size % 3 != 0)
   claim if fails or not @reverses_triangles() { identical(corners, old corners) }
+  claim if succeeds {
+    every at in 0..corners.size {
+      source = at - at % 3 + @shuffle(:triangle_corners).picks[at % 3].source
+      identical(corners[at], (old corners)[source])
+    }
+  }
 
   check_whole_items(corners.size, 3)
   if not @reverses_triangles() { return }

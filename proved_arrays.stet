@@ -101,3 +101,44 @@ pub fn a_chain_of_bytes_equals_its_steps(
   proof bytes_have_one_answer(whole, kind, number_type, bytes, stepped, at_once)
   (stepped, at_once)
 }
+
+fn corners_come_back<T>(conversion: Conversion, edit corners: [T]) {
+  require corners.size % 3 == 0
+
+  claim succeeds and identical(corners, old corners)
+
+  conversion.apply_corners(edit corners)
+  conversion.inverse().apply_corners(edit corners)
+}
+
+fn a_chain_of_corners_equals_its_steps<T: Copy>(
+  first: Conversion,
+  second: Conversion,
+  corners: [T],
+) -> (List<T>, List<T>) {
+  require first.to == second.from, corners.size % 3 == 0
+
+  claim succeeds and identical(result.0, result.1)
+
+  var stepped = copy corners, at_once = copy corners
+  first.apply_corners(edit stepped)
+  second.apply_corners(edit stepped)
+  first.then(second).apply_corners(edit at_once)
+  (stepped, at_once)
+}
+
+// A generic function is only proved for the types that it's called with.
+pub fn corners_of_each_type(
+  first: Conversion,
+  second: Conversion,
+  edit short: [u16],
+  edit long: [u32],
+  edit vertices: [[F32; 8]],
+) {
+  corners_come_back(first, edit short)
+  corners_come_back(first, edit long)
+  corners_come_back(first, edit vertices)
+  _ = a_chain_of_corners_equals_its_steps(first, second, short)
+  _ = a_chain_of_corners_equals_its_steps(first, second, long)
+  _ = a_chain_of_corners_equals_its_steps(first, second, vertices)
+}

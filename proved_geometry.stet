@@ -216,6 +216,64 @@ pub proof fn the_outside_still_faces_out(conversion: Conversion, a: Vector, b: V
   a_point_stays_where_it_is(conversion, c)
 }
 
+spec fn indexed_facing(
+  convention: Convention,
+  vertices: [Vector],
+  indexes: [u32],
+  triangle: Int,
+) -> Int {
+  require 0 <= triangle < indexes.size / 3, every index in indexes { index < vertices.size }
+
+  at = 3 * triangle
+  facing(convention, vertices[indexes[at]], vertices[indexes[at + 1]], vertices[indexes[at + 2]])
+}
+
+pub fn an_indexed_mesh_still_faces_out(
+  conversion: Conversion,
+  vertices: ProofOnly<List<Vector>>,
+  edit indexes: [u32],
+) {
+  spec moved = vertices.map(vertex => converted(conversion, :positions, vertex))
+
+  require indexes.size % 3 == 0
+  proved require every index in indexes { index < vertices.size }
+
+  claim succeeds
+  claim every index in indexes { index < vertices.size }
+  claim every triangle in 0..indexes.size / 3 {
+    indexed_facing(conversion.to, moved, indexes, triangle)
+      == indexed_facing(conversion.from, vertices, old indexes, triangle)
+  }
+
+  // Nothing is reversed if a triangle that isn't seen edge on would face the right way without
+  // that.
+  claim every triangle in 0..indexes.size / 3 {
+    before = indexed_facing(conversion.from, vertices, old indexes, triangle)
+    if before != 0 and indexed_facing(conversion.to, moved, old indexes, triangle) == before {
+      indexes == old indexes
+    }
+  }
+
+  spec before = indexes
+  conversion.apply_corners(edit indexes)
+  prove every triangle in 0..indexes.size / 3 {
+    facing_before = indexed_facing(conversion.from, vertices, before, triangle)
+    indexed_facing(conversion.to, moved, indexes, triangle) == facing_before
+      and indexed_facing(conversion.to, moved, before, triangle)
+        == if conversion.reverses_triangles() { -facing_before } else { facing_before }
+  } by {
+    (a, b, c) = (
+      vertices[before[3 * triangle]],
+      vertices[before[3 * triangle + 1]],
+      vertices[before[3 * triangle + 2]],
+    )
+    the_outside_still_faces_out(conversion, a, b, c)
+    a_point_stays_where_it_is(conversion, a)
+    a_point_stays_where_it_is(conversion, b)
+    a_point_stays_where_it_is(conversion, c)
+  }
+}
+
 spec fn corner(triangle: [Int], at: Lane) -> Vector {
   require at + 3 <= triangle.size
 
