@@ -3,12 +3,12 @@
 
 pub module
 
-part fitting
+part fitting, fitting_rules
 
 import ./conventions
 import ./conversions { Motion }
 import ./frames
-import ./shuffles { PackedPicks, Picks }
+import ./shuffles { PackedPicks, Picks, stays_inside, unpacked }
 
 pub type Direction = frames.Direction
 pub type Handedness = frames.Handedness

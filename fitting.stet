@@ -28,11 +28,13 @@ pub fn fitting_conversions(
   to: [Convention],
   tolerance: F64 = 0.0,
 ) -> List<Conversion> fails BadSearch {
+  claim never panics
+  claim terminates
   claim succeeds == is_good_search(examples, tolerance)
   claim if succeeds {
     every found: Conversion {
       result.has(found)
-        == (from.has(found.from) and to.has(found.to) and fits_all(found, examples, tolerance))
+        == (from.has(found.from) and to.has(found.to) and explains_all(found, examples, tolerance))
     }
   }
 
@@ -54,10 +56,12 @@ pub fn fitting_targets(
   from: Convention,
   tolerance: F64 = 0.0,
 ) -> List<Convention> fails BadSearch {
+  claim never panics
+  claim terminates
   claim succeeds == is_good_search(examples, tolerance)
   claim if succeeds {
     every to: Convention {
-      result.has(to) == fits_all(Conversion { from, to }, examples, tolerance)
+      result.has(to) == explains_all(Conversion { from, to }, examples, tolerance)
     }
   }
 
@@ -71,10 +75,12 @@ pub fn fitting_sources(
   to: Convention,
   tolerance: F64 = 0.0,
 ) -> List<Convention> fails BadSearch {
+  claim never panics
+  claim terminates
   claim succeeds == is_good_search(examples, tolerance)
   claim if succeeds {
     every from: Convention {
-      result.has(from) == fits_all(Conversion { from, to }, examples, tolerance)
+      result.has(from) == explains_all(Conversion { from, to }, examples, tolerance)
     }
   }
 
@@ -100,8 +106,10 @@ fn fitting_conventions(
   known: Convention,
   wanted: End,
 ) -> List<Convention> {
+  proved require is_good_search(examples, tolerance)
+
   claim every other: Convention {
-    result.has(other) == fits_all(wanted.conversion(known, other), examples, tolerance)
+    result.has(other) == explains_all(wanted.conversion(known, other), examples, tolerance)
   }
 
   var found = List<Convention>()
@@ -109,7 +117,7 @@ fn fitting_conventions(
     invariant every other: Convention {
       found.has(other)
         == (all_frames[..done].has(other.frame)
-          and fits_all(wanted.conversion(known, other), examples, tolerance))
+          and explains_all(wanted.conversion(known, other), examples, tolerance))
     }
 
     found.append(fitting_with_frame(frame, examples, tolerance, known, wanted))
@@ -126,24 +134,30 @@ fn fitting_with_frame(
   known: Convention,
   wanted: End,
 ) -> List<Convention> {
+  proved require is_good_search(examples, tolerance)
+
   claim every other: Convention {
     result.has(other)
-      == (other.frame == frame and fits_all(wanted.conversion(known, other), examples, tolerance))
+      == (other.frame == frame
+        and explains_all(wanted.conversion(known, other), examples, tolerance))
   }
 
   motion = wanted.conversion(known, Convention { ..known, frame }).motion()
   if not might_fit_all(motion, examples, tolerance) { return [] }
-  Convention.all_with(frame)
-    .filter(other => fits_all(wanted.conversion(known, other), examples, tolerance))
-}
+  candidates = Convention.all_with(frame)
+  var found = List<Convention>()
+  for done, candidate in candidates {
+    invariant found.size <= done
+    invariant every other: Convention {
+      found.has(other)
+        == (candidates[..done].has(other)
+          and explains_all(wanted.conversion(known, other), examples, tolerance))
+    }
 
-spec fn is_good_search(examples: [Example], tolerance: F64) -> Bool {
-  tolerance >= 0.0 and every example in examples {
-    example.before.size == example.after.size
-      and example.before.size % example.kind.width == 0
-      and (every x in example.before { x.is_finite() })
-      and every x in example.after { x.is_finite() }
+    if fits_all(wanted.conversion(known, candidate), examples, tolerance) { found.push(candidate) }
   }
+
+  found
 }
 
 fn check_search(examples: [Example], tolerance: F64) fails BadSearch {
@@ -162,12 +176,18 @@ fn Example.check(self, at: Int) fails BadSearch {
 }
 
 fn fits_all(conversion: Conversion, examples: [Example], tolerance: F64) -> Bool {
+  proved require is_good_search(examples, tolerance)
+
+  claim result == explains_all(conversion, examples, tolerance)
+
   examples.all(example => example.fits(conversion.packed(example.kind), tolerance))
 }
 
 fn might_fit_all(motion: Motion, examples: [Example], tolerance: F64) -> Bool {
+  proved require is_good_search(examples, tolerance)
+
   claim every conversion: Conversion {
-    if conversion.motion() == motion and fits_all(conversion, examples, tolerance) { result }
+    if conversion.motion() == motion and explains_all(conversion, examples, tolerance) { result }
   }
 
   examples.all(example => example.might_fit(motion, tolerance))
@@ -175,8 +195,17 @@ fn might_fit_all(motion: Motion, examples: [Example], tolerance: F64) -> Bool {
 
 // Whether the example fits this motion of the axes, with some way of storing its kind.
 fn Example.might_fit(self, motion: Motion, tolerance: F64) -> Bool {
+  proved require is_good_example(self)
+
   claim every conversion: Conversion {
-    if conversion.motion() == motion and @fits(conversion.packed(@kind), tolerance) { result }
+    if conversion.motion() == motion
+        and explains(conversion.shuffle(@kind).picks, self, tolerance) {
+      result
+    }
+  }
+
+  prove every conversion: Conversion {
+    unpacked(conversion.packed(@kind)) == conversion.shuffle(@kind).picks
   }
 
   (first, count) = conversions.variants(@kind)
@@ -188,14 +217,30 @@ fn Example.might_fit(self, motion: Motion, tolerance: F64) -> Bool {
 }
 
 fn Example.fits(self, picks: PackedPicks, tolerance: F64) -> Bool {
+  proved require is_good_example(self), stays_inside(picks, @kind.width)
+
+  claim result == explains(unpacked(picks), self, tolerance)
+
   width = @kind.width
+  spec var done = 0
   var at: Size = 0
   while at < @before.size {
+    invariant at == width * done and done >= 0
+    invariant every item in 0..done { explains_item(unpacked(picks), self, item, tolerance) }
+
+    proof next_item_is_whole(@kind, @before.size, done)
+    prove explains_item(unpacked(picks), self, done, tolerance) == is_same_item(
+      @kind,
+      converted_item(unpacked(picks), @before[at..at + width]),
+      @after[at..at + width],
+      tolerance,
+    )
     if not item_fits(@kind, picks, @before[at..at + width], @after[at..at + width], tolerance) {
       return false
     }
 
     at += width
+    spec done += 1
   }
 
   true
@@ -204,10 +249,15 @@ fn Example.fits(self, picks: PackedPicks, tolerance: F64) -> Bool {
 // Another tool may write the same thing in another way: q and -q are one rotation, and a triangle
 // can start at any of its corners.
 fn item_fits(kind: Kind, picks: PackedPicks, before: [F64], after: [F64], tolerance: F64) -> Bool {
+  proved require before.size == after.size == kind.width, stays_inside(picks, kind.width)
+
+  claim result == is_same_item(kind, converted_item(unpacked(picks), before), after, tolerance)
+
   match kind {
     :positions | :spins | :scales | :matrices_3x3 | :matrices_3x4 | :matrices_4x4 =>
       matches(picks, before, after, tolerance)
-    :quaternions => [1.0, -1.0].any(sign => matches(picks, before, after, tolerance, sign: sign))
+    :quaternions =>
+      [false, true].any(negate => matches(picks, before, after, tolerance, negate: negate))
     :triangle_corners =>
       [0, 1, 2].any(start => matches(picks, before, after, tolerance, start: start))
     :triangle_positions =>
@@ -215,21 +265,33 @@ fn item_fits(kind: Kind, picks: PackedPicks, before: [F64], after: [F64], tolera
   }
 }
 
-// Compares a converted item with `after`, which is multiplied by `sign` and read round from
-// `start`.
+// Compares a converted item with `after`, which may be negated, and is read round from `start`.
 fn matches(
   picks: PackedPicks,
   before: [F64],
   after: [F64],
   tolerance: F64,
-  sign: F64 = 1.0,
+  negate: Bool = false,
   start: Size = 0,
 ) -> Bool {
+  spec ours = converted_item(unpacked(picks), before)
+  spec theirs = if negate { negated(started_at(after, start)) } else { started_at(after, start) }
+
+  proved require before.size == after.size, start < after.size <= 16
+  proved require stays_inside(picks, before.size)
+
+  claim result == is_near(ours, theirs, tolerance)
+
   var at = start
   for lane in 0..after.size {
+    invariant at == if start + lane < after.size { start + lane } else { start + lane - after.size }
+    invariant every k in 0..lane { (ours[k] - theirs[k]).abs() <= tolerance }
+
     number = before[picks.source(lane)]
     converted = if picks.is_negated(lane) { -number } else { number }
-    if (converted - sign * after[at]).abs() > tolerance { return false }
+    seen = if negate { -after[at] } else { after[at] }
+    prove identical(converted, ours[lane]) and identical(seen, theirs[lane])
+    if not ((converted - seen).abs() <= tolerance) { return false }
     at = if at + 1 < after.size { at + 1 } else { 0 }
   }
 

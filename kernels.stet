@@ -195,7 +195,7 @@ inline fn convert<S: Storage, P: Picks>(kind: Kind, picks: P, edit buffer: [S.El
 }
 
 inline fn convert_item<S: Storage, P: Picks, n>(picks: P, edit buffer: [S.Element]) {
-  proved require S.numbers(buffer).size == n, every lane in 0..n { picks.source(lane) < n }
+  proved require S.numbers(buffer).size == n, stays_inside(picks, n)
 
   claim buffer.size == (old buffer).size
   claim is_window_done<S>(unpacked(picks), S.numbers(old buffer), S.numbers(buffer), 0, n)
@@ -574,7 +574,7 @@ fn finish<S: Storage, P: Picks>(picks: P, edit buffer: [S.Element], start: Size)
   spec size = S.numbers(old buffer).size
 
   proved require start <= size < start + lane_count
-  proved require every lane in 0..size - start { picks.source(lane) < size - start }
+  proved require stays_inside(picks, size - start)
 
   claim buffer.size == (old buffer).size
   claim is_window_done<S>(

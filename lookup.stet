@@ -23,6 +23,14 @@ internal inline fn Conversion.packed(self, kind: Kind) -> read PackedPicks {
 }
 
 internal inline fn packed_shuffle(motion: Motion, variant: Variant) -> read PackedPicks {
+  claim every kind: Kind {
+    (first, count) = variants(kind)
+    if first <= variant < first + count { stays_inside(result, kind.width) }
+  }
+
+  spec sample = samples.by_slot[slot(motion, variant)]
+  prove sample.1.variant(sample.0) == variant
+  prove stays_inside(sample.1.shuffle(sample.0).packed(), sample.0.width)
   shuffle_table.slots[slot(motion, variant)]
 }
 

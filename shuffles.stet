@@ -120,6 +120,11 @@ internal spec fn unpacked<P: Picks>(picks: P) -> [Pick] {
     .map(lane => Pick { source: picks.source(lane), is_negated: picks.is_negated(lane) })
 }
 
+// Whether the first `size` lanes take their numbers from one another.
+internal spec fn stays_inside<P: Picks>(picks: P, size: Int) -> Bool {
+  every lane in 0..min(size, lane_count) { picks.source(lane) < size }
+}
+
 pub Shuffle is Picks {
   is_packed = false
 
