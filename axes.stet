@@ -3,12 +3,12 @@
 
 pub module
 
-part fitting, fitting_rules
+part fitting, fitting_lemmas, fitting_rules
 
 import ./conventions
 import ./conversions { Motion }
 import ./frames
-import ./shuffles { PackedPicks, Picks, stays_inside, unpacked }
+import ./shuffles { PackedPicks, Picks, is_shuffled, stays_inside, unpacked }
 
 pub type Direction = frames.Direction
 pub type Handedness = frames.Handedness

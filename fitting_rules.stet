@@ -13,7 +13,7 @@ spec fn is_good_example(example: Example) -> Bool {
     and are_finite(example.after)
 }
 
-spec fn are_finite(numbers: [F64]) -> Bool {
+internal spec fn are_finite(numbers: [F64]) -> Bool {
   every x in numbers { x.is_finite() }
 }
 
@@ -77,10 +77,4 @@ spec fn started_at(numbers: [F64], start: Int) -> [F64] {
   require 0 <= start <= numbers.size
 
   numbers[start..] + numbers[..start]
-}
-
-proof fn next_item_is_whole(kind: Kind, size: Int, done: Int) {
-  require size % kind.width == 0, 0 <= done, kind.width * done < size
-
-  claim done < size / kind.width and kind.width * done + kind.width <= size by { cases kind }
 }

@@ -1,8 +1,9 @@
 // The laws that every conversion obeys. This file is only here for its proofs, and the
 // package's users can't import it.
 
-part array_lemmas, geometry_lemmas, proved_arrays, proved_geometry
+part array_lemmas, geometry_lemmas, proved_arrays, proved_geometry, proved_searches
 
+import ./axes { Example, are_finite, an_exact_example_is_explained, explained_numbers_are_near }
 import ./conventions { Convention, MatrixLayout }
 import ./conversions { Conversion, chained_picks, staying_moves_nothing }
 import ./frames { Direction, Frame }

@@ -1,0 +1,78 @@
+// Steps toward the claims in fitting.stet, and the laws in proved_searches.stet.
+
+part of axes
+
+proof fn next_item_is_whole(kind: Kind, size: Int, done: Int) {
+  require size % kind.width == 0, 0 <= done, kind.width * done < size
+
+  claim done < size / kind.width and kind.width * done + kind.width <= size by { cases kind }
+}
+
+// Converting an array converts each of its items.
+proof fn item_is_converted(shuffle: Shuffle, before: [F64], after: [F64], item: Int) {
+  spec start = shuffle.kind.width * item
+  spec end = start + shuffle.kind.width
+
+  require is_shuffled(shuffle.kind, shuffle.picks, before, after)
+  require 0 <= item < before.size / shuffle.kind.width
+
+  claim 0 <= start and end <= before.size by { cases shuffle.kind }
+  claim identical(converted_item(shuffle.picks, before[start..end]), after[start..end])
+
+  prove every at in start..end { at % shuffle.kind.width == at - start } by { cases shuffle.kind }
+  prove every at in start..end {
+    identical(converted_item(shuffle.picks, before[start..end])[at - start], after[at])
+  }
+}
+
+internal proof fn an_exact_example_is_explained(
+  conversion: Conversion,
+  example: Example,
+  tolerance: F64,
+) {
+  spec shuffle = conversion.shuffle(example.kind)
+
+  require is_shuffled(example.kind, shuffle.picks, example.before, example.after)
+  require are_finite(example.before), tolerance >= 0.0
+
+  claim are_finite(example.after)
+  claim explains_all(conversion, [example], tolerance)
+
+  prove every at in 0..example.after.size { example.after[at].is_finite() }
+  prove every item in 0..example.before.size / example.kind.width {
+    explains_item(shuffle.picks, example, item, tolerance)
+  } by {
+    item_is_converted(shuffle, example.before, example.after, item)
+  }
+}
+
+internal proof fn explained_numbers_are_near(
+  conversion: Conversion,
+  example: Example,
+  converted: [F64],
+  tolerance: F64,
+) {
+  spec shuffle = conversion.shuffle(example.kind)
+  spec width = example.kind.width
+
+  require example.kind is not :quaternions | :triangle_corners | :triangle_positions
+  require is_good_example(example), explains_all(conversion, [example], tolerance)
+  require is_shuffled(example.kind, shuffle.picks, example.before, converted)
+
+  claim every at in 0..converted.size {
+    (converted[at] - example.after[at]).abs() <= tolerance
+  } by {
+    item = at / width
+    prove 0 <= item < example.before.size / width and width * item <= at < width * item + width by {
+      cases example.kind
+    }
+
+    prove explains_item(shuffle.picks, example, item, tolerance)
+    item_is_converted(shuffle, example.before, converted, item)
+    prove identical(
+      converted_item(shuffle.picks, example.before[width * item..width * item + width])[at
+        - width * item],
+      converted[at],
+    )
+  }
+}

@@ -1,0 +1,44 @@
+// What must never go wrong with a search, in terms of what `apply_f64` does.
+
+part of proved
+
+pub fn the_real_conventions_are_never_missed(
+  conversion: Conversion,
+  kind: Kind,
+  before: [F64],
+  tolerance: F64,
+) -> Bool {
+  require before.size % kind.width == 0, before.all(x => x.is_finite()), tolerance >= 0.0
+
+  claim succeeds and result
+
+  var after = copy before
+  conversion.apply_f64(kind, edit after)
+  example = Example { kind, before: copy before, after }
+  proof an_exact_example_is_explained(conversion, example, tolerance)
+  axes.fitting_targets([example], conversion.from, tolerance).has(conversion.to)
+    and axes.fitting_sources([example], conversion.to, tolerance).has(conversion.from)
+}
+
+// This leaves out the kinds that can be written in more than one way.
+pub fn what_is_found_reproduces_the_example(
+  conversion: Conversion,
+  example: Example,
+  tolerance: F64,
+) -> List<F64>? {
+  require example.kind is not :quaternions | :triangle_corners | :triangle_positions
+
+  claim if succeeds and result is some(converted) {
+    converted.size == example.after.size
+      and every at in 0..converted.size { (converted[at] - example.after[at]).abs() <= tolerance }
+  }
+
+  if not axes.fitting_targets([example], conversion.from, tolerance).has(conversion.to) {
+    return none
+  }
+
+  var converted = copy example.before
+  conversion.apply_f64(example.kind, edit converted)
+  proof explained_numbers_are_near(conversion, example, converted, tolerance)
+  converted
+}
