@@ -86,7 +86,18 @@ pub fn Frame.all() -> List<Frame> {
   frames
 }
 
+spec fn component(direction: Direction, axis: Int) -> Int {
+  if direction.axis != axis % 3 { 0 } else if direction.is_negative { -1 } else { 1 }
+}
+
 pub fn Frame.handedness(self) -> Handedness {
+  // In a right-handed frame, forward crossed with up is right.
+  claim (result == :right_handed) == every axis in 0..3 {
+    component(@right, axis)
+      == component(@forward, axis + 1) * component(@up, axis + 2)
+        - component(@forward, axis + 2) * component(@up, axis + 1)
+  }
+
   // With x right, y up and z forward, space is left-handed. Exchanging two axes mirrors it, and so
   // does negating one.
   is_exchanged = @up.axis != (@right.axis + 1) % 3

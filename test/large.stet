@@ -1,7 +1,7 @@
-// Runs the built vector code on large arrays, and at every size around a vector's edge, since
-// ordinary tests run it a lane at a time.
+// Runs the built vector code on large arrays, and on every different shuffle at every size around a
+// vector's edge. The proofs are about the source, and ordinary tests run it a lane at a time.
 
-import axes { Conversion, Kind, NumberType, blender, ros, unity }
+import axes { Convention, Conversion, Kind, NumberType, blender, ros, unity }
 import random
 
 // An odd number, so that there's a tail after the last whole vector.
@@ -11,10 +11,16 @@ fn verify(is_right: Bool, what: Str) {
   if not is_right { panic("wrong answer: {what}") }
 }
 
-fn check_floats(conversion: Conversion, kind: Kind, items: Size) {
+// `==` can't tell 0 from -0, and says that a NaN differs from itself.
+fn have_bits(doubles: [F64], singles: [F32], expected: [F64]) -> Bool {
+  every at in 0..expected.size {
+    doubles[at].bits() == expected[at].bits() and singles[at].bits() == F32(expected[at]).bits()
+  }
+}
+
+fn check_floats(conversion: Conversion, kind: Kind, original: [F64]) {
   (there, back) = (conversion.shuffle(kind), conversion.inverse().shuffle(kind))
   width = kind.width
-  original = List.filled_by(items * width, i => F64(i + 1))
   expected = List.filled_by(original.size, i => {
     pick = there.picks[i % width]
     number = original[i - i % width + pick.source]
@@ -24,13 +30,13 @@ fn check_floats(conversion: Conversion, kind: Kind, items: Size) {
   var doubles = copy original, singles = original.map(x => F32(x))
   there.apply_f64(edit doubles)
   there.apply_f32(edit singles)
-  verify(doubles == expected and singles.map(x => F64(x)) == expected, "{there} on floats")
+  verify(have_bits(doubles, singles, expected), "{there} on floats")
   back.apply_f64(edit doubles)
   back.apply_f32(edit singles)
-  verify(doubles == original and singles.map(x => F64(x)) == original, "{back} on floats")
+  verify(have_bits(doubles, singles, original), "{back} on floats")
   conversion.apply_f64(kind, edit doubles)
   conversion.apply_f32(kind, edit singles)
-  verify(doubles == expected and singles.map(x => F64(x)) == expected, "{there} from the table")
+  verify(have_bits(doubles, singles, expected), "{there} from the table")
 }
 
 // Random bytes include NaNs of every sort.
@@ -48,15 +54,31 @@ fn check_bytes(conversion: Conversion, kind: Kind, items: Size, number_type: Num
     verify(byte == original[at + (pick.source - lane) * size] ^ sign, "bytes")
   }
 
-  var looked_up = copy original
-  conversion.apply_bytes(kind, number_type, edit looked_up)
-  verify(looked_up == bytes, "{there} from the table, on {number_type.name} bytes")
+  // These lie at some odd place in a larger buffer, whose other bytes mustn't change.
+  (front, rear) = (List.filled(items % 8, u8(0x55)), List.filled(128, u8(0x55)))
+  var looked_up = front + original + rear
+  conversion.apply_bytes(kind, number_type, edit looked_up[front.size..front.size + original.size])
+  verify(looked_up == front + bytes + rear, "{there} from the table, on {number_type.name} bytes")
   back.apply_bytes(number_type, edit bytes)
   verify(bytes == original, "{back} on {number_type.name} bytes")
 }
 
+fn check_corners(conversion: Conversion, triangles: Size) {
+  picks = conversion.shuffle(:triangle_corners).picks
+  expected = List.filled_by(3 * triangles, at => at - at % 3 + picks[at % 3].source)
+  var short = List.filled_by(3 * triangles, at => u16(at)), long = short.map(index => u32(index))
+  conversion.apply_corners(edit short)
+  conversion.apply_corners(edit long)
+  verify(short.map(index => Int(index)) == expected, "16-bit corners")
+  verify(long.map(index => Int(index)) == expected, "32-bit corners")
+}
+
 fn check(conversion: Conversion, kind: Kind, items: Size) {
-  check_floats(conversion, kind, items)
+  // There are seven, so that they fall in different lanes of each item.
+  awkward = [0.0, -0.0, F64.infinity(), -F64.infinity(), F64.nan(), 5e-324, 1e-45]
+  check_floats(conversion, kind, List.filled_by(items * kind.width, i => F64(i + 1)))
+  check_floats(conversion, kind, List.filled_by(items * kind.width, i => awkward[i % awkward.size]))
+  if kind == :triangle_corners { check_corners(conversion, items) }
   for number_type in NumberType.all {
     if number_type.is_float or kind == :triangle_corners {
       check_bytes(conversion, kind, items, number_type)
@@ -64,11 +86,25 @@ fn check(conversion: Conversion, kind: Kind, items: Size) {
   }
 }
 
-fn main() {
-  for conversion in [Conversion(from: blender, to: unity), Conversion(from: ros, to: unity)] {
-    for kind in Kind.all {
-      for items in 0..=40 { check(conversion, kind, items) }
-      check(conversion, kind, many_items)
+// Blender and ROS store both quaternions and matrices differently, so every shuffle that there is
+// leads out of one of them.
+fn one_for_each_shuffle(kind: Kind) -> List<Conversion> {
+  var conversions = Map<Text, Conversion>()
+  for from in [blender, ros] {
+    for to in Convention.all() {
+      conversions["{Conversion(from, to).shuffle(kind)}"] = Conversion(from, to)
     }
+  }
+
+  conversions.values()
+}
+
+fn main() {
+  for kind in Kind.all {
+    for conversion in one_for_each_shuffle(kind) {
+      for items in 0..=40 { check(conversion, kind, items) }
+    }
+
+    for from in [blender, ros] { check(Conversion(from, to: unity), kind, many_items) }
   }
 }
