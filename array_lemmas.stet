@@ -26,7 +26,6 @@ proof fn sources_chain(first: Conversion, second: Conversion, kind: Kind, at: In
   claim negates(whole, kind, at) == (negates(first, kind, middle) != negates(second, kind, at))
 
   chained_picks(first, second, kind, at % kind.width)
-  prove middle % kind.width == second.pick(kind, at % kind.width).source by { cases kind }
 }
 
 proof fn floats_chain<T: Float>(
@@ -118,7 +117,7 @@ proof fn copy_is_inside(
 ) {
   require size is 2 | 4 | 8, is_copied(size, before, source, after, target, is_negated)
 
-  claim 0 <= source < before.size / size by { cases size }
+  claim 0 <= source < before.size / size
 }
 
 proof fn copied_twice(
@@ -154,10 +153,8 @@ proof fn bytes_have_one_answer(
 
   claim a == b
 
-  prove before.size % size == 0 by { cases kind, number_type }
   prove every i in 0..before.size { a[i] == b[i] } by {
     at = i / size
-    prove at < before.size / size by { cases number_type }
     copies_agree(
       size,
       before,
@@ -183,7 +180,7 @@ proof fn copies_agree(
   require is_copied(size, before, source, a, i / size, is_negated)
   require is_copied(size, before, source, b, i / size, is_negated)
 
-  claim a[i] == b[i] by { cases size }
+  claim a[i] == b[i]
 }
 
 proof fn bytes_go_back(
@@ -210,9 +207,7 @@ proof fn bytes_go_back(
     staying_moves_nothing(conversion.from, kind, at % kind.width)
   }
 
-  prove every at in 0..before.size / size { is_copied(size, before, at, before, at, false) } by {
-    cases number_type
-  }
+  prove every at in 0..before.size / size { is_copied(size, before, at, before, at, false) }
 
   bytes_have_one_answer(staying, kind, number_type, before, back, before)
 }

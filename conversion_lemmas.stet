@@ -56,7 +56,7 @@ internal proof fn staying_moves_nothing(convention: Convention, kind: Kind, lane
 
   spec conversion = Conversion { from: convention, to: convention }
 
-  claim conversion.pick(kind, lane) == Pick { source: lane } by { cases kind }
+  claim conversion.pick(kind, lane) == Pick { source: lane }
 
   prove every axis in 0..3 { conversion.position_pick(axis) == Pick { source: axis } }
 }

@@ -147,7 +147,6 @@ fn fitting_with_frame(
   candidates = Convention.all_with(frame)
   var found = List<Convention>()
   for done, candidate in candidates {
-    invariant found.size <= done
     invariant every other: Convention {
       found.has(other)
         == (candidates[..done].has(other)
@@ -228,7 +227,6 @@ fn Example.fits(self, picks: PackedPicks, tolerance: F64) -> Bool {
     invariant at == width * done and done >= 0
     invariant every item in 0..done { explains_item(unpacked(picks), self, item, tolerance) }
 
-    proof next_item_is_whole(@kind, @before.size, done)
     prove explains_item(unpacked(picks), self, done, tolerance) == is_same_item(
       @kind,
       converted_item(unpacked(picks), @before[at..at + width]),

@@ -2,12 +2,6 @@
 
 part of axes
 
-proof fn next_item_is_whole(kind: Kind, size: Int, done: Int) {
-  require size % kind.width == 0, 0 <= done, kind.width * done < size
-
-  claim done < size / kind.width and kind.width * done + kind.width <= size by { cases kind }
-}
-
 // Converting an array converts each of its items.
 proof fn item_is_converted(shuffle: Shuffle, before: [F64], after: [F64], item: Int) {
   spec start = shuffle.kind.width * item
@@ -16,13 +10,8 @@ proof fn item_is_converted(shuffle: Shuffle, before: [F64], after: [F64], item: 
   require is_shuffled(shuffle.kind, shuffle.picks, before, after)
   require 0 <= item < before.size / shuffle.kind.width
 
-  claim 0 <= start and end <= before.size by { cases shuffle.kind }
+  claim 0 <= start and end <= before.size
   claim identical(converted_item(shuffle.picks, before[start..end]), after[start..end])
-
-  prove every at in start..end { at % shuffle.kind.width == at - start } by { cases shuffle.kind }
-  prove every at in start..end {
-    identical(converted_item(shuffle.picks, before[start..end])[at - start], after[at])
-  }
 }
 
 internal proof fn an_exact_example_is_explained(
@@ -63,16 +52,7 @@ internal proof fn explained_numbers_are_near(
     (converted[at] - example.after[at]).abs() <= tolerance
   } by {
     item = at / width
-    prove 0 <= item < example.before.size / width and width * item <= at < width * item + width by {
-      cases example.kind
-    }
 
     prove explains_item(shuffle.picks, example, item, tolerance)
-    item_is_converted(shuffle, example.before, converted, item)
-    prove identical(
-      converted_item(shuffle.picks, example.before[width * item..width * item + width])[at
-        - width * item],
-      converted[at],
-    )
   }
 }

@@ -73,7 +73,7 @@ proof fn whole_items(kind: Kind, at: Int, size: Int) {
   require at >= 0, size >= 0, at == 0 or lane_of(kind, at) == 0
   require size % kind.width == 0 or size == stride(kind)
 
-  claim lane_of(kind, at) == 0 and lane_of(kind, at + size) == 0 by { cases kind }
+  claim lane_of(kind, at) == 0 and lane_of(kind, at + size) == 0
 }
 
 // Whole items that fit in a vector take their numbers from one another.
@@ -81,8 +81,8 @@ proof fn tail_is_whole(kind: Kind, picks: [Pick], start: Int, end: Int) {
   require is_repeating(kind, picks), 0 <= start <= end <= start + lane_count
   require lane_of(kind, start) == 0, lane_of(kind, end) == 0
 
-  claim end - start <= stride(kind) by { cases kind }
-  claim every lane in 0..end - start { picks[lane].source < end - start } by { cases kind }
+  claim end - start <= stride(kind)
+  claim every lane in 0..end - start { picks[lane].source < end - start }
 }
 
 proof fn first_window(kind: Kind, picks: [Pick], size: Int) {
@@ -90,23 +90,6 @@ proof fn first_window(kind: Kind, picks: [Pick], size: Int) {
 
   claim size <= stride(kind)
   claim every lane in 0..size { picks[lane].source < size }
-
-  whole_items(kind, 0, size)
-  tail_is_whole(kind, picks, 0, size)
-}
-
-// A vector that starts with an item picks each number as its own item would.
-proof fn lanes_line_up(kind: Kind, picks: [Pick], start: Int, at: Int) {
-  require is_repeating(kind, picks),
-    0 <= start <= at < start + stride(kind),
-    lane_of(kind, start) == 0
-
-  spec lane = lane_of(kind, at)
-
-  claim at - lane + picks[lane].source == start + picks[at - start].source
-  claim picks[lane].is_negated == picks[at - start].is_negated
-
-  prove lane == (at - start) % kind.width by { cases kind }
 }
 
 proof fn window_is_next<S: Storage>(
@@ -126,12 +109,6 @@ proof fn window_is_next<S: Storage>(
   require is_window_done<S>(picks, earlier, now, start, size)
 
   claim is_done<S>(kind, picks, before, now, start + size)
-
-  prove every at in start..min(start + size, before.size) {
-    is_picked<S>(picks[lane_of(kind, at)], before, at - lane_of(kind, at), now[at])
-  } by {
-    lanes_line_up(kind, picks, start, at)
-  }
 }
 
 proof fn window_is_all<S: Storage>(
@@ -144,9 +121,6 @@ proof fn window_is_all<S: Storage>(
   require is_window_done<S>(picks, before, after, 0, before.size)
 
   claim is_all_done<S>(kind, picks, before, after)
-
-  whole_items(kind, 0, 0)
-  window_is_next<S>(kind, picks, before, before, after, 0, before.size)
 }
 
 proof fn numbers_are_their_bytes(kind: Kind, picks: [Pick], size: Int, before: [u8], after: [u8]) {

@@ -247,7 +247,6 @@ fn convert_array<S: Storage, P: Picks>(kind: Kind, picks: P, edit buffer: [S.Ele
   if S.count(buffer) < lane_count {
     proof first_window(kind, unpacked(picks), S.count(buffer))
     finish<S, P>(picks, edit buffer, 0)
-    proof window_is_all<S>(kind, unpacked(picks), S.numbers(old buffer), S.numbers(buffer))
   } else if S.size == 8 {
     gather_by_kind<S, P>(kind, picks, edit buffer)
   } else {
@@ -387,7 +386,6 @@ simd fn slide<S: Storage, P: Picks>(kind: Kind, picks: P, edit buffer: [S.Elemen
     row = load_row<S>(buffer, at + step)
     store_row<S>(edit buffer, at, out)
     proof window_is_next<S>(kind, unpacked(picks), before, earlier, S.numbers(buffer), at, step)
-    proof whole_items(kind, at, step)
     at += step
   }
 

@@ -29,7 +29,6 @@ internal inline fn packed_shuffle(motion: Motion, variant: Variant) -> read Pack
   }
 
   spec sample = samples.by_slot[slot(motion, variant)]
-  prove sample.1.variant(sample.0) == variant
   prove stays_inside(sample.1.shuffle(sample.0).packed(), sample.0.width)
   shuffle_table.slots[slot(motion, variant)]
 }

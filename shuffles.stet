@@ -82,7 +82,7 @@ internal fn Shuffle.repeating(kind: Kind, pick_for: fn(Lane) -> Pick) -> Shuffle
   }
 
   for lane in stride..lane_count { picks[lane] = Pick { source: lane } }
-  prove is_repeating(kind, picks) by { cases kind }
+  prove is_repeating(kind, picks)
   Shuffle { kind, picks }
 }
 
@@ -144,7 +144,7 @@ pub PackedPicks is Picks {
 internal proof fn first_item_decides(a: Shuffle, b: Shuffle) {
   require a.kind == b.kind, every lane in 0..a.kind.width { a.picks[lane] == b.picks[lane] }
 
-  claim a.picks == b.picks by { cases a.kind }
+  claim a.picks == b.picks
 }
 
 // Returns how many lanes of a vector hold whole items.
