@@ -40,8 +40,24 @@ pub fn fitting_conversions(
 
   check_search(examples, tolerance)
   var found = List<Conversion>()
-  for source in from {
-    for target in to {
+  for row, source in from {
+    invariant every other: Conversion {
+      found.has(other)
+        == (from[..row].has(other.from)
+          and to.has(other.to)
+          and explains_all(other, examples, tolerance))
+    }
+
+    spec earlier = found
+    for column, target in to {
+      invariant every other: Conversion {
+        found.has(other)
+          == (earlier.has(other)
+            or (other.from == source
+              and to[..column].has(other.to)
+              and explains_all(other, examples, tolerance)))
+      }
+
       conversion = Conversion { from: source, to: target }
       if fits_all(conversion, examples, tolerance) { found.push(conversion) }
     }
