@@ -74,7 +74,7 @@ pub inline fn Conversion.apply_bytes(self, kind: Kind, number_type: NumberType, 
   claim terminates
   claim never allocates
   claim succeeds
-    == ((number_type.is_float or kind == :triangle_corners)
+    == ((number_type is :f16 | :f32 | :f64 or kind == :triangle_corners)
       and bytes.size % (kind.width * number_type.size) == 0)
   claim if fails { bytes == old bytes }
   claim if succeeds {

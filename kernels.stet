@@ -104,7 +104,7 @@ pub inline fn Shuffle.apply_bytes(self, number_type: NumberType, edit bytes: [u8
   claim terminates
   claim never allocates
   claim succeeds
-    == ((number_type.is_float or @kind == :triangle_corners)
+    == ((number_type is :f16 | :f32 | :f64 or @kind == :triangle_corners)
       and bytes.size % (@kind.width * number_type.size) == 0)
   claim if fails { bytes == old bytes }
   claim if succeeds {
@@ -147,7 +147,7 @@ internal inline fn convert_bytes<P: Picks>(
   proved require is_repeating(kind, unpacked(picks))
 
   claim succeeds
-    == ((number_type.is_float or kind == :triangle_corners)
+    == ((number_type is :f16 | :f32 | :f64 or kind == :triangle_corners)
       and bytes.size % (kind.width * number_type.size) == 0)
   claim if fails { bytes == old bytes }
   claim if succeeds {
