@@ -14,7 +14,7 @@
 5. A chain that's combined into one conversion gives the same bits as its steps do.
 6. A search by examples returns every convention that fits them, and no other.
 7. An array that's refused is left as it was.
-8. Converting floats or bytes never allocates.
+8. Converting floats, bytes or corners never allocates.
 
 ## Other rules that a user would notice
 - A spin is read with the hand of its own frame, so that a point's velocity is spin × point in every convention. A passive convention changes only quaternions.

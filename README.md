@@ -67,39 +67,59 @@ Arrays are tightly packed, and are converted in place. One that ends partway thr
 | `fitting_conversions(examples, from, to)` | Does the same for two lists of candidates. |
 
 ## Speed
-A conversion looks its shuffles up in a constant table of 26 kB, so there's nothing to prepare, and no need to keep a shuffle for short arrays. These times are for one core of a recent x86-64 server.
+A conversion looks its shuffles up in a constant table of 26 kB, so there's nothing to prepare, and no need to keep a shuffle for short arrays. These are medians for one core of a shared x86-64 server with AVX-512. They depend on the machine, and on a busy one a run can be half as fast or worse.
 
-| Job | Speed |
+| GB/s | In the cache (73 kB) | In memory (288 MB) |
+|-|-|-|
+| 32-bit floats, raw or not | 41 to 59 | 14 to 17 |
+| 64-bit floats, raw or not | 32 to 45 | 12 to 15 |
+| Raw 16-bit floats | 16 to 21 | 12 to 15 |
+| Raw 16-bit floats, as 3x3 matrices or flat triangles | 11 to 12 | 9 to 10 |
+
+| Job | Time |
 |-|-|
-| One position, quaternion, scale or 4x4 matrix of F32s | 1.5 to 4 ns a call |
-| An array of F32s in the cache | 50 to 125 GB/s |
-| An array of 288 MB | 17 to 28 GB/s, and mostly about 25, which is all that one core gets from memory |
+| One position, quaternion, scale or 4x4 matrix of F32s | 4 ns a call, on average |
 | A search from a few examples | About 3 µs |
-| A game level of 5 million vertices, 50,000 nodes and more, in 240 MB | 9.5 ms |
+| A game level of 5 million vertices, 50,000 nodes and more, in 240 MB | 16 ms |
 
-bench/main.stet times the arrays, and bench/level.stet the level.
+bench/main.stet times the arrays, and bench/level.stet the rest.
 
-No call starts a thread, since that would allocate. To use more cores, give each its own arrays, as in `meshes.parallel_each((_, edit mesh) => …)`, or its own whole items of one array, by `parallel_chunks`. Four cores then convert that level nearly three times as fast.
+No call starts a thread, since that would allocate. To use more cores, give each its own arrays, as in `meshes.parallel_each((_, edit mesh) => …)`, or its own whole items of one array, by `parallel_chunks`. On another server, four cores converted that level nearly three times as fast as one.
 
 ## What's proved
-These hold of the shuffle that's derived for one item, between any two conventions (proved.stet and proved_geometry.stet).
-- The way back returns each number to its place, with its sign.
-- A combined chain moves and negates each number just as its steps do.
-- A point stays as far to the right, above and ahead as it was.
-- Converting a point after a quaternion, matrix, spin or scale has acted on it gives the same answer as converting both first. That's in exact arithmetic.
-- A triangle that showed its outside still does, and one that showed its inside still does.
-- Deriving a shuffle never panics.
+All of this holds between any two conventions, and for arrays of any size.
 
-It's also proved that:
-- A conversion or a shuffle refuses an array exactly when it ends partway through an item, or holds integers that aren't corners, and then leaves it as it was. So does `apply_corners`, whose proof is checked for corners of type Int.
-- `apply_f32`, `apply_f64` and `apply_bytes` never allocate.
-- Each search returns just the candidates that pass its comparison with the examples. For `fitting_targets` and `fitting_sources` those are all 768 conventions, so a frame that they skip has none that would pass.
+**What the calls do** (conversions.stet, kernels.stet and shuffles.stet)
+- After `apply_f32`, `apply_f64` or `apply_bytes`, each number is the one that `conversion.shuffle(kind)` picks from the same item, with its sign flipped if the shuffle says so, and no other bit changed. That covers a conversion's calls, which read the table, and a shuffle's own.
+- `apply_corners` moves corners as the shuffle for `:triangle_corners` does.
+- Those calls refuse an array exactly when it ends partway through an item, or holds integers that aren't corners, and then leave it as it was.
+- They and `shuffle` always end, never panic and never allocate.
+- `sources()` and `sign_mask()` give the shuffle for each whole item in a vector of 16 numbers, and keep the other lanes. `stride()` is how many lanes those items fill.
+
+**Round trips and chains** (proved_arrays.stet)
+- Converting there and back restores every bit of floats, bytes and corners.
+- Two steps that are combined by `then` give the same bits as one after the other.
+
+**What the numbers mean** (proved_geometry.stet). These are about the same shuffles, applied to exact numbers.
+- A point stays as far to the right, above and ahead as it was.
+- Converting a point after a quaternion, matrix, spin or scale has acted on it gives the same answer as converting both first.
+- A triangle that showed its outside still does, and one that showed its inside still does, in a flat mesh or an indexed one. `apply_corners` reverses triangles only when they'd otherwise face the wrong way.
+
+**Searches** (fitting_rules.stet and proved_searches.stet)
+- A search returns every candidate that fits, and no other. For `fitting_targets` and `fitting_sources`, the candidates are all 768 conventions. One fits if its shuffle turns each item into the one that was seen, within the tolerance, allowing for -q and for a triangle that starts at another corner.
+- Given an example that `apply_f64` made from finite numbers, those two never miss the convention that made it.
+- A search is refused exactly when an example's sizes are wrong, one of its numbers isn't finite, or the tolerance is negative or NaN. It always ends, and never panics.
+
+**Where the proofs stop**
+- The table's entries are checked while it's built, with one conversion for each, and a wrong one stops the build. It's proved that every other conversion that reads an entry has the same shuffle.
+- `apply_corners` is proved for corners that are `u16`, `u32` or `[F32; 8]`. Other types run the same source.
+- Stet's floats have only one NaN, so only `apply_bytes` is proved to keep a NaN's payload.
+- The proofs are about the source, and not the machine code.
 
 ## What's only tested
-- That the table holds the derived shuffles. A conversion's `apply_f32`, `apply_f64` and `apply_bytes` read theirs from it, and so do searches. test/every_pair.stet compares the two for every kind and every pair of conventions.
-- The code that applies a shuffle to an item or a whole array, and so that a round trip restores every bit. It's compared with a plain loop, at every size around a vector's edge and on large arrays. Its indexes are checked at run time.
-- That `apply_corners` reverses triangles as the shuffle does, and what `sources()` and `sign_mask()` return.
-- That rotations in floats agree to within rounding.
-- A search's comparison of an example with a shuffle.
+- That rotations in floats agree to within rounding. A conversion itself never rounds, but your own arithmetic may add its terms in another order afterward.
+- The built vector code, on the processor that runs the tests. test/large.stet compares it with a plain loop for every different shuffle and number type at up to 40 items, and for two conversions on large arrays. test/every_pair.stet tries the built table on every pair of conventions.
+- That a search lists its answers in order, each once, and which reason a refusal gives.
+- That the presets are as the table above says, and what `MatrixLayout.from_terms` returns.
 
 The presets follow what each tool is known to do, and haven't been run against the tools themselves.

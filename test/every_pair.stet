@@ -1,5 +1,5 @@
-// A conversion looks its shuffles up in a table. This checks that each kind of array, between every
-// two conventions, is converted as the derived shuffle says, since that's the one that's proved.
+// A conversion looks its shuffles up in a table. This checks the table in a built program: each
+// kind of array, between every two conventions, has to be converted as the derived shuffle says.
 
 import axes { Convention, Conversion, Kind }
 
