@@ -41,6 +41,7 @@ pub fn fitting_conversions(
   check_search(examples, tolerance)
   var found = List<Conversion>()
   for row, source in from {
+    // Just the fitting conversions from the sources so far have been found.
     invariant every other: Conversion {
       found.has(other)
         == (from[..row].has(other.from)

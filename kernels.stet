@@ -174,7 +174,6 @@ inline fn convert<S: Storage, P: Picks>(kind: Kind, picks: P, edit buffer: [S.El
   claim is_all_done<S>(kind, unpacked(picks), S.numbers(old buffer), S.numbers(buffer))
 
   count = S.count(buffer)
-  proof if count <= lane_count { first_window(kind, unpacked(picks), count) }
   if count == 3 {
     convert_item<S, P, 3>(picks, edit buffer)
   } else if count == 4 {
