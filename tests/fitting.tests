@@ -66,6 +66,14 @@ test "two tools can be picked out of a list" {
     == [Conversion(from: ros, to: unity)]
 }
 
+test "two tools that share a convention don't make an answer look ambiguous" {
+  viewer = gltf
+  tools = [gltf, viewer, unity]
+  point = Example { kind: :positions, before: [1.0, 2.0, 3.0], after: [-1.0, 2.0, 3.0] }
+  expect axes.fitting_conversions([point], from: tools, to: [unity]) == [Conversion(gltf, unity)]
+  expect axes.fitting_conversions([point], from: [unity], to: tools) == [Conversion(unity, gltf)]
+}
+
 // Every way to write a converted item: negated if it's a quaternion, or started at another corner.
 fn spellings(kind: Kind, item: List<F64>) -> List<List<F64>> {
   if kind == :quaternions { return [item, item.map(x => -x)] }
