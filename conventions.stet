@@ -56,6 +56,7 @@ pub fn Convention.all() -> List<Convention> {
 
 internal fn Convention.all_with(frame: Frame) -> List<Convention> {
   claim every convention: Convention { result.has(convention) == (convention.frame == frame) }
+  claim result.all_distinct(it => it)
 
   var all = List<Convention>()
   for quaternion_order in QuaternionOrder.all {

@@ -31,6 +31,7 @@ pub fn fitting_conversions(
   claim never panics
   claim terminates
   claim succeeds == is_good_search(examples, tolerance)
+  claim if succeeds { result.all_distinct(it => it) }
   claim if succeeds {
     every found: Conversion {
       result.has(found)
@@ -76,6 +77,7 @@ pub fn fitting_targets(
   claim never panics
   claim terminates
   claim succeeds == is_good_search(examples, tolerance)
+  claim if succeeds { result.all_distinct(it => it) }
   claim if succeeds {
     every to: Convention {
       result.has(to) == explains_all(Conversion { from, to }, examples, tolerance)
@@ -95,6 +97,7 @@ pub fn fitting_sources(
   claim never panics
   claim terminates
   claim succeeds == is_good_search(examples, tolerance)
+  claim if succeeds { result.all_distinct(it => it) }
   claim if succeeds {
     every from: Convention {
       result.has(from) == explains_all(Conversion { from, to }, examples, tolerance)
@@ -125,12 +128,14 @@ fn fitting_conventions(
 ) -> List<Convention> {
   proved require is_good_search(examples, tolerance)
 
+  claim result.all_distinct(it => it)
   claim every other: Convention {
     result.has(other) == explains_all(wanted.conversion(known, other), examples, tolerance)
   }
 
   var found = List<Convention>()
   for done, frame in all_frames {
+    invariant found.all_distinct(it => it)
     invariant every other: Convention {
       found.has(other)
         == (all_frames[..done].has(other.frame)
@@ -153,6 +158,7 @@ fn fitting_with_frame(
 ) -> List<Convention> {
   proved require is_good_search(examples, tolerance)
 
+  claim result.all_distinct(it => it)
   claim every other: Convention {
     result.has(other)
       == (other.frame == frame
@@ -164,6 +170,7 @@ fn fitting_with_frame(
   candidates = Convention.all_with(frame)
   var found = List<Convention>()
   for done, candidate in candidates {
+    invariant found.all_distinct(it => it)
     invariant every other: Convention {
       found.has(other)
         == (candidates[..done].has(other)

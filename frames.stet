@@ -73,6 +73,7 @@ pub fn Frame.with_handedness(handedness: Handedness, up: Direction, forward: Dir
 // Returns all 48 frames.
 pub fn Frame.all() -> List<Frame> {
   claim every frame: Frame { result.has(frame) }
+  claim result.all_distinct(it => it)
 
   var frames = List<Frame>()
   for right in Direction.all {
