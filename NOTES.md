@@ -12,7 +12,7 @@
 3. Converting a rotated point agrees, within rounding, with rotating the converted point by the converted rotation.
 4. The outside of a triangle still faces out, and its corners are reversed only when that takes it.
 5. A chain that's combined into one conversion gives the same bits as its steps do.
-6. A search by examples returns every convention that fits them, and no other.
+6. A search by examples returns every convention that fits them, once, and no other.
 7. An array that's refused is left as it was.
 8. Converting floats, bytes or corners never allocates.
 

@@ -64,7 +64,7 @@ Arrays are tightly packed, and are converted in place. One that ends partway thr
 | `first.then(second)` | Combines two steps into one pass. It fails unless the second starts where the first ends. |
 | `conversion.shuffle(kind)` | Returns the shuffle for a vector of 16 lanes. It has `sources()`, `sign_mask()` and `stride()` for your own SIMD code, and the first three `apply_` calls, without their `kind`. |
 | `fitting_targets(examples, from)`, `fitting_sources(examples, to)` | Returns every convention that fits, given the other one. A `tolerance` allows for rounded numbers. |
-| `fitting_conversions(examples, from, to)` | Does the same for two lists of candidates. |
+| `fitting_conversions(examples, from, to)` | Does the same for two lists of candidates, in their order. One that's listed twice only counts the first time. |
 
 ## Speed
 A conversion looks its shuffles up in a constant table of 26 kB, so there's nothing to prepare, and no need to keep a shuffle for short arrays. These are medians for one core of a shared x86-64 server with AVX-512. They depend on the machine, and on a busy one a run can be half as fast or worse.
@@ -106,7 +106,7 @@ All of this holds between any two conventions, and for arrays of any size.
 - A triangle that showed its outside still does, and one that showed its inside still does, in a flat mesh or an indexed one. `apply_corners` reverses triangles only when they'd otherwise face the wrong way.
 
 **Searches** (fitting_rules.stet and proved_searches.stet)
-- A search returns every candidate that fits, and no other. For `fitting_targets` and `fitting_sources`, the candidates are all 768 conventions. One fits if its shuffle turns each item into the one that was seen, within the tolerance, allowing for -q and for a triangle that starts at another corner.
+- A search returns every candidate that fits, once, and no other. For `fitting_targets` and `fitting_sources`, the candidates are all 768 conventions. One fits if its shuffle turns each item into the one that was seen, within the tolerance, allowing for -q and for a triangle that starts at another corner.
 - Given an example that `apply_f64` made from finite numbers, those two never miss the convention that made it.
 - A search is refused exactly when an example's sizes are wrong, one of its numbers isn't finite, or the tolerance is negative or NaN. It always ends, and never panics.
 
@@ -119,7 +119,7 @@ All of this holds between any two conventions, and for arrays of any size.
 ## What's only tested
 - That rotations in floats agree to within rounding. A conversion itself never rounds, but your own arithmetic may add its terms in another order afterward.
 - The built vector code, on the processor that runs the tests. test/large.stet compares it with a plain loop for every different shuffle and number type at up to 40 items, and for two conversions on large arrays. test/every_pair.stet tries the built table on every pair of conventions.
-- That a search lists its answers in order, each once, and which reason a refusal gives.
+- That a search lists its answers in order, and which reason a refusal gives.
 - That the presets are as the table above says, and what `MatrixLayout.from_terms` returns.
 
 The presets follow what each tool is known to do, and haven't been run against the tools themselves.

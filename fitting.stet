@@ -21,7 +21,8 @@ BadSearch is Shown {
 }
 
 // Returns every conversion from one of `from` to one of `to` that fits all the examples, in the
-// order of those lists. Each converted number may be off by as much as `tolerance`.
+// order of those lists. A convention that's listed twice only counts the first time. Each converted
+// number may be off by as much as `tolerance`.
 pub fn fitting_conversions(
   examples: [Example],
   from: [Convention],
@@ -40,23 +41,27 @@ pub fn fitting_conversions(
   }
 
   check_search(examples, tolerance)
+  (sources, targets) = (Set.of(from).keys(), Set.of(to).keys())
   var found = List<Conversion>()
-  for row, source in from {
+  for row, source in sources {
+    invariant found.all_distinct(it => it)
+
     // Just the fitting conversions from the sources so far have been found.
     invariant every other: Conversion {
       found.has(other)
-        == (from[..row].has(other.from)
+        == (sources[..row].has(other.from)
           and to.has(other.to)
           and explains_all(other, examples, tolerance))
     }
 
     spec earlier = found
-    for column, target in to {
+    for column, target in targets {
+      invariant found.all_distinct(it => it)
       invariant every other: Conversion {
         found.has(other)
           == (earlier.has(other)
             or (other.from == source
-              and to[..column].has(other.to)
+              and targets[..column].has(other.to)
               and explains_all(other, examples, tolerance)))
       }
 

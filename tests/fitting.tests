@@ -74,6 +74,15 @@ test "two tools that share a convention don't make an answer look ambiguous" {
   expect axes.fitting_conversions([point], from: [unity], to: tools) == [Conversion(unity, gltf)]
 }
 
+test "answers come in the order that their candidates were first listed" {
+  expect axes.fitting_conversions([], from: [ros, gltf, ros], to: [unity, blender, unity]) == [
+    Conversion(ros, unity),
+    Conversion(ros, blender),
+    Conversion(gltf, unity),
+    Conversion(gltf, blender),
+  ]
+}
+
 // Every way to write a converted item: negated if it's a quaternion, or started at another corner.
 fn spellings(kind: Kind, item: List<F64>) -> List<List<F64>> {
   if kind == :quaternions { return [item, item.map(x => -x)] }
