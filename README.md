@@ -120,6 +120,7 @@ All of this holds between any two conventions, and for arrays of any size.
 - That rotations in floats agree to within rounding. A conversion itself never rounds, but your own arithmetic may add its terms in another order afterward.
 - The built vector code, on the processor that runs the tests. test/large.stet compares it with a plain loop for every different shuffle and number type at up to 40 items, and for two conversions on large arrays. test/every_pair.stet tries the built table on every pair of conventions.
 - That a search lists its answers in order, and which reason a refusal gives.
+- That each number type has the size that its name says. The claims about bytes take that size from the code.
 - That the presets are as the table above says, and what `MatrixLayout.from_terms` returns.
 
 The presets follow what each tool is known to do, and haven't been run against the tools themselves.

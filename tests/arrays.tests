@@ -3,6 +3,7 @@
 import axes {
   Conversion, IncompleteItem, Kind, NeedsFloats, NumberType, Shuffle, blender, gltf, ros, unity,
 }
+import codec
 import random
 
 fn plain_apply<T: Plain>(shuffle: Shuffle, numbers: [T], negate: fn(T) -> T) -> List<T> {
@@ -130,6 +131,37 @@ test "bytes match the plain loop at any alignment, and come back as they were" (
       expect bytes == original
     }
   }
+}
+
+fn converted_hex(conversion: Conversion, kind: Kind, number_type: NumberType, hex: Str) -> Text {
+  var bytes = codec.from_hex(hex) else panic("a sample is in hex")
+  conversion.apply_bytes(kind, number_type, edit bytes)
+  codec.hex(bytes)
+}
+
+// The claims and the other tests take a number's size from NumberType, as the code does. These
+// samples don't, since Python's struct module packed them.
+test "the point (1, 2, 3) becomes (1, 3, -2) in real bytes of each float type" {
+  (number_type, before, after) = each(
+    (NumberType.f16, "003c00400042", "003c004200c0"),
+    (NumberType.f32, "0000803f0000004000004040", "0000803f00004040000000c0"),
+    (
+      NumberType.f64,
+      "000000000000f03f00000000000000400000000000000840",
+      "000000000000f03f000000000000084000000000000000c0",
+    ),
+  )
+  expect converted_hex(Conversion(from: blender, to: gltf), :positions, number_type, before)
+    == after
+}
+
+test "the triangle (1, 2, 258) is reversed in real bytes of each index type" {
+  (number_type, before, after) = each(
+    (NumberType.u16, "010002000201", "010002010200"),
+    (NumberType.u32, "010000000200000002010000", "010000000201000002000000"),
+  )
+  expect converted_hex(Conversion(from: gltf, to: unity), :triangle_corners, number_type, before)
+    == after
 }
 
 test "a signaling NaN in bytes keeps its payload" {
