@@ -98,7 +98,7 @@ All of this holds between any two conventions, and for arrays of any size.
 
 **Round trips and chains** (proved_arrays.stet)
 - Converting there and back restores every bit of floats, bytes and corners.
-- Two steps that are combined by `then` give the same bits as one after the other.
+- Two steps that are combined by `then` give the same bits as one after the other. The result starts where the first does and ends where the second does, so that holds for a chain of any length.
 
 **What the numbers mean** (proved_geometry.stet). These are about the same shuffles, applied to exact numbers.
 - A point stays as far to the right, above and ahead as it was.

@@ -29,6 +29,7 @@ BrokenChain is Shown {
 // refused, since the second step would misread its input, and might take a quaternion's w for x.
 pub fn Conversion.then(self, next: Conversion) -> Conversion fails BrokenChain {
   claim succeeds == (@to == next.from)
+  claim if succeeds { result.from == @from and result.to == next.to }
 
   if @to != next.from { fail BrokenChain { ends_in: @to, next_starts_in: next.from } }
   Conversion { from: @from, to: next.to }
