@@ -66,6 +66,8 @@ Arrays are tightly packed, and are converted in place. One that ends partway thr
 | `fitting_targets(examples, from)`, `fitting_sources(examples, to)` | Returns every convention that fits, given the other one. A `tolerance` allows for rounded numbers. |
 | `fitting_conversions(examples, from, to)` | Does the same for two lists of candidates, in their order. One that's listed twice only counts the first time. |
 
+If a tool rounds its numbers, give a tolerance of one in the last place that it shows, such as 0.01 for two decimal places. Half of that can miss the real convention, since 0.13 - 0.125 is more than 0.005 in floats. The tolerance applies to indexes too, so from 1 up, the triangle (0, 1, 2) no longer shows a winding.
+
 ## Speed
 A conversion looks its shuffles up in a constant table of 26 kB, so there's nothing to prepare, and no need to keep a shuffle for short arrays. These are medians for one core of a shared x86-64 server with AVX-512. They depend on the machine, and on a busy one a run can be half as fast or worse.
 

@@ -19,7 +19,8 @@ fn convert_a_scene() {
   Console.print("the rotation is {rotation} and the indexes are {indexes}.")
 }
 
-// Each example is something that we know in glTF, beside what the unknown tool shows for it.
+// Each example is something that we know in glTF, beside what the unknown tool shows for it. It
+// shows two decimal places, so the tolerance is one in the last of those.
 fn identify_a_tool() {
   examples = [
     Example { kind: :positions, before: [1.0, 2.0, 3.0], after: [3.0, -1.0, 2.0] },
@@ -28,12 +29,12 @@ fn identify_a_tool() {
   ]
 
   for count in 1..=examples.size {
-    found = axes.fitting_targets(examples[..count], from: gltf, tolerance: 0.005)
+    found = axes.fitting_targets(examples[..count], from: gltf, tolerance: 0.01)
     Console.print("With {count.with_noun("example", "examples")}, {found.size} conventions fit.")
   }
 
   // No example had a matrix, so both layouts are left.
-  for convention in axes.fitting_targets(examples, from: gltf, tolerance: 0.005) {
+  for convention in axes.fitting_targets(examples, from: gltf, tolerance: 0.01) {
     Console.print("  {convention}")
   }
 }

@@ -55,6 +55,22 @@ test "rounded numbers fit within a tolerance" {
   expect axes.fitting_targets(rounded, from: gltf, tolerance: 0.24).is_empty()
 }
 
+test "without a tolerance, the smallest difference rules a convention out" {
+  off = [Example { kind: :positions, before: [0.0, 2.0, 3.0], after: [5e-324, 2.0, 3.0] }]
+  expect axes.fitting_targets(off, from: gltf).is_empty()
+  expect axes.fitting_sources(off, to: gltf).is_empty()
+  expect axes.fitting_conversions(off, from: [gltf], to: [gltf]).is_empty()
+}
+
+// This is README's advice. Half as much isn't enough, since 0.13 - 0.125 > 0.005 in floats.
+test "a tolerance of one in the last printed place finds the real convention" {
+  for thousandths in 0..=2000 {
+    exact = example(Conversion(gltf, unity), :positions, [F64(thousandths) / 1000.0, 3.0, 4.0])
+    printed = exact.after.map(x => x.to_fixed(2).to_float() else panic("it's a number"))
+    expect axes.fitting_targets([Example { ..exact, after: printed }], gltf, 0.01).has(unity)
+  }
+}
+
 test "two tools can be picked out of a list" {
   tools = [gltf, opengl, blender, unity, unreal, ros]
   point = Example { kind: :positions, before: [1.0, 2.0, 3.0], after: [-2.0, 3.0, 1.0] }
