@@ -41,6 +41,8 @@ A convention says which axes are a character's own right, up and forward, whethe
 
 To vary one, write `Convention { ..axes.unity, winding: :counterclockwise }`. Units of length aren't converted.
 
+Those places of the translation are in a 4x4 matrix. In a 3x4 one, 12, 13, 14 become 9, 10, 11. Graphics APIs often keep a 3x4 matrix's translation at 3, 7, 11 whatever the tool, and for those, set `matrix_layout: :interleaved_axes`.
+
 ## Kinds of array
 | Kind | Numbers in an item | For |
 |-|-|-|
@@ -116,6 +118,7 @@ All of this holds between any two conventions, and for arrays of any size.
 - The table's entries are checked while it's built, with one conversion for each, and a wrong one stops the build. It's proved that every other conversion that reads an entry has the same shuffle.
 - `apply_corners` is proved for corners that are `u16`, `u32` or `[F32; 8]`. Other types run the same source.
 - Stet's floats have only one NaN, so only `apply_bytes` is proved to keep a NaN's payload.
+- A program that says `must not panic` is refused if it converts floats or bytes, asks for a shuffle or searches, since some run-time checks remain, though they're proved never to fail. Write `must only panic explicitly` instead, and `claim never panics` on your functions that make those calls.
 - The proofs are about the source, and not the machine code.
 
 ## What's only tested

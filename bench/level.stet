@@ -1,5 +1,5 @@
-// Times an importer's pass over a large game level, which is the load in TICKET.md. The checksum
-// goes to standard output and the times to standard error, so that two builds can be compared.
+// Times an importer's pass over a large game level. The checksum goes to standard output and the
+// times to standard error, so that two builds can be compared.
 
 import axes { Convention, Conversion, Example, Kind, NumberType, blender, gltf, ros, unity, unreal }
 import io
