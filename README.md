@@ -68,7 +68,9 @@ Arrays are tightly packed, and are converted in place. One that ends partway thr
 | `fitting_targets(examples, from)`, `fitting_sources(examples, to)` | Returns every convention that fits, given the other one. A `tolerance` allows for rounded numbers. |
 | `fitting_conversions(examples, from, to)` | Does the same for two lists of candidates, in their order. One that's listed twice only counts the first time. |
 
-If a tool rounds its numbers, give a tolerance of one in the last place that it shows, such as 0.01 for two decimal places. Half of that can miss the real convention, since 0.13 - 0.125 is more than 0.005 in floats. The tolerance applies to indexes too, so from 1 up, the triangle (0, 1, 2) no longer shows a winding.
+If a tool rounds its numbers, give a tolerance of one in the last place that it shows, such as 0.01 for two decimal places. Half of that can miss the real convention, since 0.13 - 0.125 is more than 0.005 in floats.
+
+An example of `:triangle_corners` is compared exactly, whatever the tolerance, since an index names a vertex. So (0, 1, 2), seen as (0, 2, 1), always settles the winding. A triangle may still start at any corner, 0 equals -0, and a corner that isn't a whole number is compared exactly too. Every other kind keeps the tolerance, including `:triangle_positions`.
 
 ## Speed
 A conversion looks its shuffles up in a constant table of 26 kB, so there's nothing to prepare, and no need to keep a shuffle for short arrays. These are medians for one core of a shared x86-64 server with AVX-512. They depend on the machine, and on a busy one a run can be half as fast or worse.
@@ -110,7 +112,7 @@ All of this holds between any two conventions, and for arrays of any size.
 - A triangle that showed its outside still does, and one that showed its inside still does, in a flat mesh or an indexed one. `apply_corners` reverses triangles only when they'd otherwise face the wrong way.
 
 **Searches** (fitting_rules.stet and proved_searches.stet)
-- A search returns every candidate that fits, once, and no other. For `fitting_targets` and `fitting_sources`, the candidates are all 768 conventions. One fits if its shuffle turns each item into the one that was seen, within the tolerance, allowing for -q and for a triangle that starts at another corner.
+- A search returns every candidate that fits, once, and no other. For `fitting_targets` and `fitting_sources`, the candidates are all 768 conventions. One fits if its shuffle turns each item into the one that was seen, exactly for `:triangle_corners` and within the tolerance for other kinds, allowing for -q and for a triangle that starts at another corner.
 - Given an example that `apply_f64` made from finite numbers, those two never miss the convention that made it.
 - A search is refused exactly when an example's sizes are wrong, one of its numbers isn't finite, or the tolerance is negative or NaN. It always ends, and never panics.
 

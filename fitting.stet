@@ -22,7 +22,8 @@ BadSearch is Shown {
 
 // Returns every conversion from one of `from` to one of `to` that fits all the examples, in the
 // order of those lists. A convention that's listed twice only counts the first time. Each converted
-// number may be off by as much as `tolerance`.
+// number may be off by as much as `tolerance`, except for `:triangle_corners`, which have to be
+// exact.
 pub fn fitting_conversions(
   examples: [Example],
   from: [Convention],
@@ -285,8 +286,9 @@ fn item_fits(kind: Kind, picks: PackedPicks, before: [F64], after: [F64], tolera
       matches(picks, before, after, tolerance)
     :quaternions =>
       [false, true].any(negate => matches(picks, before, after, tolerance, negate: negate))
+    // An index names a vertex, so one that's close is as wrong as any other.
     :triangle_corners =>
-      [0, 1, 2].any(start => matches(picks, before, after, tolerance, start: start))
+      [0, 1, 2].any(start => matches(picks, before, after, tolerance: 0.0, start: start))
     :triangle_positions =>
       [0, 3, 6].any(start => matches(picks, before, after, tolerance, start: start))
   }

@@ -53,16 +53,14 @@ spec fn converted_item(picks: [Pick], item: [F64]) -> [F64] {
   })
 }
 
-// q and -q are one rotation, and a triangle can start at any of its corners.
+// q and -q are one rotation, and a triangle can start at any of its corners. Indexes are exact.
 spec fn is_same_item(kind: Kind, ours: [F64], theirs: [F64], tolerance: F64) -> Bool {
   corner_size = theirs.size / 3
-  is_near(ours, theirs, tolerance) or match kind {
-    :quaternions => is_near(ours, negated(theirs), tolerance)
-    :triangle_corners | :triangle_positions => is_near(
-      ours,
-      started_at(theirs, corner_size),
-      tolerance,
-    ) or is_near(ours, started_at(theirs, 2 * corner_size), tolerance)
+  gap = if kind == :triangle_corners { 0.0 } else { tolerance }
+  is_near(ours, theirs, gap) or match kind {
+    :quaternions => is_near(ours, negated(theirs), gap)
+    :triangle_corners | :triangle_positions => is_near(ours, started_at(theirs, corner_size), gap)
+      or is_near(ours, started_at(theirs, 2 * corner_size), gap)
     else => false
   }
 }

@@ -90,6 +90,7 @@ fn Track.new(edit rng: Rng, is_raw: Bool) -> Track {
 }
 
 // Returns three to five examples of what an unknown tool makes of glTF's data, to three places.
+// Corners aren't rounded, since a search compares them exactly.
 fn rounded_examples(edit rng: Rng) -> List<Example> {
   tools = Convention.all()
   conversion = Conversion(from: gltf, to: tools[rng.below(tools.size)])
@@ -98,7 +99,8 @@ fn rounded_examples(edit rng: Rng) -> List<Example> {
     before = List.filled_by(kind.width, _ => number(edit rng))
     var after = copy before
     conversion.apply_f64(kind, edit after)
-    Example { kind, before, after: after.map(x => (x * 1000.0).round() / 1000.0) }
+    if kind != :triangle_corners { after = after.map(x => (x * 1000.0).round() / 1000.0) }
+    Example { kind, before, after }
   })
 }
 

@@ -71,6 +71,86 @@ test "a tolerance of one in the last printed place finds the real convention" {
   }
 }
 
+// This is what Unity would show in whole millimeters.
+fn rounded_point() -> Example {
+  Example { kind: :positions, before: [120.4, 250.2, 370.7], after: [-120.0, 250.0, 371.0] }
+}
+
+fn corners(before: [F64], seen_as: [F64]) -> Example {
+  Example { kind: :triangle_corners, before: copy before, after: copy seen_as }
+}
+
+fn with_unitys_axes() -> List<Convention> {
+  Convention.all().filter(convention => convention.frame == unity.frame)
+}
+
+test "corners settle the winding beside a rounded point" {
+  expect axes.fitting_targets([rounded_point()], gltf, tolerance: 1.0) == with_unitys_axes()
+
+  reversed = corners([0.0, 1.0, 2.0], seen_as: [0.0, 2.0, 1.0])
+  clockwise = axes.fitting_targets([rounded_point(), reversed], gltf, tolerance: 1.0)
+  expect clockwise == with_unitys_axes().filter(to => to.winding == :clockwise)
+  expect clockwise.size == 8 and clockwise.has(unity)
+
+  turned = corners([0.0, 1.0, 2.0], seen_as: [1.0, 2.0, 0.0])
+  others = axes.fitting_targets([rounded_point(), turned], gltf, tolerance: 1.0)
+  expect others == with_unitys_axes().filter(to => to.winding == :counterclockwise)
+  expect others.size == 8
+}
+
+test "corners settle the winding in a search for sources, and in one between lists" {
+  examples = [rounded_point(), corners([0.0, 1.0, 2.0], seen_as: [0.0, 2.0, 1.0])]
+  sources = axes.fitting_sources(examples, to: unity, tolerance: 1.0)
+  expect sources.size == 8 and sources.has(gltf)
+  expect sources.all(from => from.winding == :counterclockwise)
+
+  targets = [unity, Convention { ..unity, winding: :counterclockwise }]
+  expect axes.fitting_conversions(examples, [gltf], targets, tolerance: 1.0)
+    == [Conversion(gltf, unity)]
+}
+
+test "corners that are only close fit nothing, and aren't refused" {
+  (last_two, tolerance) = each(([2.0, 3.0], 1.0), ([1.0, 2.25], 0.5))
+  close = corners([0.0, 1.0, 2.0], seen_as: [0.0, last_two[0], last_two[1]])
+  expect axes.fitting_targets([close], gltf, tolerance).is_empty()
+}
+
+test "the smallest difference in any triangle's corner rules a convention out" {
+  close = corners([3.0, 4.0, 5.0, 0.0, 1.0, 2.0], seen_as: [3.0, 4.0, 5.0, 5e-324, 1.0, 2.0])
+  expect axes.fitting_targets([close], gltf, F64.infinity()).is_empty()
+}
+
+test "a triangle that repeats a corner shows no winding" {
+  flat = corners([4.0, 4.0, 7.0], seen_as: [4.0, 7.0, 4.0])
+  expect axes.fitting_targets([flat], gltf, tolerance: each(0.0, 1.0)) == Convention.all()
+}
+
+test "even an infinite tolerance leaves corners exact, and a negative one is still refused" {
+  reversed = corners([0.0, 1.0, 2.0], seen_as: [0.0, 2.0, 1.0])
+  found = axes.fitting_targets([reversed], gltf, F64.infinity())
+  expect found.size == 384 and found.all(to => to.winding == :clockwise)
+  expect axes.fitting_targets([reversed], gltf, tolerance: -1.0) fails :bad_tolerance
+}
+
+test "exact corners may start anywhere, be fractions, or have -0 for 0" {
+  reversed =
+    corners([0.0, 1.5, 2.0], seen_as: each([-0.0, 2.0, 1.5], [2.0, 1.5, -0.0], [1.5, -0.0, 2.0]))
+  expect axes.fitting_targets([reversed], gltf, tolerance: 1.0)
+    == Convention.all().filter(to => to.winding == :clockwise)
+}
+
+test "a triangle that's given by its positions keeps the tolerance" {
+  triangle = Example {
+    kind: :triangle_positions,
+    before: [10.4, 20.0, 30.0, 40.0, 50.3, 60.0, 70.0, 80.0, 95.2],
+    after: [-10.0, 20.0, 30.0, -70.0, 80.0, 95.0, -40.0, 50.0, 60.0],
+  }
+
+  expect axes.fitting_targets([triangle], gltf, tolerance: 1.0)
+    == with_unitys_axes().filter(to => to.winding == :clockwise)
+  expect axes.fitting_targets([triangle], gltf, tolerance: 0.0).is_empty()
+}
+
 test "two tools can be picked out of a list" {
   tools = [gltf, opengl, blender, unity, unreal, ros]
   point = Example { kind: :positions, before: [1.0, 2.0, 3.0], after: [-2.0, 3.0, 1.0] }
@@ -139,7 +219,8 @@ test "an example that could never fit is refused, by its position" {
   expect axes.fitting_targets([good], gltf, tolerance: each(-1.0, F64.nan())) fails :bad_tolerance
 }
 
-// Tries a conversion with its derived shuffle, and every spelling of each item.
+// Tries a conversion with its derived shuffle, and every spelling of each item. The tolerance
+// doesn't apply to corners.
 fn plain_fits(conversion: Conversion, seen: Example, tolerance: F64) -> Bool {
   var converted = copy seen.before
   conversion.shuffle(seen.kind).apply_f64(edit converted)
@@ -147,6 +228,7 @@ fn plain_fits(conversion: Conversion, seen: Example, tolerance: F64) -> Bool {
   for at in 0..converted.size by width {
     after = seen.after[at..at + width]
     is_matched = spellings(seen.kind, copy converted[at..at + width]).any(item => {
+      if seen.kind == :triangle_corners { return item == after }
       List.filled_by(width, lane => (item[lane] - after[lane]).abs()).all(gap => gap <= tolerance)
     })
 
@@ -156,11 +238,13 @@ fn plain_fits(conversion: Conversion, seen: Example, tolerance: F64) -> Bool {
   true
 }
 
-// Each example has up to two items, and few values, so that many conventions nearly fit.
+// Each example has up to two items, and few values, so that many conventions nearly fit. Corners
+// that are off seldom fit anything, so half the time they're left exact.
 fn rounded_example(edit rng: Rng, hidden: Conversion) -> Example {
   kind = Kind.all[rng.below(Kind.all.size)]
   exact =
     example(hidden, kind, List.filled_by(rng.below(3) * kind.width, _ => F64(rng.below(4) - 1)))
+  if kind == :triangle_corners and rng.below(2) == 0 { return exact }
   Example { ..exact, after: exact.after.map(x => x + F64(rng.below(3) - 1) / 4.0) }
 }
 
