@@ -56,3 +56,24 @@ internal proof fn explained_numbers_are_near(
     prove explains_item(shuffle.picks, example, item, tolerance)
   }
 }
+
+internal proof fn more_is_explained(
+  conversion: Conversion,
+  examples: [Example],
+  low: F64,
+  high: F64,
+) {
+  require low <= high
+
+  claim if explains_all(conversion, examples, low) { explains_all(conversion, examples, high) }
+}
+
+internal proof fn corners_ignore_the_tolerance(
+  conversion: Conversion,
+  examples: [Example],
+  tolerance: F64,
+) {
+  require every example in examples { example.kind == :triangle_corners }
+
+  claim explains_all(conversion, examples, tolerance) == explains_all(conversion, examples, 0.0)
+}

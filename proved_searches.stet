@@ -42,3 +42,54 @@ pub fn what_is_found_reproduces_the_example(
   proof explained_numbers_are_near(conversion, example, converted, tolerance)
   converted
 }
+
+// This and the next law are about searches that aren't refused. Their own claims say which those
+// are.
+pub fn a_higher_tolerance_loses_nothing(
+  conversion: Conversion,
+  examples: [Example],
+  sources: [Convention],
+  targets: [Convention],
+  low: F64,
+  high: F64,
+) -> Bool {
+  require 0.0 <= low <= high
+
+  claim if succeeds { result }
+
+  proof more_is_explained(conversion, examples, low, high)
+  before = searches_that_find(conversion, examples, sources, targets, low)
+  after = searches_that_find(conversion, examples, sources, targets, high)
+  (after.0 or not before.0) and (after.1 or not before.1) and (after.2 or not before.2)
+}
+
+pub fn a_tolerance_changes_nothing_for_corners(
+  conversion: Conversion,
+  examples: [Example],
+  sources: [Convention],
+  targets: [Convention],
+  tolerance: F64,
+) -> Bool {
+  require examples.all(example => example.kind == :triangle_corners)
+
+  claim if succeeds { result }
+
+  proof corners_ignore_the_tolerance(conversion, examples, tolerance)
+  searches_that_find(conversion, examples, sources, targets, tolerance)
+    == searches_that_find(conversion, examples, sources, targets, 0.0)
+}
+
+// Whether each of the three searches finds this conversion.
+fn searches_that_find(
+  conversion: Conversion,
+  examples: [Example],
+  sources: [Convention],
+  targets: [Convention],
+  tolerance: F64,
+) -> (Bool, Bool, Bool) {
+  (
+    axes.fitting_targets(examples, conversion.from, tolerance).has(conversion.to),
+    axes.fitting_sources(examples, conversion.to, tolerance).has(conversion.from),
+    axes.fitting_conversions(examples, sources, targets, tolerance).has(conversion),
+  )
+}

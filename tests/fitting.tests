@@ -268,3 +268,17 @@ test "a search for mixed, rounded examples matches a plain one, in order" (
   expect axes.fitting_conversions(examples, Convention.all(), [hidden.to], tolerance)
     == sources.map(from => Conversion(from, hidden.to))
 }
+
+test "with only corners, a tolerance changes neither the answers nor their order" (
+  known: Convention,
+  before: [Small; 3],
+  after: [Small; 3],
+) {
+  examples = [corners(before.map(n => F64(n)), seen_as: after.map(n => F64(n)))]
+  tolerance = each(0.5, 1.0, F64.infinity())
+  tools = [unity, gltf, unreal]
+  expect axes.fitting_targets(examples, known, tolerance) == axes.fitting_targets(examples, known)
+  expect axes.fitting_sources(examples, known, tolerance) == axes.fitting_sources(examples, known)
+  expect axes.fitting_conversions(examples, tools, tools, tolerance)
+    == axes.fitting_conversions(examples, tools, tools)
+}
