@@ -57,6 +57,47 @@ internal proof fn explained_numbers_are_near(
   }
 }
 
+internal proof fn explained_triangles_are_the_same(
+  conversion: Conversion,
+  example: Example,
+  converted: [F64],
+  tolerance: F64,
+) {
+  spec shuffle = conversion.shuffle(:triangle_corners)
+
+  require example.kind == :triangle_corners
+  require is_good_example(example), explains_all(conversion, [example], tolerance)
+  require is_shuffled(example.kind, shuffle.picks, example.before, converted)
+
+  claim every triangle in 0..converted.size / 3 {
+    is_same_triangle(converted, example.after, triangle)
+  } by {
+    prove explains_item(shuffle.picks, example, triangle, tolerance)
+    item_is_converted(shuffle, example.before, converted, triangle)
+    same_corners_are_equal(converted, example.after, triangle, tolerance)
+  }
+}
+
+proof fn same_corners_are_equal(ours: [F64], theirs: [F64], triangle: Int, tolerance: F64) {
+  spec at = 3 * triangle
+
+  require 0 <= triangle < ours.size / 3, ours.size == theirs.size
+  require is_same_item(:triangle_corners, ours[at..at + 3], theirs[at..at + 3], tolerance)
+
+  claim is_same_triangle(ours, theirs, triangle)
+
+  no_gap_means_equal(ours[at..at + 3], theirs[at..at + 3])
+  no_gap_means_equal(ours[at..at + 3], started_at(theirs[at..at + 3], 1))
+  no_gap_means_equal(ours[at..at + 3], started_at(theirs[at..at + 3], 2))
+}
+
+// The difference of two floats never rounds to 0, however small it is.
+proof fn no_gap_means_equal(a: [F64], b: [F64]) {
+  require a.size == 3
+
+  claim if is_near(a, b, 0.0) { a[0] == b[0] and a[1] == b[1] and a[2] == b[2] }
+}
+
 internal proof fn more_is_explained(
   conversion: Conversion,
   examples: [Example],

@@ -65,6 +65,16 @@ spec fn is_same_item(kind: Kind, ours: [F64], theirs: [F64], tolerance: F64) -> 
   }
 }
 
+// Whether two triangle lists have equal corners in the same order at one place, from any start.
+internal spec fn is_same_triangle(ours: [F64], theirs: [F64], triangle: Int) -> Bool {
+  require 0 <= triangle < ours.size / 3, ours.size == theirs.size
+
+  at = 3 * triangle
+  (a, b, c) = (theirs[at], theirs[at + 1], theirs[at + 2])
+  corners = (ours[at], ours[at + 1], ours[at + 2])
+  corners == (a, b, c) or corners == (b, c, a) or corners == (c, a, b)
+}
+
 spec fn is_near(a: [F64], b: [F64], tolerance: F64) -> Bool {
   a.size == b.size and every i in 0..a.size { (a[i] - b[i]).abs() <= tolerance }
 }

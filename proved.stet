@@ -5,7 +5,7 @@ part array_lemmas, geometry_lemmas, proved_arrays, proved_geometry, proved_searc
 
 import ./axes {
   Example, are_finite, an_exact_example_is_explained, corners_ignore_the_tolerance,
-  explained_numbers_are_near, more_is_explained,
+  explained_numbers_are_near, explained_triangles_are_the_same, is_same_triangle, more_is_explained,
 }
 import ./conventions { Convention, MatrixLayout }
 import ./conversions { Conversion, chained_picks, staying_moves_nothing }

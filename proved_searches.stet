@@ -43,6 +43,30 @@ pub fn what_is_found_reproduces_the_example(
   converted
 }
 
+// A search never passes off one vertex as another, however close their indexes are.
+pub fn what_is_found_reproduces_each_triangle(
+  conversion: Conversion,
+  example: Example,
+  tolerance: F64,
+) -> List<F64>? {
+  require example.kind == :triangle_corners
+
+  claim if succeeds and result is some(converted) {
+    converted.size == example.after.size and every triangle in 0..converted.size / 3 {
+      is_same_triangle(converted, example.after, triangle)
+    }
+  }
+
+  if not axes.fitting_targets([example], conversion.from, tolerance).has(conversion.to) {
+    return none
+  }
+
+  var converted = copy example.before
+  conversion.apply_f64(:triangle_corners, edit converted)
+  proof explained_triangles_are_the_same(conversion, example, converted, tolerance)
+  converted
+}
+
 // This and the next law are about searches that aren't refused. Their own claims say which those
 // are.
 pub fn a_higher_tolerance_loses_nothing(
