@@ -113,7 +113,7 @@ All of this holds between any two conventions, and for arrays of any size.
 
 **Searches** (fitting_rules.stet and proved_searches.stet)
 - A search returns every candidate that fits, once, and no other. For `fitting_targets` and `fitting_sources`, the candidates are all 768 conventions. One fits if its shuffle turns each item into the one that was seen, exactly for `:triangle_corners` and within the tolerance for other kinds, allowing for -q and for a triangle that starts at another corner.
-- Given an example that `apply_f64` made from finite numbers, those two never miss the convention that made it.
+- Given an example that `apply_f64` made from finite numbers, those two never miss the convention that made it. Nor does `fitting_conversions`, if both ends are in its lists.
 - Whatever `fitting_targets` finds from an example of `:triangle_corners` makes `apply_f64` give the very corners that were seen, in the same order round each triangle.
 - Raising the tolerance never loses an answer. If all the examples are of `:triangle_corners`, it never adds one either.
 - A search is refused exactly when an example's sizes are wrong, one of its numbers isn't finite, or the tolerance is negative or NaN. It always ends, and never panics.

@@ -6,6 +6,8 @@ pub fn the_real_conventions_are_never_missed(
   conversion: Conversion,
   kind: Kind,
   before: [F64],
+  sources: [Convention],
+  targets: [Convention],
   tolerance: F64,
 ) -> Bool {
   require before.size % kind.width == 0, before.all(x => x.is_finite()), tolerance >= 0.0
@@ -16,8 +18,8 @@ pub fn the_real_conventions_are_never_missed(
   conversion.apply_f64(kind, edit after)
   example = Example { kind, before: copy before, after }
   proof an_exact_example_is_explained(conversion, example, tolerance)
-  axes.fitting_targets([example], conversion.from, tolerance).has(conversion.to)
-    and axes.fitting_sources([example], conversion.to, tolerance).has(conversion.from)
+  is_listed = sources.has(conversion.from) and targets.has(conversion.to)
+  searches_that_find(conversion, [example], sources, targets, tolerance) == (true, true, is_listed)
 }
 
 // This leaves out the kinds that can be written in more than one way.
