@@ -72,7 +72,6 @@ internal proof fn explained_triangles_are_the_same(
   claim every triangle in 0..converted.size / 3 {
     is_same_triangle(converted, example.after, triangle)
   } by {
-    prove explains_item(shuffle.picks, example, triangle, tolerance)
     item_is_converted(shuffle, example.before, converted, triangle)
     same_corners_are_equal(converted, example.after, triangle, tolerance)
   }
