@@ -53,6 +53,7 @@ Those places of the translation are in a 4x4 matrix. In a 3x4 one, 12, 13, 14 be
 | `:matrices_3x3`, `:matrices_3x4`, `:matrices_4x4` | 9, 12, 16 | Transforms from a convention's space to itself |
 | `:triangle_corners` | 3 | The indexes of a triangle list |
 | `:triangle_positions` | 9 | Triangles that have no indexes |
+| `:tangents` | 4 | A direction and then w, where the bitangent is w times normal × direction. A mirror negates w. |
 
 ## Calls
 Arrays are tightly packed, and are converted in place. One that ends partway through an item is refused.
@@ -73,7 +74,7 @@ If a tool rounds its numbers, give a tolerance of one in the last place that it 
 An example of `:triangle_corners` is compared exactly, whatever the tolerance, since an index names a vertex. So (0, 1, 2), seen as (0, 2, 1), always settles the winding. A triangle may still start at any corner, 0 equals -0, and a corner that isn't a whole number is compared exactly too. Every other kind keeps the tolerance, including `:triangle_positions`.
 
 ## Speed
-A conversion looks its shuffles up in a constant table of 26 kB, so there's nothing to prepare, and no need to keep a shuffle for short arrays. These are medians for one core of a shared x86-64 server with AVX-512. They depend on the machine, and on a busy one a run can be half as fast or worse.
+A conversion looks its shuffles up in a constant table of 27 kB, so there's nothing to prepare, and no need to keep a shuffle for short arrays. These are medians for one core of a shared x86-64 server with AVX-512. They depend on the machine, and on a busy one a run can be half as fast or worse.
 
 | GB/s | In the cache (73 kB) | In memory (288 MB) |
 |-|-|-|

@@ -135,6 +135,7 @@ internal fn Conversion.pick(self, kind: Kind, lane: Lane) -> Pick {
       pick = @position_pick(lane % 3)
       Pick { ..pick, source: 3 * @source_corner(lane / 3) + pick.source }
     }
+    :tangents => @tangent_pick(lane)
   }
 }
 
@@ -153,6 +154,11 @@ fn Conversion.position_pick(self, axis: Axis) -> Pick {
 // A spin is read with the hand of its frame, so the same turn points the other way in a mirror.
 fn Conversion.spin_pick(self, axis: Axis) -> Pick {
   @position_pick(axis).negated_if(@is_mirrored())
+}
+
+// A mirror negates a cross product, so w has to negate the bitangent again.
+fn Conversion.tangent_pick(self, lane: Lane) -> Pick {
+  if lane < 3 { @position_pick(lane) } else { Pick { source: lane, is_negated: @is_mirrored() } }
 }
 
 // The vector part is a spin. w is never negated, though -q is the same rotation as q, since the way

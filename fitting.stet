@@ -282,7 +282,7 @@ fn item_fits(kind: Kind, picks: PackedPicks, before: [F64], after: [F64], tolera
   claim result == is_same_item(kind, converted_item(unpacked(picks), before), after, tolerance)
 
   match kind {
-    :positions | :spins | :scales | :matrices_3x3 | :matrices_3x4 | :matrices_4x4 =>
+    :positions | :spins | :scales | :matrices_3x3 | :matrices_3x4 | :matrices_4x4 | :tangents =>
       matches(picks, before, after, tolerance)
     :quaternions =>
       [false, true].any(negate => matches(picks, before, after, tolerance, negate: negate))

@@ -497,7 +497,8 @@ fn gather_by_kind<S: Storage, P: Picks>(kind: Kind, picks: P, edit buffer: [S.El
     :matrices_3x3 | :triangle_positions => gather<S, P, 9>(proof_only(kind), picks, edit buffer)
     :positions | :spins | :scales | :matrices_3x4 | :triangle_corners =>
       gather<S, P, 12>(proof_only(kind), picks, edit buffer)
-    :quaternions | :matrices_4x4 => gather<S, P, 16>(proof_only(kind), picks, edit buffer)
+    :quaternions | :matrices_4x4 | :tangents =>
+      gather<S, P, 16>(proof_only(kind), picks, edit buffer)
   }
 }
 

@@ -10,7 +10,7 @@ const motion_count = 48
 internal type Motion = Int where 0 <= it < motion_count
 
 // The kinds have this many variants in all.
-const variant_count = 27
+const variant_count = 28
 internal type Variant = Int where 0 <= it < variant_count
 
 // Returns what `shuffle` would, without deriving it.
@@ -50,11 +50,12 @@ internal table variants(kind: Kind) -> (Variant, Int) {
   :matrices_4x4       => (19, 4)
   :triangle_corners   => (23, 2)
   :triangle_positions => (25, 2)
+  :tangents           => (27, 1)
 }
 
 inline fn Conversion.variant(self, kind: Kind) -> Variant {
   variants(kind).0 + match kind {
-    :positions | :spins | :scales => 0
+    :positions | :spins | :scales | :tangents => 0
     :quaternions => {
       orders = 2 * Int(@from.quaternion_order) + Int(@to.quaternion_order)
       2 * orders + Int(@from.quaternion_sense != @to.quaternion_sense)

@@ -25,6 +25,9 @@ pub table Kind       | width: Width {
   triangle_corners   | 3
   // A position for each corner, as in a mesh that has no indexes.
   triangle_positions | 9
+  // A direction and then w. The bitangent is w times the cross product of the normal and that
+  // direction.
+  tangents           | 4
 }
 
 // Where one number of the output comes from.
@@ -152,7 +155,7 @@ table stride(kind: Kind) -> Width {
   :matrices_3x3 or :triangle_positions                 => 9
   :matrices_3x4                                        => 12
   :positions or :spins or :scales or :triangle_corners => 15
-  :quaternions or :matrices_4x4                        => 16
+  :quaternions or :matrices_4x4 or :tangents           => 16
 }
 
 // Returns how far to advance after each vector of 16 numbers.

@@ -93,6 +93,18 @@ fn check_vectors(conversion: Conversion, point: Vector, other: Vector) {
     == [scale[0] * moved[0], scale[1] * moved[1], scale[2] * moved[2]]
 }
 
+fn bitangent(normal: Vector, tangent: [F64; 4]) -> Vector {
+  times(tangent[3], cross(normal, [tangent[0], tangent[1], tangent[2]]))
+}
+
+fn check_tangent(conversion: Conversion, normal: Vector, direction: Vector, w: F64) {
+  tangent = [direction[0], direction[1], direction[2], w]
+  moved = converted(conversion, :tangents, tangent)
+  expect moved[..3] == converted(conversion, :positions, direction)
+  expect bitangent(converted(conversion, :positions, normal), moved)
+    == converted(conversion, :positions, bitangent(normal, tangent))
+}
+
 fn check_quaternion(conversion: Conversion, point: Vector, axis: Vector, w: F64) {
   length = (dot(axis, axis) + w * w).sqrt()
   q = [axis[0] / length, axis[1] / length, axis[2] / length, w / length]
@@ -124,6 +136,7 @@ fn check_triangle(conversion: Conversion) {
 fn check_every_kind(conversion: Conversion) {
   point = [0.3, -1.7, 2.9]
   check_vectors(conversion, point, [5.1, 0.7, -3.3])
+  check_tangent(conversion, point, [5.1, 0.7, -3.3], -1.0)
   check_quaternion(conversion, point, [0.2, -0.5, 0.7], 0.9)
   check_matrices(conversion, point, List.filled_by(16, i => F64(i * i + 1) / 7.0))
   check_triangle(conversion)
@@ -155,6 +168,7 @@ test "any rotation or transform agrees with its converted form" (
   matrix: [i16; 16],
 ) {
   check_vectors(conversion, vector(point), vector(axis))
+  check_tangent(conversion, vector(point), vector(axis), F64(w))
   check_quaternion(conversion, vector(point), vector(axis), F64(w) + 0.5)
   check_matrices(conversion, vector(point), matrix.map(n => F64(n) / 777.0))
   check_triangle(conversion)
