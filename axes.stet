@@ -8,6 +8,7 @@ part fitting, fitting_lemmas, fitting_rules
 import ./conventions
 import ./conversions { Motion }
 import ./frames
+import ./layouts
 import ./shuffles { PackedPicks, Picks, is_shuffled, stays_inside, unpacked }
 
 pub type Direction = frames.Direction
@@ -32,6 +33,10 @@ pub type Lane = shuffles.Lane
 pub type NumberType = shuffles.NumberType
 pub type IncompleteItem = shuffles.IncompleteItem
 pub type NeedsFloats = shuffles.NeedsFloats
+
+pub type Field = layouts.Field
+pub type RecordLayout = layouts.RecordLayout
+pub type BadLayout = layouts.BadLayout
 
 // A glTF model faces +z.
 pub const gltf: Convention = Convention {

@@ -1,0 +1,79 @@
+// Describes the records of an interleaved buffer, such as a mesh's vertices.
+
+import ./shuffles { Kind, NumberType }
+
+// One item of a record. The offset is in bytes from the record's start, and needn't be aligned.
+pub data Field { offset: Int, kind: Kind, number_type: NumberType }
+
+pub fn Field.new(offset: Int, kind: Kind, number_type: NumberType) -> Field {
+  Field { offset, kind, number_type }
+}
+
+internal fn Field.size(self) -> Size { @kind.width * @number_type.size }
+internal fn Field.end(self) -> Int { @offset + @size() }
+
+// Each Int is a field's position in the list that was given.
+pub type BadLayout =
+  | bad_stride
+  | starts_before_record(Int)
+  | ends_after_record(Int)
+  | needs_floats(Int)
+  | triangle_in_corner(Int)
+  | fields_overlap(Int, Int)
+
+BadLayout is Shown {
+  fn text(self) -> Text {
+    match self {
+      :bad_stride => "the stride has to be 1 or more"
+      :starts_before_record(at) => "field {at} starts before its record"
+      :ends_after_record(at) => "field {at} ends after its record"
+      :needs_floats(at) => "field {at} has to be stored as floats, since it isn't triangle corners"
+      :triangle_in_corner(at) => "field {at} is a whole triangle, but its record is only a corner"
+      :fields_overlap(first, second) => "fields {first} and {second} share a byte"
+    }
+  }
+}
+
+// It says nothing about conventions, so one layout serves every conversion.
+pub type RecordLayout {
+  // How many bytes there are from the start of one record to the start of the next.
+  pub readonly stride: Int,
+  pub readonly fields: List<Field>,
+  // Whether every three records are the corners of a triangle, as in a mesh that has no indexes.
+  pub readonly is_triangles: Bool,
+} where stride >= 1
+
+pub RecordLayout is Equal
+
+// The fields may be in any order, and needn't cover the record.
+pub fn RecordLayout.new(stride: Int, fields: [Field], is_triangles: Bool = false) -> RecordLayout
+    fails BadLayout {
+  if stride < 1 { fail BadLayout.bad_stride }
+  for at, field in fields { field.check(at, stride, is_triangles) }
+  check_apart(fields)
+  RecordLayout { stride, fields: copy fields, is_triangles }
+}
+
+fn Field.check(self, at: Int, stride: Int, is_triangles: Bool) fails BadLayout {
+  require stride >= 1
+
+  if @offset < 0 { fail :starts_before_record(at) }
+
+  // A huge offset would overflow `end`.
+  if @offset > stride - @size() { fail :ends_after_record(at) }
+  if not @number_type.is_float and @kind != :triangle_corners { fail :needs_floats(at) }
+  if is_triangles and @kind is :triangle_corners | :triangle_positions {
+    fail :triangle_in_corner(at)
+  }
+}
+
+// If any two fields share a byte, so do two that are neighbors in the record.
+fn check_apart(fields: [Field]) fails BadLayout {
+  order = fields.sorted_indexes((a, b) => a.offset < b.offset)
+  for place in 1..order.size {
+    (left, right) = (order[place - 1], order[place])
+    if fields[left].end() > fields[right].offset {
+      fail :fields_overlap(min(left, right), max(left, right))
+    }
+  }
+}
