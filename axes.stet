@@ -37,6 +37,7 @@ pub type NeedsFloats = shuffles.NeedsFloats
 pub type Field = layouts.Field
 pub type RecordLayout = layouts.RecordLayout
 pub type BadLayout = layouts.BadLayout
+pub type IncompleteRecord = layouts.IncompleteRecord
 
 // A glTF model faces +z.
 pub const gltf: Convention = Convention {

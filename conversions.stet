@@ -1,9 +1,10 @@
 // Derives the shuffle that takes each kind of array from one convention to another.
 
-part conversion_lemmas, lookup
+part conversion_lemmas, lookup, records
 
 import ./conventions { Convention, QuaternionOrder }
 import ./frames { Axis, Direction, Frame }
+import ./layouts { IncompleteRecord, RecordLayout }
 import ./shuffles {
   IncompleteItem, Kind, Lane, NeedsFloats, NumberType, PackedPicks, Pick, Shuffle,
   are_bytes_shuffled, check_whole_items, first_item_decides, is_shuffled, stays_inside, unpacked,

@@ -77,3 +77,21 @@ fn check_apart(fields: [Field]) fails BadLayout {
     }
   }
 }
+
+// A buffer of `size` bytes ended too early in its last record.
+pub data IncompleteRecord { size: Size, stride: Int }
+
+IncompleteRecord is Shown {
+  fn text(self) -> Text {
+    "a buffer of {@size} bytes ends partway through a record of {@stride}"
+  }
+}
+
+// Returns how many records a buffer of this size holds. As in glTF, the last one needs no bytes
+// after its fields.
+internal fn RecordLayout.count_records(self, size: Size) -> Size fails IncompleteRecord {
+  (full, rest) = (size / @stride, size % @stride)
+  if rest == 0 { return full }
+  if @fields.any(field => field.end() > rest) { fail IncompleteRecord { size, stride: @stride } }
+  full + 1
+}
