@@ -38,6 +38,7 @@ pub type Field = layouts.Field
 pub type RecordLayout = layouts.RecordLayout
 pub type BadLayout = layouts.BadLayout
 pub type IncompleteRecord = layouts.IncompleteRecord
+pub type IncompleteTriangle = layouts.IncompleteTriangle
 
 // A glTF model faces +z.
 pub const gltf: Convention = Convention {

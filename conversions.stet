@@ -4,7 +4,7 @@ part conversion_lemmas, lookup, records
 
 import ./conventions { Convention, QuaternionOrder }
 import ./frames { Axis, Direction, Frame }
-import ./layouts { IncompleteRecord, RecordLayout }
+import ./layouts { IncompleteRecord, IncompleteTriangle, RecordLayout }
 import ./shuffles {
   IncompleteItem, Kind, Lane, NeedsFloats, NumberType, PackedPicks, Pick, Shuffle,
   are_bytes_shuffled, check_whole_items, first_item_decides, is_shuffled, stays_inside, unpacked,

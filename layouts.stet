@@ -87,11 +87,26 @@ IncompleteRecord is Shown {
   }
 }
 
+// A layout is marked as triangles, and a buffer's records didn't come in threes.
+pub data IncompleteTriangle { records: Size }
+
+IncompleteTriangle is Shown {
+  fn text(self) -> Text { "a count of {@records} records can't be cut into triangles" }
+}
+
 // Returns how many records a buffer of this size holds. As in glTF, the last one needs no bytes
-// after its fields.
-internal fn RecordLayout.count_records(self, size: Size) -> Size fails IncompleteRecord {
+// after its fields, unless it's a corner, which may have to change places with a full record.
+internal fn RecordLayout.count_records(self, size: Size) -> Size
+    fails IncompleteRecord | IncompleteTriangle {
   (full, rest) = (size / @stride, size % @stride)
-  if rest == 0 { return full }
-  if @fields.any(field => field.end() > rest) { fail IncompleteRecord { size, stride: @stride } }
+  if rest == 0 {
+    if @is_triangles and full % 3 != 0 { fail IncompleteTriangle { records: full } }
+    return full
+  }
+
+  if @is_triangles or @fields.any(field => field.end() > rest) {
+    fail IncompleteRecord { size, stride: @stride }
+  }
+
   full + 1
 }

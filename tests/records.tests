@@ -1,5 +1,6 @@
 import axes {
-  Conversion, Field, IncompleteRecord, Kind, NumberType, RecordLayout, blender, gltf, unity, unreal,
+  Conversion, Field, IncompleteRecord, IncompleteTriangle, Kind, NumberType, RecordLayout, blender,
+  gltf, unity, unreal,
 }
 import random { Rng }
 
@@ -88,11 +89,75 @@ test "a stride can be far larger than the buffer" {
   expect converted(Conversion(gltf, unity), layout, vertex()) == unity_vertex()
 
   far = RecordLayout(Int.max_value(), [Field(Int.max_value() - 12, :positions, :f32)])
-  expect converted(Conversion(gltf, unity), far, []).is_empty()
-  expect converted(Conversion(gltf, unity), far, vertex()) fails IncompleteRecord { .. }
+  marked = RecordLayout(Int.max_value(), far.fields, is_triangles: true)
+  expect converted(Conversion(gltf, unity), each(far, marked), []).is_empty()
+  expect converted(Conversion(gltf, unity), each(far, marked), vertex()) fails IncompleteRecord {
+    ..,
+  }
 }
 
-// Gathers each field into a packed array, converts that, and puts it back.
+const red: u32 = 0xff00_00ff
+const green: u32 = 0xff00_ff00
+const blue: u32 = 0xffff_0000
+
+fn colored(position: [F32], color: u32) -> List<u8> { singles(position) + color.le_bytes().list() }
+
+fn colored_layout(is_triangles: Bool) -> RecordLayout {
+  RecordLayout(16, [Field(0, :positions, :f32)], is_triangles)
+}
+
+fn colored_triangle() -> List<u8> {
+  colored([1.0, 2.0, 3.0], red) + colored([4.0, 5.0, 6.0], green) + colored([7.0, 8.0, 9.0], blue)
+}
+
+test "a triangle's records change places, colors included, only if it's marked and reversed" {
+  (a, b, c) = (
+    colored([-1.0, 2.0, 3.0], red),
+    colored([-4.0, 5.0, 6.0], green),
+    colored([-7.0, 8.0, 9.0], blue),
+  )
+  expect converted(Conversion(gltf, unity), colored_layout(true), colored_triangle()) == a + c + b
+  expect converted(Conversion(gltf, unity), colored_layout(false), colored_triangle()) == a + b + c
+  expect converted(Conversion(gltf, unreal), colored_layout(true), colored_triangle())
+    == colored([3.0, -1.0, 2.0], red)
+      + colored([6.0, -4.0, 5.0], green)
+      + colored([9.0, -7.0, 8.0], blue)
+}
+
+test "a marked layout needs whole triangles of full records, even if nothing is reversed" {
+  (conversion, layout) = (Conversion(gltf, each(unity, unreal)), colored_layout(true))
+  var bytes = colored_triangle().repeat(2)
+  expect conversion.apply_records(layout, edit bytes[..44]) fails IncompleteRecord {
+    size: 44,
+    stride: 16,
+  }
+
+  expect conversion.apply_records(layout, edit bytes[..60]) fails IncompleteRecord {
+    size: 60,
+    stride: 16,
+  }
+
+  expect conversion.apply_records(layout, edit bytes[..64]) fails IncompleteTriangle { records: 4 }
+  conversion.apply_records(layout, edit bytes[..0])
+  expect bytes == colored_triangle().repeat(2)
+}
+
+test "a marked layout with no fields still reverses its triangles" {
+  layout = RecordLayout(1, [], is_triangles: true)
+  expect converted(Conversion(gltf, unity), layout, [1, 2, 3, 4, 5, 6]) == [1, 3, 2, 4, 6, 5]
+  expect converted(Conversion(gltf, unity), layout, [1, 2]) fails IncompleteTriangle { records: 2 }
+}
+
+test "marked records make the same triangles as a packed flat mesh" (conversion: Conversion) {
+  layout = RecordLayout(12, [Field(0, :positions, :f32)], is_triangles: true)
+  var flat = List.filled_by(9 * 100, i => F32(i))
+  as_records = converted(conversion, layout, singles(flat))
+  conversion.apply_f32(:triangle_positions, edit flat)
+  expect as_records == singles(flat)
+}
+
+// Gathers each field into a packed array, converts that, and puts it back. Marked records are then
+// put in order as any other corners are.
 fn plain_converted(conversion: Conversion, layout: RecordLayout, original: [u8]) -> List<u8> {
   var bytes = copy original
   for field in layout.fields {
@@ -105,14 +170,19 @@ fn plain_converted(conversion: Conversion, layout: RecordLayout, original: [u8])
     for k, at in places { bytes[at] = packed[k] }
   }
 
-  bytes
+  if not layout.is_triangles { return bytes }
+  var corners = bytes.chunks(layout.stride).map(record => copy record)
+  conversion.apply_corners(edit corners)
+  corners.flatten()
 }
 
 // Returns a layout of up to four fields, which often touch, and where its last field ends.
-fn random_layout(edit rng: Rng) -> (RecordLayout, Int) {
+fn random_layout(edit rng: Rng, is_triangles: Bool) -> (RecordLayout, Int) {
+  kinds =
+    Kind.all.filter(it => not is_triangles or it is not :triangle_corners | :triangle_positions)
   var fields = List<Field>(), end = 0
   for _ in 0..rng.below(5) {
-    kind = Kind.all[rng.below(Kind.all.size)]
+    kind = kinds[rng.below(kinds.size)]
     types = NumberType.all.filter(it => it.is_float or kind == :triangle_corners)
     field = Field(end + rng.below(2) * rng.below(8), kind, types[rng.below(types.size)])
     fields.push(field)
@@ -120,17 +190,23 @@ fn random_layout(edit rng: Rng) -> (RecordLayout, Int) {
   }
 
   rng.shuffle(edit fields)
-  (RecordLayout(max(1, end + rng.below(2) * rng.below(20)), fields), end)
+  (RecordLayout(max(1, end + rng.below(2) * rng.below(20)), fields, is_triangles), end)
 }
 
 test "any layout's fields get the bits of packed arrays, and come back as they were" (
   conversion: Conversion,
+  is_triangles: Bool,
   seed: Int,
 ) {
   var rng = random.new(seed)
-  (layout, end) = random_layout(edit rng)
-  last = end + rng.below(layout.stride - end + 1)
-  original = random_bytes(edit rng, rng.below(60) * layout.stride + last)
+  (layout, end) = random_layout(edit rng, is_triangles)
+  size = if is_triangles {
+    3 * rng.below(20) * layout.stride
+  } else {
+    rng.below(60) * layout.stride + end + rng.below(layout.stride - end + 1)
+  }
+
+  original = random_bytes(edit rng, size)
   there = converted(conversion, layout, original)
   expect there == plain_converted(conversion, layout, original)
   expect converted(conversion.inverse(), layout, there) == original
@@ -138,7 +214,8 @@ test "any layout's fields get the bits of packed arrays, and come back as they w
 
 test "a chain over 3,000 vertices equals its steps, and its inverse restores every byte" {
   var rng = random.new(8)
-  (layout, original) = (vertex_layout(), random_bytes(edit rng, 3000 * 48))
+  layout = RecordLayout(48, vertex_layout().fields, is_triangles: each(false, true))
+  original = random_bytes(edit rng, 3000 * 48)
   (first, second) = (Conversion(gltf, unity), Conversion(unity, unreal))
   at_once = converted(first.then(second), layout, original)
   expect converted(second, layout, converted(first, layout, original)) == at_once
