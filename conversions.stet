@@ -6,7 +6,7 @@ import ./conventions { Convention, QuaternionOrder }
 import ./frames { Axis, Direction, Frame }
 import ./layouts { IncompleteRecord, IncompleteTriangle, RecordLayout }
 import ./shuffles {
-  IncompleteItem, Kind, Lane, NeedsFloats, NumberType, PackedPicks, Pick, Shuffle,
+  Column, IncompleteItem, Kind, Lane, NeedsFloats, NumberType, PackedPicks, Pick, Shuffle,
   are_bytes_shuffled, check_whole_items, first_item_decides, is_shuffled, stays_inside, unpacked,
 }
 

@@ -156,6 +156,20 @@ internal inline fn convert_bytes<P: Picks>(
 
   if not number_type.is_float and kind != :triangle_corners { fail NeedsFloats { kind } }
   check_whole_items(bytes.size, kind.width * number_type.size)
+  convert_numbers(kind, picks, number_type, edit bytes)
+}
+
+inline fn convert_numbers<P: Picks>(
+  kind: Kind,
+  picks: P,
+  number_type: NumberType,
+  edit bytes: [u8],
+) {
+  proved require is_repeating(kind, unpacked(picks))
+  proved require bytes.size % (kind.width * number_type.size) == 0
+
+  claim are_bytes_shuffled(kind, unpacked(picks), number_type.size, old bytes, bytes)
+
   match number_type {
     :f16 | :u16 => convert<Bits16, P>(kind, picks, edit bytes)
     :f32 | :u32 => convert<Bits32, P>(kind, picks, edit bytes)

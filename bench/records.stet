@@ -37,6 +37,8 @@ fn main() {
     ("STL triangles", RecordLayout(50, [point, Field(12, :triangle_positions, :f32)])),
     ("mixed types", RecordLayout(47, mixed)),
     ("instances with a matrix", RecordLayout(80, [Field(0, :matrices_4x4, :f32)])),
+    ("instances with doubles", RecordLayout(104, [Field(0, :matrices_3x4, :f64)])),
+    ("points of halves", RecordLayout(8, [Field(0, :positions, :f16)])),
     (
       "Gaussian splats",
       RecordLayout(248, [point, Field(220, :scales, :f32), Field(232, :quaternions, :f32)]),

@@ -1,0 +1,165 @@
+// Applies a shuffle to a *column*, which is one field of several records, in place.
+
+part of shuffles
+
+// The item at `offset` in each of the records `first..end`.
+internal data Column { stride: Int, offset: Size, first: Size, end: Size }
+  where stride >= 1 and first < end
+
+inline fn Column.place(self, record: Size) -> Size { record * @stride + @offset }
+
+// Any item of up to 64 bytes is converted by one shuffle of bytes, whatever its kind and type.
+internal inline fn convert_column(
+  kind: Kind,
+  picks: PackedPicks,
+  number_type: NumberType,
+  edit bytes: [u8],
+  column: Column,
+) {
+  size = kind.width * number_type.size
+  done = if size <= 8 {
+    convert_by_vectors<8>(kind, picks, number_type, edit bytes, column)
+  } else if size <= 16 {
+    convert_by_vectors<16>(kind, picks, number_type, edit bytes, column)
+  } else if size <= 32 {
+    convert_by_vectors<32>(kind, picks, number_type, edit bytes, column)
+  } else if size <= 64 {
+    convert_by_vectors<64>(kind, picks, number_type, edit bytes, column)
+  } else {
+    column.first
+  }
+
+  for record in done..column.end {
+    at = column.place(record)
+    bytes.prefetch(at + prefetch_bytes)
+    bytes.prefetch(at + prefetch_bytes + 64)
+    convert_numbers(kind, picks, number_type, edit bytes[at..at + size])
+  }
+}
+
+// Returns the first record that wasn't converted. A vector is shorter than two items, so only the
+// buffer's last item can be too near the end for one.
+inline fn convert_by_vectors<n>(
+  kind: Kind,
+  picks: PackedPicks,
+  number_type: NumberType,
+  edit bytes: [u8],
+  column: Column,
+) -> Size {
+  end = if column.place(column.end - 1) + n <= bytes.size { column.end } else { column.end - 1 }
+  if end > column.first {
+    slide_down<n>(kind, picks, number_type, edit bytes, Column { ..column, end })
+  }
+
+  end
+}
+
+// Moves a vector of n bytes from item to item.
+simd fn slide_down<n>(
+  kind: Kind,
+  picks: PackedPicks,
+  number_type: NumberType,
+  edit bytes: [u8],
+  column: Column,
+) {
+  require column.place(column.end - 1) + n <= bytes.size
+
+  var at: Int = column.place(column.first)
+  (step, last) = (column.stride, column.place(column.end - 1))
+
+  // This is a whole number of records, so that only the lines that hold items are fetched.
+  ahead = 4 * (last - at)
+  control = ByteControl<n>.of(kind, picks, number_type)
+  var row = load_bytes<n>(bytes, at)
+  while at <= last - step {
+    bytes.prefetch(at + ahead)
+    out = control.permute(row)
+
+    // The next vector can overlap this one. Loading it after the store would stall the processor.
+    row = load_bytes<n>(bytes, at + step)
+    store_bytes<n>(edit bytes, at, out)
+    at += step
+  }
+
+  bytes.prefetch(at + ahead)
+  store_bytes<n>(edit bytes, at, control.permute(row))
+}
+
+// Output byte k is byte sources[k], with the bits of flips[k] flipped.
+type ByteControl<n> { sources: [u8; n], flips: [u8; n] }
+
+// Returns the shuffle for a vector that starts with one item, and keeps the bytes after it.
+inline fn ByteControl.of(
+  kind: Kind,
+  picks: PackedPicks,
+  number_type: NumberType,
+) -> ByteControl<n> {
+  shift = byte_shift(number_type)
+  (size, top) = (u8(kind.width * number_type.size), u8(number_type.size - 1))
+  packed = copy picks.lanes
+  var lanes = [u8(0); n], sources = [u8(0); n], flips = [u8(0); n]
+  for k in 0..n { lanes[k] = u8(k) >> shift }
+  for k in 0..n { lanes[k] = u8.wrap(packed[Int(lanes[k] & (lane_count - 1))]) }
+  for k in 0..n {
+    source = ((lanes[k] & (lane_count - 1)) <<% shift) | (u8(k) & top)
+    sources[k] = if u8(k) < size { source } else { u8(k) }
+  }
+
+  for k in 0..n {
+    flips[k] = if (u8(k) < size) & ((u8(k) & top) == top) { lanes[k] & 0x80 } else { 0 }
+  }
+
+  ByteControl { sources, flips }
+}
+
+type ByteShift = Int where 1 <= it <= 3
+
+// A vector can't divide by a number's size, but it can shift.
+table byte_shift(number_type: NumberType) -> ByteShift {
+  :f16 or :u16 => 1
+  :f32 or :u32 => 2
+  :f64         => 3
+}
+
+inline fn ByteControl.permute(self, row: [u8; n]) -> [u8; n] {
+  var out = copy row
+  for k in 0..n { out[k] = row[Int(@sources[k] & (n - 1))] }
+  for k in 0..n { out[k] ^= @flips[k] }
+  out
+}
+
+inline fn load_bytes<n>(bytes: [u8], at: Size) -> [u8; n] {
+  var row = [u8(0); n]
+  for k in 0..n { row[k] = bytes[at + k] }
+  row
+}
+
+inline fn store_bytes<n>(edit bytes: [u8], at: Size, row: [u8; n]) {
+  for k in 0..n { bytes[at + k] = row[k] }
+}
+
+// Exchanges the second and third records of each triangle, in the widest pieces that fit.
+internal simd fn exchange_corners(edit bytes: [u8], stride: Size) {
+  var done: Size = 0
+  done = exchange_pieces<16>(edit bytes, stride, done)
+  done = exchange_pieces<4>(edit bytes, stride, done)
+  _ = exchange_pieces<1>(edit bytes, stride, done)
+}
+
+// Exchanges the records' bytes from `start` on, n at a time, and returns where it stopped.
+inline fn exchange_pieces<n>(edit bytes: [u8], stride: Size, start: Size) -> Size {
+  var offset = start
+  while offset + n <= stride {
+    var at: Int = stride + offset
+    while at + stride + n <= bytes.size {
+      (second, third) = (load_bytes<n>(bytes, at), load_bytes<n>(bytes, at + stride))
+      store_bytes<n>(edit bytes, at, third)
+      store_bytes<n>(edit bytes, at + stride, second)
+      at += 3 * stride
+    }
+
+    offset += n
+  }
+
+  offset
+}
