@@ -1,0 +1,68 @@
+// Runs the built vector code on buffers of records: each kind and type of field at every stride
+// around a vector's size, and then 5 million vertices.
+
+import axes { Conversion, Field, Kind, NumberType, RecordLayout, blender, gltf, ros, unity, unreal }
+import random
+
+fn random_bytes(size: Size) -> List<u8> {
+  var rng = random.new(size)
+  List.filled_by(size, _ => u8(rng.below(256)))
+}
+
+// Converts each field by itself, as a packed array of one item.
+fn plain_apply(conversion: Conversion, layout: RecordLayout, edit bytes: [u8]) {
+  stride = layout.stride
+  for start in 0..bytes.size by stride {
+    for field in layout.fields {
+      at = start + field.offset
+      size = field.kind.width * field.number_type.size
+      conversion.apply_bytes(field.kind, field.number_type, edit bytes[at..at + size])
+    }
+  }
+
+  if not layout.is_triangles or conversion.from.winding == conversion.to.winding { return }
+  for second in stride..bytes.size by 3 * stride {
+    for at in second..second + stride { bytes.swap(at, at + stride) }
+  }
+}
+
+// The records lie at an odd place in a larger buffer, whose other bytes mustn't change.
+fn check(conversion: Conversion, layout: RecordLayout, size: Size) {
+  original = random_bytes(size + 67)
+  var bytes = copy original, expected = copy original
+  conversion.apply_records(layout, edit bytes[3..3 + size])
+  plain_apply(conversion, layout, edit expected[3..3 + size])
+  if bytes != expected { panic("wrong answer for {size} bytes of {layout.fields}") }
+  conversion.inverse().apply_records(layout, edit bytes[3..3 + size])
+  if bytes != original { panic("no way back for {size} bytes of {layout.fields}") }
+}
+
+// The larger counts take several blocks, even at the smallest stride.
+fn check_field(conversion: Conversion, field: Field) {
+  end = field.offset + field.kind.width * field.number_type.size
+  for stride in end..=end + 34 {
+    for count in [1, 2, 3, 13, 25, 400] {
+      for last in [end, stride] {
+        check(conversion, RecordLayout(stride, [field]), (count - 1) * stride + last)
+      }
+
+      if field.kind is not :triangle_corners | :triangle_positions {
+        check(conversion, RecordLayout(stride, [field], is_triangles: true), 3 * count * stride)
+      }
+    }
+  }
+}
+
+fn main() {
+  for conversion in [Conversion(blender, unity), Conversion(gltf, unreal), Conversion(ros, gltf)] {
+    for kind in Kind.all {
+      for number_type in NumberType.all.filter(it => it.is_float or kind == :triangle_corners) {
+        for offset in [0, 5] { check_field(conversion, Field(offset, kind, number_type)) }
+      }
+    }
+  }
+
+  vertex = [Field(0, :positions, :f32), Field(12, :positions, :f32), Field(24, :tangents, :f32)]
+  check(Conversion(ros, unity), RecordLayout(48, vertex), 5_000_000 * 48 - 8)
+  check(Conversion(ros, unity), RecordLayout(48, vertex, is_triangles: true), 5_000_001 * 48)
+}
