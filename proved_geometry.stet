@@ -68,6 +68,34 @@ spec fn is_converted(conversion: Conversion, kind: Kind, before: [Int], after: [
   }
 }
 
+spec fn bitangent(normal: Vector, tangent: [Int]) -> Vector {
+  require tangent.size == 4
+
+  w = tangent[3]
+  scaled(Vector { x: w, y: w, z: w }, cross(normal, corner(tangent, 0)))
+}
+
+pub proof fn a_bitangent_is_converted_with_its_normal_and_tangent(
+  conversion: Conversion,
+  normal: Vector,
+  before: [Int],
+  after: [Int],
+) {
+  require is_converted(conversion, :tangents, before, after)
+
+  claim corner(after, 0) == converted(conversion, :positions, corner(before, 0))
+  claim after[3] == if conversion.is_mirrored() { -before[3] } else { before[3] }
+  claim bitangent(converted(conversion, :positions, normal), after)
+    == converted(conversion, :positions, bitangent(normal, before))
+
+  spec moved = converted(conversion, :positions, normal)
+  spec w = Vector { x: before[3], y: before[3], z: before[3] }
+  prove corner(after, 0) == converted(conversion, :positions, corner(before, 0))
+  prove converted(conversion, :spins, normal) == negated_if(conversion.is_mirrored(), moved)
+  a_spin_moves_points_the_same_way(conversion, normal, corner(before, 0))
+  a_scale_stretches_the_same_way(conversion, w, cross(normal, corner(before, 0)))
+}
+
 spec data Quaternion { w: Int, v: Vector }
 
 // Reads a stored quaternion as an active one.
