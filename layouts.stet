@@ -42,12 +42,45 @@ pub type RecordLayout {
   // Whether every three records are the corners of a triangle, as in a mesh that has no indexes.
   pub readonly is_triangles: Bool,
 } where stride >= 1
+  claim is_good_layout(@stride, @fields, @is_triangles)
+
+internal spec fn is_good_layout(stride: Int, fields: [Field], is_triangles: Bool) -> Bool {
+  stride >= 1
+    and (every field in fields { is_good_field(field, stride, is_triangles) })
+    and are_apart(fields)
+}
+
+spec fn is_good_field(field: Field, stride: Int, is_triangles: Bool) -> Bool {
+  0 <= field.offset
+    and end_of(field) <= stride
+    and (field.number_type is :f16 | :f32 | :f64 or field.kind == :triangle_corners)
+    and not (is_triangles and field.kind is :triangle_corners | :triangle_positions)
+}
+
+spec fn are_apart(fields: [Field]) -> Bool {
+  every i in 0..fields.size {
+    every j in 0..fields.size { i == j or not share_a_byte(fields[i], fields[j]) }
+  }
+}
+
+spec fn share_a_byte(a: Field, b: Field) -> Bool { a.offset < end_of(b) and b.offset < end_of(a) }
+
+internal spec fn end_of(field: Field) -> Int {
+  field.offset + field.kind.width * field.number_type.size
+}
 
 pub RecordLayout is Equal
 
 // The fields may be in any order, and needn't cover the record.
 pub fn RecordLayout.new(stride: Int, fields: [Field], is_triangles: Bool = false) -> RecordLayout
     fails BadLayout {
+  claim never panics
+  claim terminates
+  claim succeeds == is_good_layout(stride, fields, is_triangles)
+  claim if succeeds {
+    result.stride == stride and result.fields == fields and result.is_triangles == is_triangles
+  }
+
   if stride < 1 { fail BadLayout.bad_stride }
   for at, field in fields { field.check(at, stride, is_triangles) }
   check_apart(fields)
@@ -69,8 +102,16 @@ fn Field.check(self, at: Int, stride: Int, is_triangles: Bool) fails BadLayout {
 
 // If any two fields share a byte, so do two that are neighbors in the record.
 fn check_apart(fields: [Field]) fails BadLayout {
+  proved require every field in fields { end_of(field) <= Int.max_value() }
+
+  claim succeeds == are_apart(fields)
+
   order = fields.sorted_indexes((a, b) => a.offset < b.offset)
   for place in 1..order.size {
+    invariant every j in 0..min(place, order.size) {
+      every i in 0..j { end_of(fields[order[i]]) <= fields[order[j]].offset }
+    }
+
     (left, right) = (order[place - 1], order[place])
     if fields[left].end() > fields[right].offset {
       fail :fields_overlap(min(left, right), max(left, right))
@@ -94,10 +135,23 @@ IncompleteTriangle is Shown {
   fn text(self) -> Text { "a count of {@records} records can't be cut into triangles" }
 }
 
+// Whether a buffer of this size is accepted.
+internal spec fn RecordLayout.accepts(self, size: Int) -> Bool {
+  rest = size % @stride
+  if @is_triangles {
+    rest == 0 and size / @stride % 3 == 0
+  } else {
+    rest == 0 or every field in @fields { end_of(field) <= rest }
+  }
+}
+
 // Returns how many records a buffer of this size holds. As in glTF, the last one needs no bytes
 // after its fields, unless it's a corner, which may have to change places with a full record.
 internal fn RecordLayout.count_records(self, size: Size) -> Size
     fails IncompleteRecord | IncompleteTriangle {
+  claim succeeds == @accepts(size)
+  claim if succeeds { result == size / @stride + Int(size % @stride != 0) }
+
   (full, rest) = (size / @stride, size % @stride)
   if rest == 0 {
     if @is_triangles and full % 3 != 0 { fail IncompleteTriangle { records: full } }
