@@ -16,6 +16,12 @@ internal inline fn convert_column(
   edit bytes: [u8],
   column: Column,
 ) {
+  proved require is_repeating(kind, unpacked(picks))
+  proved require column.fits(kind.width * number_type.size, bytes.size)
+
+  claim is_column_done(kind, unpacked(picks), number_type, column, old bytes, bytes, column.end)
+
+  spec before = bytes
   size = kind.width * number_type.size
   done = if size <= 8 {
     convert_by_vectors<8>(kind, picks, number_type, edit bytes, column)
@@ -30,10 +36,22 @@ internal inline fn convert_column(
   }
 
   for record in done..column.end {
+    invariant is_column_done(kind, unpacked(picks), number_type, column, before, bytes, record)
+
+    spec earlier = bytes
+    proof mul_monotonic(record, column.end - 1, column.stride)
     at = column.place(record)
     bytes.prefetch(at + prefetch_bytes)
     bytes.prefetch(at + prefetch_bytes + 64)
     convert_numbers(kind, picks, number_type, edit bytes[at..at + size])
+    proof item_is_its_bytes(
+      kind,
+      unpacked(picks),
+      number_type,
+      earlier[at..at + size],
+      bytes[at..at + size],
+    )
+    proof item_is_next(kind, unpacked(picks), number_type, column, before, earlier, bytes, record)
   }
 }
 
@@ -46,6 +64,14 @@ inline fn convert_by_vectors<n>(
   edit bytes: [u8],
   column: Column,
 ) -> Size {
+  spec size = kind.width * number_type.size
+
+  proved require is_repeating(kind, unpacked(picks)), column.fits(size, bytes.size)
+  proved require size <= n <= 2 * size
+
+  claim column.first <= result <= column.end
+  claim is_column_done(kind, unpacked(picks), number_type, column, old bytes, bytes, result)
+
   end = if column.place(column.end - 1) + n <= bytes.size { column.end } else { column.end - 1 }
   if end > column.first {
     slide_down<n>(kind, picks, number_type, edit bytes, Column { ..column, end })
@@ -63,7 +89,15 @@ simd fn slide_down<n>(
   column: Column,
 ) {
   require column.place(column.end - 1) + n <= bytes.size
+  proved require is_repeating(kind, unpacked(picks)), kind.width * number_type.size <= n
+  proved require column.fits(kind.width * number_type.size, bytes.size)
 
+  claim is_column_done(kind, unpacked(picks), number_type, column, old bytes, bytes, column.end)
+
+  spec before = bytes
+  spec var record: Int = column.first
+  proof mul_monotonic(column.first, column.end - 1, column.stride)
+  proof sources_stay_inside(kind, unpacked(picks), number_type)
   var at: Int = column.place(column.first)
   (step, last) = (column.stride, column.place(column.end - 1))
 
@@ -72,17 +106,29 @@ simd fn slide_down<n>(
   control = ByteControl<n>.of(kind, picks, number_type)
   var row = load_bytes<n>(bytes, at)
   while at <= last - step {
+    invariant column.first <= record < column.end
+      and at == record * step + column.offset
+      and 0 <= at <= last
+    invariant is_column_done(kind, unpacked(picks), number_type, column, before, bytes, record)
+    invariant every k in 0..n { row[k] == bytes[at + k] }
+
+    spec earlier = bytes
     bytes.prefetch(at + ahead)
     out = control.permute(row)
 
     // The next vector can overlap this one. Loading it after the store would stall the processor.
     row = load_bytes<n>(bytes, at + step)
     store_bytes<n>(edit bytes, at, out)
+    proof item_is_next(kind, unpacked(picks), number_type, column, before, earlier, bytes, record)
     at += step
+    spec record += 1
   }
 
+  spec after_loop = bytes
+  prove record == column.end - 1
   bytes.prefetch(at + ahead)
   store_bytes<n>(edit bytes, at, control.permute(row))
+  proof item_is_next(kind, unpacked(picks), number_type, column, before, after_loop, bytes, record)
 }
 
 // Output byte k is byte sources[k], with the bits of flips[k] flipped.
@@ -94,6 +140,17 @@ inline fn ByteControl.of(
   picks: PackedPicks,
   number_type: NumberType,
 ) -> ByteControl<n> {
+  spec item_size = kind.width * number_type.size
+
+  proved require item_size <= n, stays_inside(picks, kind.width)
+
+  claim every k in 0..item_size {
+    result.sources[k] == source_byte(unpacked(picks), number_type, k)
+      and result.flips[k] == sign_flip(unpacked(picks), number_type, k)
+  }
+
+  claim every k in item_size..n { result.sources[k] == k and result.flips[k] == 0 }
+
   shift = byte_shift(number_type)
   (size, top) = (u8(kind.width * number_type.size), u8(number_type.size - 1))
   packed = copy picks.lanes
@@ -122,6 +179,10 @@ table byte_shift(number_type: NumberType) -> ByteShift {
 }
 
 inline fn ByteControl.permute(self, row: [u8; n]) -> [u8; n] {
+  proved require every k in 0..n { @sources[k] < n }
+
+  claim every k in 0..n { result[k] == row[@sources[k]] ^ @flips[k] }
+
   var out = copy row
   for k in 0..n { out[k] = row[Int(@sources[k] & (n - 1))] }
   for k in 0..n { out[k] ^= @flips[k] }
@@ -129,37 +190,94 @@ inline fn ByteControl.permute(self, row: [u8; n]) -> [u8; n] {
 }
 
 inline fn load_bytes<n>(bytes: [u8], at: Size) -> [u8; n] {
+  proved require at + n <= bytes.size
+
+  claim every k in 0..n { result[k] == bytes[at + k] }
+
   var row = [u8(0); n]
   for k in 0..n { row[k] = bytes[at + k] }
   row
 }
 
 inline fn store_bytes<n>(edit bytes: [u8], at: Size, row: [u8; n]) {
+  proved require at + n <= bytes.size
+
+  claim bytes.size == (old bytes).size
+  claim every i in 0..bytes.size {
+    bytes[i] == if at <= i < at + n { row[i - at] } else { (old bytes)[i] }
+  }
+
   for k in 0..n { bytes[at + k] = row[k] }
 }
 
-// Exchanges the second and third records of each triangle, in the widest pieces that fit.
-internal simd fn exchange_corners(edit bytes: [u8], stride: Size) {
+// Exchanges the second and third of each three records in `first..end`, in the widest pieces that
+// fit.
+internal simd fn exchange_corners(edit bytes: [u8], stride: Size, first: Size, end: Size) {
+  proved require are_whole_triangles(stride, first, end, bytes.size)
+
+  claim are_exchanged(stride, old bytes, bytes, first, end, stride)
+
+  spec before = bytes
   var done: Size = 0
-  done = exchange_pieces<16>(edit bytes, stride, done)
-  done = exchange_pieces<4>(edit bytes, stride, done)
-  _ = exchange_pieces<1>(edit bytes, stride, done)
+  done = exchange_pieces<16>(proof_only(before), edit bytes, stride, first, end, done)
+  done = exchange_pieces<4>(proof_only(before), edit bytes, stride, first, end, done)
+  _ = exchange_pieces<1>(proof_only(before), edit bytes, stride, first, end, done)
 }
 
 // Exchanges the records' bytes from `start` on, n at a time, and returns where it stopped.
-inline fn exchange_pieces<n>(edit bytes: [u8], stride: Size, start: Size) -> Size {
+inline fn exchange_pieces<n>(
+  before: ProofOnly<List<u8>>,
+  edit bytes: [u8],
+  stride: Size,
+  first: Size,
+  end: Size,
+  start: Size,
+) -> Size {
+  proved require are_whole_triangles(stride, first, end, bytes.size), start <= stride
+  proved require are_exchanged(stride, before, bytes, first, end, start)
+
+  claim result <= stride < result + n
+  claim are_exchanged(stride, before, bytes, first, end, result)
+
   var offset = start
   while offset + n <= stride {
-    var at: Int = stride + offset
-    while at + stride + n <= bytes.size {
-      (second, third) = (load_bytes<n>(bytes, at), load_bytes<n>(bytes, at + stride))
-      store_bytes<n>(edit bytes, at, third)
-      store_bytes<n>(edit bytes, at + stride, second)
-      at += 3 * stride
-    }
+    invariant offset <= stride and are_exchanged(stride, before, bytes, first, end, offset)
 
+    exchange_piece<n>(before, edit bytes, stride, first, end, offset)
     offset += n
   }
 
   offset
+}
+
+inline fn exchange_piece<n>(
+  before: ProofOnly<List<u8>>,
+  edit bytes: [u8],
+  stride: Size,
+  first: Size,
+  end: Size,
+  offset: Size,
+) {
+  proved require are_whole_triangles(stride, first, end, bytes.size), offset + n <= stride
+  proved require are_exchanged(stride, before, bytes, first, end, offset)
+
+  claim are_exchanged(stride, before, bytes, first, end, offset + n)
+
+  limit = end * stride
+  spec var record: Int = first
+  var at: Int = (first + 1) * stride + offset
+  while at + stride + n <= limit {
+    invariant first <= record <= end and record % 3 == 0 and at == (record + 1) * stride + offset
+    invariant is_piece_done(stride, before, bytes, first, end, offset, n, record)
+
+    spec earlier = bytes
+    (second, third) = (load_bytes<n>(bytes, at), load_bytes<n>(bytes, at + stride))
+    store_bytes<n>(edit bytes, at, third)
+    store_bytes<n>(edit bytes, at + stride, second)
+    proof piece_is_next(stride, before, earlier, bytes, first, end, offset, n, record)
+    at += 3 * stride
+    spec record += 3
+  }
+
+  prove record == end
 }

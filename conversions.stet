@@ -1,13 +1,15 @@
 // Derives the shuffle that takes each kind of array from one convention to another.
 
-part conversion_lemmas, lookup, records
+part conversion_lemmas, lookup, record_lemmas, record_rules, records
 
 import ./conventions { Convention, QuaternionOrder }
 import ./frames { Axis, Direction, Frame }
-import ./layouts { IncompleteRecord, IncompleteTriangle, RecordLayout }
+import ./layouts { IncompleteRecord, IncompleteTriangle, RecordLayout, end_of }
 import ./shuffles {
   Column, IncompleteItem, Kind, Lane, NeedsFloats, NumberType, PackedPicks, Pick, Shuffle,
   are_bytes_shuffled, check_whole_items, first_item_decides, is_shuffled, stays_inside, unpacked,
+  are_exchanged, is_byte_picked, is_column_done, locate, offset_of, partner, record_of, source_byte,
+  sources_stay_inside,
 }
 
 pub data Conversion { from: Convention, to: Convention }

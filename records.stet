@@ -14,26 +14,56 @@ const min_block_triangles = 4
 // reversing one exchanges its second and third records.
 pub fn Conversion.apply_records(self, layout: RecordLayout, edit bytes: [u8])
     fails IncompleteRecord | IncompleteTriangle {
+  claim never panics
+  claim terminates
+  claim never allocates
+  claim succeeds == layout.accepts(bytes.size)
+  claim if fails { bytes == old bytes }
+  claim if succeeds { are_records_converted(self, layout, old bytes, bytes) }
+
+  spec before = bytes
   count = layout.count_records(bytes.size)
   block = 3 * max(min_block_triangles, block_bytes / 3 / layout.stride)
-  for first in 0..count by block {
+  var first: Size = 0
+  while first < count {
+    invariant first <= count and (first % 3 == 0 or first == count)
+    invariant are_records_done(self, layout, before, bytes, first)
+
+    spec earlier = bytes
     end = min(first + block, count)
-    for field in layout.fields {
-      column = Column { stride: layout.stride, offset: field.offset, first, end }
-      shuffles.convert_column(
-        field.kind,
-        @packed(field.kind),
-        field.number_type,
-        edit bytes,
-        column,
-      )
+    proof records_are_inside(layout, bytes.size, end)
+    @convert_fields(layout, edit bytes, first, end)
+    spec unmoved = bytes
+    if layout.is_triangles and @reverses_triangles() {
+      shuffles.exchange_corners(edit bytes, layout.stride, first, end)
     }
 
-    if layout.is_triangles and @reverses_triangles() {
-      shuffles.exchange_corners(
-        edit bytes[first * layout.stride..end * layout.stride],
-        layout.stride,
-      )
-    }
+    proof block_is_next(self, layout, before, earlier, unmoved, bytes, first, end)
+    first = end
+  }
+
+  proof locate(layout.stride, count, bytes.size)
+}
+
+inline fn Conversion.convert_fields(
+  self,
+  layout: RecordLayout,
+  edit bytes: [u8],
+  first: Size,
+  end: Size,
+) {
+  proved require first < end, has_fields(layout, end, bytes.size)
+
+  claim are_fields_done(self, layout, old bytes, bytes, first, end, layout.fields.size)
+
+  spec before = bytes
+  for done, field in layout.fields {
+    invariant are_fields_done(self, layout, before, bytes, first, end, done)
+
+    spec earlier = bytes
+    column = Column { stride: layout.stride, offset: field.offset, first, end }
+    picks = @packed(field.kind)
+    shuffles.convert_column(field.kind, picks, field.number_type, edit bytes, column)
+    proof field_is_next(self, layout, column, before, earlier, bytes, done)
   }
 }

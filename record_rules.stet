@@ -1,0 +1,54 @@
+// What converting records means, in terms that share no code with it. The laws in
+// proved_records.stet tie it to what packed arrays do.
+
+part of conversions
+
+// Each byte is a converted byte of the record that moves to its place.
+internal spec fn are_records_converted(
+  conversion: Conversion,
+  layout: RecordLayout,
+  before: [u8],
+  after: [u8],
+) -> Bool {
+  after.size == before.size and every at in 0..before.size {
+    is_byte_converted(conversion, layout, before, moved_from(conversion, layout, at), after[at])
+  }
+}
+
+// Marked records move as the corners in a triangle list do. Others stay where they are.
+internal spec fn moved_from(conversion: Conversion, layout: RecordLayout, at: Int) -> Int {
+  opaque
+
+  require at >= 0
+
+  corner = record_of(layout.stride, at) % 3
+  source = conversion.shuffle(:triangle_corners).picks[corner].source
+  if layout.is_triangles { at + (source - corner) * layout.stride } else { at }
+}
+
+// Whether `byte` is what the byte at `at` becomes, before any record moves.
+internal spec fn is_byte_converted(
+  conversion: Conversion,
+  layout: RecordLayout,
+  before: [u8],
+  at: Int,
+  byte: u8,
+) -> Bool {
+  if not (0 <= at < before.size) { return false }
+  offset = offset_of(layout.stride, at)
+  field = layout.fields.get(field_at(layout, offset)) else return byte == before[at]
+  k = offset - field.offset
+  is_byte_picked(conversion.shuffle(field.kind).picks, field.number_type, before, at - k, k, byte)
+}
+
+// Returns the position of the field that has this byte of a record, or else the number of fields.
+internal spec fn field_at(layout: RecordLayout, offset: Int) -> Int {
+  opaque
+
+  claim 0 <= result <= layout.fields.size
+  claim every i, field in layout.fields {
+    (result == i) == (field.offset <= offset < end_of(field))
+  }
+
+  layout.fields.find_where(field => field.offset <= offset < end_of(field)) else layout.fields.size
+}
