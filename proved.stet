@@ -1,16 +1,24 @@
 // The laws that every conversion obeys. This file is only here for its proofs, and the
 // package's users can't import it.
 
-part array_lemmas, geometry_lemmas, proved_arrays, proved_geometry, proved_searches
+part array_lemmas, buffer_lemmas, geometry_lemmas
+part proved_arrays, proved_geometry, proved_records, proved_searches
 
 import ./axes {
   Example, are_finite, an_exact_example_is_explained, corners_ignore_the_tolerance,
   explained_numbers_are_near, explained_triangles_are_the_same, is_same_triangle, more_is_explained,
 }
 import ./conventions { Convention, MatrixLayout }
-import ./conversions { Conversion, chained_picks, staying_moves_nothing }
+import ./conversions {
+  Conversion, chained_picks, staying_moves_nothing, are_records_converted, field_at,
+  is_byte_converted, moved_from, moves_are_exchanges, source_is_in_field,
+}
 import ./frames { Direction, Frame }
-import ./shuffles { Kind, Lane, NumberType, Pick, are_bytes_shuffled, is_copied, is_shuffled }
+import ./layouts { Field, RecordLayout }
+import ./shuffles {
+  Kind, Lane, NumberType, Pick, are_bytes_shuffled, is_copied, is_shuffled, offset_of, sign_flip,
+  source_byte,
+}
 
 // Each lane gets its own number back, after no sign flips or two.
 pub proof fn there_and_back_restores_each_lane(conversion: Conversion, kind: Kind, lane: Lane) {
