@@ -120,3 +120,40 @@ proof fn records_go_back(
     }
   }
 }
+
+proof fn record_is_inside(conversion: Conversion, layout: RecordLayout, size: Int, record: Int) {
+  require record >= 0, record * layout.stride < size, layout.accepts(size)
+
+  spec start = record * layout.stride
+  spec moved = new_start(conversion, layout, record)
+
+  claim start >= 0 and moved >= 0
+  claim every field in layout.fields { start + end_of(field) <= size }
+  claim moved == start or moved + layout.stride <= size
+
+  full = size / layout.stride
+  prove record <= full
+  if record < full { mul_monotonic(record + 1, full, layout.stride) }
+  if record + 1 < full { mul_monotonic(record + 2, full, layout.stride) }
+}
+
+proof fn byte_moves_with_its_record(
+  conversion: Conversion,
+  layout: RecordLayout,
+  record: Int,
+  offset: Int,
+) {
+  require record >= 0, 0 <= offset < layout.stride
+
+  spec at = record * layout.stride + offset
+  spec to = new_start(conversion, layout, record) + offset
+
+  claim at >= 0 and offset_of(layout.stride, at) == offset
+  claim to >= 0 and moved_from(conversion, layout, to) == at
+
+  size = at + layout.stride + 1
+  locate(layout.stride, record, size)
+  locate(layout.stride, record + 1, size)
+  if record > 0 { locate(layout.stride, record - 1, size) }
+  moves_are_exchanges(conversion, layout, to)
+}

@@ -14,10 +14,10 @@ import ./conversions {
   is_byte_converted, moved_from, moves_are_exchanges, source_is_in_field,
 }
 import ./frames { Direction, Frame }
-import ./layouts { Field, RecordLayout }
+import ./layouts { Field, RecordLayout, end_of }
 import ./shuffles {
-  Kind, Lane, NumberType, Pick, are_bytes_shuffled, is_copied, is_shuffled, offset_of, sign_flip,
-  source_byte,
+  Kind, Lane, NumberType, Pick, are_bytes_shuffled, is_copied, is_shuffled, item_is_its_bytes,
+  locate, offset_of, sign_flip, source_byte,
 }
 
 // Each lane gets its own number back, after no sign flips or two.

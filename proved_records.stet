@@ -32,3 +32,69 @@ pub fn a_chain_of_records_equals_its_steps(
   proof records_chain(first, second, layout, bytes, halfway, stepped)
   (stepped, at_once)
 }
+
+// Where a record's bytes start after a conversion. This shares nothing with the shuffles.
+spec fn new_start(conversion: Conversion, layout: RecordLayout, record: Int) -> Int {
+  is_reversed = layout.is_triangles and conversion.from.winding != conversion.to.winding
+  place = match record % 3 {
+    1 if is_reversed => record + 1
+    2 if is_reversed => record - 1
+    else => record
+  }
+
+  place * layout.stride
+}
+
+// Returns what a field of one record becomes as a packed array.
+pub fn a_field_gets_the_bits_of_a_packed_array(
+  conversion: Conversion,
+  layout: RecordLayout,
+  edit bytes: [u8],
+  record: Size,
+  field: Field,
+) -> List<u8> {
+  spec moved = new_start(conversion, layout, record)
+
+  proved require layout.accepts(bytes.size), layout.fields.has(field)
+  proved require record * layout.stride < bytes.size
+
+  claim succeeds and result == bytes[moved + field.offset..moved + end_of(field)]
+
+  proof record_is_inside(conversion, layout, bytes.size, record)
+  start = record * layout.stride
+  var packed = copy bytes[start + field.offset..start + field.end()]
+  spec item = packed
+  conversion.apply_bytes(field.kind, field.number_type, edit packed)
+  conversion.apply_records(layout, edit bytes)
+  proof item_is_its_bytes(
+    field.kind,
+    conversion.shuffle(field.kind).picks,
+    field.number_type,
+    item,
+    packed,
+  )
+  prove every k in 0..packed.size { packed[k] == bytes[moved + field.offset + k] } by {
+    byte_moves_with_its_record(conversion, layout, record, field.offset + k)
+  }
+
+  packed
+}
+
+pub fn another_byte_only_moves_with_its_record(
+  conversion: Conversion,
+  layout: RecordLayout,
+  edit bytes: [u8],
+  record: Size,
+  offset: Size,
+) {
+  spec at = record * layout.stride + offset
+
+  proved require layout.accepts(bytes.size), offset < layout.stride, at < bytes.size
+  proved require every field in layout.fields { offset < field.offset or offset >= end_of(field) }
+
+  claim succeeds and bytes[new_start(conversion, layout, record) + offset] == (old bytes)[at]
+
+  proof record_is_inside(conversion, layout, bytes.size, record)
+  conversion.apply_records(layout, edit bytes)
+  proof byte_moves_with_its_record(conversion, layout, record, offset)
+}
