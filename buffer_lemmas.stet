@@ -157,3 +157,132 @@ proof fn byte_moves_with_its_record(
   if record > 0 { locate(layout.stride, record - 1, size) }
   moves_are_exchanges(conversion, layout, to)
 }
+
+// A corner of a flat triangle is the converted position of the corner that it comes from.
+proof fn corner_is_a_position(
+  conversion: Conversion,
+  number_type: NumberType,
+  corner: Int,
+  k: Int,
+) {
+  spec size = 3 * number_type.size
+
+  require 0 <= corner < 3, 0 <= k < size
+
+  spec flat = conversion.shuffle(:triangle_positions).picks
+  spec position = conversion.shuffle(:positions).picks
+  spec source = conversion.shuffle(:triangle_corners).picks[corner].source
+
+  claim 0 <= source_byte(position, number_type, k) < size
+  claim source_byte(flat, number_type, times(corner, size) + k)
+    == times(source, size) + source_byte(position, number_type, k)
+  claim sign_flip(flat, number_type, times(corner, size) + k) == sign_flip(position, number_type, k)
+
+  lane = k / number_type.size
+  prove 0 <= lane < 3
+      and (times(corner, size) + k) / number_type.size == 3 * corner + lane
+      and (times(corner, size) + k) % number_type.size == k % number_type.size by {
+    cases number_type
+  }
+
+  prove flat[3 * corner + lane].source == 3 * source + position[lane].source
+    and flat[3 * corner + lane].is_negated == position[lane].is_negated
+}
+
+spec fn is_gathered(
+  layout: RecordLayout,
+  bytes: [u8],
+  triangle: Int,
+  field: Field,
+  flat: [u8],
+) -> Bool {
+  size = end_of(field) - field.offset
+  a = 3 * triangle * layout.stride + field.offset
+  flat.size == 3 * size and every k in 0..flat.size {
+    corner = if k < size { 0 } else if k < 2 * size { 1 } else { 2 }
+    bytes.get(a + times(corner, layout.stride) + k - times(corner, size)) == flat[k]
+  }
+}
+
+// This keeps a product of two unknowns out of the proofs.
+spec fn times(corner: Int, size: Int) -> Int {
+  if corner == 0 { 0 } else if corner == 1 { size } else { 2 * size }
+}
+
+proof fn corner_is_converted(
+  conversion: Conversion,
+  layout: RecordLayout,
+  triangle: Int,
+  field: Field,
+  before: [u8],
+  after: [u8],
+  corner: Int,
+  k: Int,
+) {
+  spec a = 3 * triangle * layout.stride + field.offset
+  spec at = a + times(corner, layout.stride) + k
+
+  require layout.is_triangles, layout.fields.has(field), triangle >= 0, 0 <= corner < 3
+  require 0 <= k < end_of(field) - field.offset, 0 <= at < after.size
+  require are_records_converted(conversion, layout, before, after)
+
+  spec source = conversion.shuffle(:triangle_corners).picks[corner].source
+  spec picks = conversion.shuffle(field.kind).picks
+
+  claim is_byte_picked(
+    picks,
+    field.number_type,
+    before,
+    a + times(source, layout.stride),
+    k,
+    after[at],
+  )
+
+  byte_moves_with_its_record(conversion, layout, 3 * triangle + source, field.offset + k)
+  prove new_start(conversion, layout, 3 * triangle + source) + field.offset + k == at by {
+    cases corner
+  }
+
+  prove moved_from(conversion, layout, at) == a + times(source, layout.stride) + k by {
+    cases corner
+  }
+}
+
+proof fn triangle_is_flat(
+  conversion: Conversion,
+  layout: RecordLayout,
+  triangle: Int,
+  field: Field,
+  before: [u8],
+  after: [u8],
+  gathered: [u8],
+  flat: [u8],
+  from_records: [u8],
+) {
+  spec picks = conversion.shuffle(:triangle_positions).picks
+  spec size = 3 * field.number_type.size
+
+  require layout.is_triangles, layout.fields.has(field), field.kind == :positions, triangle >= 0
+  require are_records_converted(conversion, layout, before, after)
+  require is_gathered(layout, before, triangle, field, gathered)
+  require is_gathered(layout, after, triangle, field, from_records)
+  require are_bytes_shuffled(:triangle_positions, picks, field.number_type.size, gathered, flat)
+
+  claim flat == from_records
+
+  item_is_its_bytes(:triangle_positions, picks, field.number_type, gathered, flat)
+  prove every k in 0..flat.size { flat[k] == from_records[k] } by {
+    corner = if k < size { 0 } else if k < 2 * size { 1 } else { 2 }
+    corner_is_a_position(conversion, field.number_type, corner, k - times(corner, size))
+    corner_is_converted(
+      conversion,
+      layout,
+      triangle,
+      field,
+      before,
+      after,
+      corner,
+      k - times(corner, size),
+    )
+  }
+}

@@ -16,8 +16,8 @@ import ./conversions {
 import ./frames { Direction, Frame }
 import ./layouts { Field, RecordLayout, end_of }
 import ./shuffles {
-  Kind, Lane, NumberType, Pick, are_bytes_shuffled, is_copied, is_shuffled, item_is_its_bytes,
-  locate, offset_of, sign_flip, source_byte,
+  Kind, Lane, NumberType, Pick, are_bytes_shuffled, is_byte_picked, is_copied, is_shuffled,
+  item_is_its_bytes, locate, offset_of, sign_flip, source_byte,
 }
 
 // Each lane gets its own number back, after no sign flips or two.

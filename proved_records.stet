@@ -98,3 +98,46 @@ pub fn another_byte_only_moves_with_its_record(
   conversion.apply_records(layout, edit bytes)
   proof byte_moves_with_its_record(conversion, layout, record, offset)
 }
+
+// Returns what a triangle's positions become as a packed flat mesh, and then as marked records.
+// They're the same, so `a_flat_triangle_still_faces_out` covers both.
+pub fn marked_records_face_as_a_flat_triangle_does(
+  conversion: Conversion,
+  layout: RecordLayout,
+  edit bytes: [u8],
+  triangle: Size,
+  field: Field,
+) -> (List<u8>, List<u8>) {
+  proved require layout.is_triangles, layout.accepts(bytes.size)
+  proved require layout.fields.has(field), field.kind == :positions
+  proved require 3 * (triangle + 1) * layout.stride <= bytes.size
+
+  claim succeeds and result.0 == result.1
+
+  var flat = flat_triangle(layout, bytes, triangle, field)
+  spec gathered = flat
+  conversion.apply_bytes(:triangle_positions, field.number_type, edit flat)
+  conversion.apply_records(layout, edit bytes)
+  from_records = flat_triangle(layout, bytes, triangle, field)
+  proof triangle_is_flat(
+    conversion,
+    layout,
+    triangle,
+    field,
+    old bytes,
+    bytes,
+    gathered,
+    flat,
+    from_records,
+  )
+  (flat, from_records)
+}
+
+// Returns one field of a triangle's three records, side by side.
+fn flat_triangle(layout: RecordLayout, bytes: [u8], triangle: Size, field: Field) -> List<u8> {
+  claim is_gathered(layout, bytes, triangle, field, result)
+
+  a = 3 * triangle * layout.stride + field.offset
+  (b, c) = (a + layout.stride, a + 2 * layout.stride)
+  concat([bytes[a..a + field.size()], bytes[b..b + field.size()], bytes[c..c + field.size()]])
+}
