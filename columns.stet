@@ -258,6 +258,7 @@ inline fn exchange_piece<n>(
   end: Size,
   offset: Size,
 ) {
+  require end * stride <= bytes.size  // This takes the bounds checks out of the loop.
   proved require are_whole_triangles(stride, first, end, bytes.size), offset + n <= stride
   proved require are_exchanged(stride, before, bytes, first, end, offset)
 
