@@ -55,14 +55,50 @@ Those places of the translation are in a 4x4 matrix. In a 3x4 one, 12, 13, 14 be
 | `:triangle_positions` | 9 | Triangles that have no indexes |
 | `:tangents` | 4 | A direction and then w, where the bitangent is w times normal × direction. A mirror negates w. |
 
+## Interleaved meshes
+Describe a record once, and convert a whole little-endian buffer in one call.
+
+```stet
+import geometry/axes { Conversion, Field, RecordLayout }
+
+// Each vertex has a position, a normal, a tangent and then texture coordinates.
+fn to_unity(edit vertices: [u8], edit indexes: [u16]) {
+  layout = RecordLayout(
+    stride: 48,
+    fields: [Field(0, :positions, :f32), Field(12, :positions, :f32), Field(24, :tangents, :f32)],
+  )
+
+  conversion = Conversion(from: axes.gltf, to: axes.unity)
+  conversion.apply_records(layout, edit vertices)
+  conversion.apply_corners(edit indexes)
+}
+```
+
+A field is one item, with an offset in bytes, a kind and a number type. Fields may be in any order, and needn't be aligned. Other bytes, such as those texture coordinates, are left alone. One layout serves every conversion.
+
+The last record may stop short, as glTF allows, so long as all of its fields are whole. Any other buffer that ends partway through a record fails with `IncompleteRecord`, and is left as it was.
+
+For a mesh without indexes, give the layout `is_triangles: true`, which says that every three records are a triangle's corners. If the conversion reverses triangles, the second and third then change places, with all of their bytes. Whether or not it does, the buffer has to hold full records, in threes, or it fails with `IncompleteRecord` or `IncompleteTriangle`.
+
+A layout that can't work fails with a `BadLayout` when it's made. `i` and `j` are positions in your list of fields, from 0.
+
+| `BadLayout` | Why |
+|-|-|
+| `:bad_stride` | The stride is less than 1. |
+| `:starts_before_record(i)`, `:ends_after_record(i)` | A field isn't inside its record. |
+| `:fields_overlap(i, j)` | Two fields share a byte. |
+| `:needs_floats(i)` | A field holds integers that aren't triangle corners. |
+| `:triangle_in_corner(i)` | The layout is marked as triangles, and has a field of either triangle kind. |
+
 ## Calls
-Arrays are tightly packed, and are converted in place. One that ends partway through an item is refused.
+Except for records, arrays are tightly packed, and are converted in place. One that ends partway through an item is refused.
 
 | Call | What it does |
 |-|-|
 | `conversion.apply_f32(kind, edit numbers)`, `apply_f64` | Converts floats. |
 | `conversion.apply_bytes(kind, :f32, edit bytes)` | Converts a little-endian buffer of `:f16`, `:f32` or `:f64`, or of `:u16` or `:u32` corners. Use it if a NaN's payload matters, since Stet's own floats have only one NaN. |
 | `conversion.apply_corners(edit corners)` | Puts a triangle list's corners in order, whatever their type. |
+| `conversion.apply_records(layout, edit bytes)` | Converts a buffer of interleaved records, as above. |
 | `conversion.inverse()` | Returns the way back. |
 | `first.then(second)` | Combines two steps into one pass. It fails unless the second starts where the first ends. |
 | `conversion.shuffle(kind)` | Returns the shuffle for a vector of 16 lanes. It has `sources()`, `sign_mask()` and `stride()` for your own SIMD code, and the first three `apply_` calls, without their `kind`. |
@@ -71,7 +107,7 @@ Arrays are tightly packed, and are converted in place. One that ends partway thr
 
 If a tool rounds its numbers, give a tolerance of one in the last place that it shows, such as 0.01 for two decimal places. Half of that can miss the real convention, since 0.13 - 0.125 is more than 0.005 in floats.
 
-An example of `:triangle_corners` is compared exactly, whatever the tolerance, since an index names a vertex. So (0, 1, 2), seen as (0, 2, 1), always settles the winding. A triangle may still start at any corner, 0 equals -0, and a corner that isn't a whole number is compared exactly too. Every other kind keeps the tolerance, including `:triangle_positions`.
+An example of `:triangle_corners` is compared exactly, whatever the tolerance, since an index names a vertex. So (0, 1, 2), seen as (0, 2, 1), always settles the winding. A triangle may still start at any corner, 0 equals -0, and a corner that isn't a whole number is compared exactly too. Every other kind keeps the tolerance, including `:triangle_positions` and `:tangents`. Unlike a quaternion, a negated tangent is a different tangent.
 
 ## Speed
 A conversion looks its shuffles up in a constant table of 27 kB, so there's nothing to prepare, and no need to keep a shuffle for short arrays. These are medians for one core of a shared x86-64 server with AVX-512. They depend on the machine, and on a busy one a run can be half as fast or worse.
@@ -89,7 +125,18 @@ A conversion looks its shuffles up in a constant table of 27 kB, so there's noth
 | A search from a few examples | About 3 µs |
 | A game level of 5 million vertices, 50,000 nodes and more, in 240 MB | 16 ms |
 
-bench/main.stet times the arrays, and bench/level.stet the rest.
+| A buffer of 240 MB | Time |
+|-|-|
+| Packed positions of 32-bit floats | 14 ms |
+| 5 million vertices of 48 bytes, as in the example above | 16 ms |
+| The same, marked as triangles and reversed | 20 ms |
+| 15 million colored points of 16 bytes | 18 ms |
+| 4.8 million STL triangles of 50 bytes | 14 ms |
+| 2.3 million records with a 3x4 matrix of 64-bit floats | 36 ms |
+
+A field of up to 64 bytes takes one vector shuffle, and only matrices and triangles of 64-bit floats are larger. Without AVX-512, the vertices take as long, and the STL triangles twice as long. A busy machine slows records more than it does packed arrays, and the vertices have taken 25 ms beside 16.
+
+bench/main.stet times the arrays, bench/records.stet the records, and bench/level.stet the rest.
 
 No call starts a thread, since that would allocate. To use more cores, give each its own arrays, as in `meshes.parallel_each((_, edit mesh) => …)`, or its own whole items of one array, by `parallel_chunks`. On another server, four cores converted that level nearly three times as fast as one.
 
@@ -110,7 +157,16 @@ All of this holds between any two conventions, and for arrays of any size.
 **What the numbers mean** (proved_geometry.stet). These are about the same shuffles, applied to exact numbers.
 - A point stays as far to the right, above and ahead as it was.
 - Converting a point after a quaternion, matrix, spin or scale has acted on it gives the same answer as converting both first.
+- The bitangent of a converted normal and tangent is the converted bitangent.
 - A triangle that showed its outside still does, and one that showed its inside still does, in a flat mesh or an indexed one. `apply_corners` reverses triangles only when they'd otherwise face the wrong way.
+
+**Records** (layouts.stet, records.stet and proved_records.stet). These hold for any layout.
+- A layout is refused exactly when it has one of the faults in the table above, and otherwise keeps the stride, fields and mark that it was given.
+- `apply_records` refuses a buffer exactly when it cuts a field short or leaves one out of its last record, or is marked and isn't whole triangles of full records. It then leaves the buffer as it was.
+- Each field gets the bits that `apply_bytes` gives it as a packed item. No other byte changes, except to move with its record. Only the second and third records of a marked triangle move, and exactly when the windings differ.
+- Converting there and back restores every byte, and a chain gives the same bytes as its steps.
+- A marked triangle's three positions come out as a packed item of `:triangle_positions` does, so its outside still faces out.
+- `apply_records` always ends, never panics and never allocates.
 
 **Searches** (fitting_rules.stet and proved_searches.stet)
 - A search returns every candidate that fits, once, and no other. For `fitting_targets` and `fitting_sources`, the candidates are all 768 conventions. One fits if its shuffle turns each item into the one that was seen, exactly for `:triangle_corners` and within the tolerance for other kinds, allowing for -q and for a triangle that starts at another corner.
@@ -123,13 +179,13 @@ All of this holds between any two conventions, and for arrays of any size.
 - The table's entries are checked while it's built, with one conversion for each, and a wrong one stops the build. It's proved that every other conversion that reads an entry has the same shuffle.
 - `apply_corners` is proved for corners that are `u16`, `u32` or `[F32; 8]`. Other types run the same source.
 - Stet's floats have only one NaN, so only `apply_bytes` is proved to keep a NaN's payload.
-- A program that says `must not panic` is refused if it converts floats or bytes, asks for a shuffle or searches, since some run-time checks remain, though they're proved never to fail. Write `must only panic explicitly` instead, and `claim never panics` on your functions that make those calls.
+- A program that says `must not panic` is refused if it converts floats, bytes or records, asks for a shuffle or searches, since some run-time checks remain, though they're proved never to fail. Write `must only panic explicitly` instead, and `claim never panics` on your functions that make those calls.
 - The proofs are about the source, and not the machine code.
 
 ## What's only tested
 - That rotations in floats agree to within rounding. A conversion itself never rounds, but your own arithmetic may add its terms in another order afterward.
-- The built vector code, on the processor that runs the tests. test/large.stet compares it with a plain loop for every different shuffle and number type at up to 40 items, and for two conversions on large arrays. test/every_pair.stet tries the built table on every pair of conventions.
-- That a search lists its answers in order, and which reason a refusal gives.
+- The built vector code, on the processor that runs the tests. test/large.stet compares it with a plain loop for every different shuffle and number type at up to 40 items, and for two conversions on large arrays. test/every_pair.stet tries the built table on every pair of conventions. test/records.stet tries each kind and type of field at 35 strides, and 5 million vertices.
+- That a search lists its answers in order, and which reason a refusal gives, or which field it names.
 - That each number type has the size that its name says. The claims about bytes take that size from the code.
 - That the presets are as the table above says, and what `MatrixLayout.from_terms` returns.
 

@@ -1,6 +1,6 @@
 // Takes a tiny scene from Blender to Unity, and then works out an unknown tool's convention.
 
-import axes { Conversion, Example, Kind, blender, gltf, unity }
+import axes { Conversion, Example, Field, Kind, RecordLayout, blender, gltf, unity }
 
 fn convert_a_scene() {
   // The two steps are combined, so each array is only passed over once.
@@ -17,6 +17,22 @@ fn convert_a_scene() {
   conversion.apply_corners(edit indexes)
   Console.print("In Unity, the vertices are {vertices},")
   Console.print("the rotation is {rotation} and the indexes are {indexes}.")
+}
+
+// Each vertex has a position, a normal, a tangent and then texture coordinates.
+fn convert_an_interleaved_mesh() {
+  layout = RecordLayout(stride: 48, fields: [
+    Field(0, :positions, :f32),
+    Field(12, :positions, :f32),
+    Field(24, :tangents, :f32),
+  ])
+
+  vertex: [F32; 12] = [1.0, 2.0, 3.0, 0.0, 0.6, 0.8, 1.0, 0.0, 0.0, 1.0, 0.25, 0.75]
+  var bytes = List<u8>()
+  for number in vertex { bytes.put_le32(number.bits()) }
+  Conversion(from: gltf, to: unity).apply_records(layout, edit bytes)
+  numbers = List.filled_by(vertex.size, i => F32.from_bits(bytes.load_le32(4 * i)))
+  Console.print("An interleaved vertex from glTF is {numbers}.")
 }
 
 // Each example is something that we know in glTF, beside what the unknown tool shows for it. It
@@ -41,6 +57,7 @@ fn identify_a_tool() {
 
 fn main() {
   convert_a_scene()
+  convert_an_interleaved_mesh()
   Console.print("")
   identify_a_tool()
 }
