@@ -20,9 +20,7 @@ proof fn item_bytes_chain(first: Conversion, second: Conversion, field: Field, k
   prove 0 <= lane < field.kind.width by { cases number_type }
   chained_picks(first, second, field.kind, lane)
   prove middle / number_type.size == later[lane].source
-      and middle % number_type.size == k % number_type.size by {
-    cases number_type
-  }
+    and middle % number_type.size == k % number_type.size
 }
 
 proof fn record_bytes_chain(
@@ -130,11 +128,6 @@ proof fn record_is_inside(conversion: Conversion, layout: RecordLayout, size: In
   claim start >= 0 and moved >= 0
   claim every field in layout.fields { start + end_of(field) <= size }
   claim moved == start or moved + layout.stride <= size
-
-  full = size / layout.stride
-  prove record <= full
-  if record < full { mul_monotonic(record + 1, full, layout.stride) }
-  if record + 1 < full { mul_monotonic(record + 2, full, layout.stride) }
 }
 
 proof fn byte_moves_with_its_record(
@@ -153,8 +146,6 @@ proof fn byte_moves_with_its_record(
 
   size = at + layout.stride + 1
   locate(layout.stride, record, size)
-  locate(layout.stride, record + 1, size)
-  if record > 0 { locate(layout.stride, record - 1, size) }
   moves_are_exchanges(conversion, layout, to)
 }
 
@@ -179,11 +170,6 @@ proof fn corner_is_a_position(
   claim sign_flip(flat, number_type, times(corner, size) + k) == sign_flip(position, number_type, k)
 
   lane = k / number_type.size
-  prove 0 <= lane < 3
-      and (times(corner, size) + k) / number_type.size == 3 * corner + lane
-      and (times(corner, size) + k) % number_type.size == k % number_type.size by {
-    cases number_type
-  }
 
   prove flat[3 * corner + lane].source == 3 * source + position[lane].source
     and flat[3 * corner + lane].is_negated == position[lane].is_negated
@@ -239,13 +225,6 @@ proof fn corner_is_converted(
   )
 
   byte_moves_with_its_record(conversion, layout, 3 * triangle + source, field.offset + k)
-  prove new_start(conversion, layout, 3 * triangle + source) + field.offset + k == at by {
-    cases corner
-  }
-
-  prove moved_from(conversion, layout, at) == a + times(source, layout.stride) + k by {
-    cases corner
-  }
 }
 
 proof fn triangle_is_flat(

@@ -55,9 +55,7 @@ internal proof fn sources_stay_inside(kind: Kind, picks: [Pick], number_type: Nu
 
   spec size = kind.width * number_type.size
 
-  claim every k in 0..size { 0 <= source_byte(picks, number_type, k) < size } by {
-    cases number_type
-  }
+  claim every k in 0..size { 0 <= source_byte(picks, number_type, k) < size }
 }
 
 // Whether `byte` is what byte k of the item at `start` becomes.
@@ -140,9 +138,6 @@ proof fn item_is_next(
   )
 
   claim is_column_done(kind, picks, number_type, column, before, now, record + 1)
-
-  locate(column.stride, record, before.size)
-  sources_stay_inside(kind, picks, number_type)
 }
 
 // Says what `are_bytes_shuffled` does of one item, a byte at a time.
@@ -177,7 +172,7 @@ proof fn byte_is_copied(picks: [Pick], number_type: NumberType, before: [u8], af
     picks[k / size].is_negated,
   )
 
-  claim is_byte_picked(picks, number_type, before, 0, k, after[k]) by { cases number_type }
+  claim is_byte_picked(picks, number_type, before, 0, k, after[k])
 }
 
 internal spec fn are_whole_triangles(stride: Int, first: Int, end: Int, size: Int) -> Bool {
@@ -255,8 +250,4 @@ proof fn piece_is_next(
   }
 
   claim is_piece_done(stride, before, now, first, end, done, size, record + 3)
-
-  locate(stride, record, before.size)
-  locate(stride, record + 1, before.size)
-  locate(stride, record + 2, before.size)
 }

@@ -36,10 +36,7 @@ internal inline fn convert_column(
   }
 
   for record in done..column.end {
-    invariant is_column_done(kind, unpacked(picks), number_type, column, before, bytes, record)
-
     spec earlier = bytes
-    proof mul_monotonic(record, column.end - 1, column.stride)
     at = column.place(record)
     bytes.prefetch(at + prefetch_bytes)
     bytes.prefetch(at + prefetch_bytes + 64)
@@ -96,7 +93,6 @@ simd fn slide_down<n>(
 
   spec before = bytes
   spec var record: Int = column.first
-  proof mul_monotonic(column.first, column.end - 1, column.stride)
   proof sources_stay_inside(kind, unpacked(picks), number_type)
   var at: Int = column.place(column.first)
   (step, last) = (column.stride, column.place(column.end - 1))
@@ -125,7 +121,6 @@ simd fn slide_down<n>(
   }
 
   spec after_loop = bytes
-  prove record == column.end - 1
   bytes.prefetch(at + ahead)
   store_bytes<n>(edit bytes, at, control.permute(row))
   proof item_is_next(kind, unpacked(picks), number_type, column, before, after_loop, bytes, record)
@@ -241,8 +236,6 @@ inline fn exchange_pieces<n>(
 
   var offset = start
   while offset + n <= stride {
-    invariant offset <= stride and are_exchanged(stride, before, bytes, first, end, offset)
-
     exchange_piece<n>(before, edit bytes, stride, first, end, offset)
     offset += n
   }
@@ -269,6 +262,8 @@ inline fn exchange_piece<n>(
   var at: Int = (first + 1) * stride + offset
   while at + stride + n <= limit {
     invariant first <= record <= end and record % 3 == 0 and at == (record + 1) * stride + offset
+
+    // The triangles before this one have had the piece exchanged.
     invariant is_piece_done(stride, before, bytes, first, end, offset, n, record)
 
     spec earlier = bytes
@@ -279,6 +274,4 @@ inline fn exchange_piece<n>(
     at += 3 * stride
     spec record += 3
   }
-
-  prove record == end
 }

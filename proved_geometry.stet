@@ -89,10 +89,12 @@ pub proof fn a_bitangent_is_converted_with_its_normal_and_tangent(
     == converted(conversion, :positions, bitangent(normal, before))
 
   spec moved = converted(conversion, :positions, normal)
-  spec w = Vector { x: before[3], y: before[3], z: before[3] }
   prove corner(after, 0) == converted(conversion, :positions, corner(before, 0))
   prove converted(conversion, :spins, normal) == negated_if(conversion.is_mirrored(), moved)
   a_spin_moves_points_the_same_way(conversion, normal, corner(before, 0))
+
+  // Multiplying by w is a uniform scale.
+  spec w = Vector { x: before[3], y: before[3], z: before[3] }
   a_scale_stretches_the_same_way(conversion, w, cross(normal, corner(before, 0)))
 }
 

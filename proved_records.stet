@@ -94,7 +94,6 @@ pub fn another_byte_only_moves_with_its_record(
 
   claim succeeds and bytes[new_start(conversion, layout, record) + offset] == (old bytes)[at]
 
-  proof record_is_inside(conversion, layout, bytes.size, record)
   conversion.apply_records(layout, edit bytes)
   proof byte_moves_with_its_record(conversion, layout, record, offset)
 }

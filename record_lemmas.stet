@@ -44,17 +44,6 @@ spec fn has_fields(layout: RecordLayout, end: Int, size: Int) -> Bool {
   every field in layout.fields { (end - 1) * layout.stride + end_of(field) <= size }
 }
 
-proof fn records_are_inside(layout: RecordLayout, size: Int, end: Int) {
-  spec stride = layout.stride
-
-  require size >= 0, layout.accepts(size), 0 < end <= size / stride + Int(size % stride != 0)
-
-  claim has_fields(layout, end, size)
-  claim if layout.is_triangles { end * stride <= size }
-
-  if end <= size / stride { mul_monotonic(end, size / stride, stride) }
-}
-
 // A byte's source is in the same field of the same record.
 internal proof fn source_is_in_field(conversion: Conversion, layout: RecordLayout, at: Int) {
   require at >= 0, field_at(layout, offset_of(layout.stride, at)) < layout.fields.size
@@ -69,9 +58,6 @@ internal proof fn source_is_in_field(conversion: Conversion, layout: RecordLayou
   claim source >= 0 and record_of(stride, source) == record_of(stride, at)
   claim offset_of(stride, source) == field.offset + picked
   claim field_at(layout, offset_of(stride, source)) == index
-
-  sources_stay_inside(field.kind, conversion.shuffle(field.kind).picks, field.number_type)
-  locate(stride, record_of(stride, at), at + stride + 1)
 }
 
 proof fn field_is_next(
@@ -122,11 +108,6 @@ internal proof fn moves_are_exchanges(conversion: Conversion, layout: RecordLayo
     } else {
       record - 1
     }
-
-  prove from == if moves { partner(stride, at) } else { at } by { cases record % 3 }
-  locate(stride, record, at + stride + 1)
-  locate(stride, record + 1, at + stride + 1)
-  if record > 0 { locate(stride, record - 1, at + stride + 1) }
 }
 
 proof fn block_is_next(
@@ -158,9 +139,6 @@ proof fn block_is_next(
   } by {
     from = moved_from(conversion, layout, at)
     moves_are_exchanges(conversion, layout, at)
-    prove from < before.size
-      and now[at] == unmoved[from]
-      and first <= record_of(layout.stride, from) < end
     if field_at(layout, offset_of(layout.stride, from)) < layout.fields.size {
       source_is_in_field(conversion, layout, from)
     }

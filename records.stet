@@ -26,12 +26,12 @@ pub fn Conversion.apply_records(self, layout: RecordLayout, edit bytes: [u8])
   block = 3 * max(min_block_triangles, block_bytes / 3 / layout.stride)
   var first: Size = 0
   while first < count {
+    // Each block starts a triangle, and the records before it are finished.
     invariant first <= count and (first % 3 == 0 or first == count)
     invariant are_records_done(self, layout, before, bytes, first)
 
     spec earlier = bytes
     end = min(first + block, count)
-    proof records_are_inside(layout, bytes.size, end)
     @convert_fields(layout, edit bytes, first, end)
     spec unmoved = bytes
     if layout.is_triangles and @reverses_triangles() {
