@@ -1,7 +1,7 @@
 # Notes
 
 ## Open questions about the spec
-None.
+- What should happen to -128 in 8 bits, or -32768 in 16, when a conversion negates it? Its opposite doesn't fit. Leaving it as it is would put a point on the wrong side, against rules 2 and 12, and making it 127 or 32767 would break rule 1, and rule 12 for steps of a grid. So for now such a buffer is refused. If these are fractions, the caller can first raise them to -127 or -32767, which stand for the same -1.
 
 ## Rules that must always hold
 1. Converting there and back restores every bit.
@@ -15,18 +15,21 @@ None.
 9. Raising a search's tolerance never loses an answer, and changes nothing if all the examples are of triangle corners.
 10. Each field of a record gets exactly the bits that it would get in a packed array of its kind, and no other byte changes, except to move with its record. Rules 1 to 5 hold for records too.
 11. The bitangent of a converted normal and tangent is the converted bitangent.
+12. A converted buffer of signed integers stands for the same values as if it had been widened to floats and those converted.
 
 ## Other rules that a user would notice
 - A spin is read with the hand of its own frame, so that a point's velocity is spin × point in every convention. A passive convention changes only quaternions.
 - A quaternion's w is never negated, and nothing is normalized.
 - A tangent's x, y and z convert as a position does. Its w stays last, and has its sign flipped exactly when the conversion mirrors, even if it's 0 or NaN.
-- A sign flip turns 0 into -0.
+- A sign flip turns a float's 0 into -0. An integer is negated, so its 0 stays 0.
+- A buffer is refused for a -128 or a -32768 only if the conversion would negate that very number. One that only moves, or that's outside every field, is kept. So a combined chain may accept a buffer that one of its steps would refuse, but never the other way round.
+- That refusal gives the offset in bytes of the first such number, in the buffer as it was given. A wrong size is reported before it.
 - Reversing a triangle exchanges its second and third corners, so the first stays first.
 - In a search, q and -q are the same rotation, a triangle may start at any corner, and 0 equals -0. A negated tangent is a different tangent.
 - A search's tolerance is 0 unless it's given. It's absolute, and the same for every kind but `:triangle_corners`.
 - A search compares `:triangle_corners` exactly, even with an infinite tolerance. A corner that isn't a whole number isn't refused, and is compared exactly too.
 - A search refuses an example whose sizes don't match or whose numbers aren't finite, and a tolerance that's negative or NaN. With no examples, every candidate fits.
-- A record layout is refused if its stride is less than 1, a field lies outside its record, two fields share a byte, a field holds integers that aren't corners, or it's marked as triangles and has a field of either triangle kind. There's no other limit.
+- A record layout is refused if its stride is less than 1, a field lies outside its record, two fields share a byte, a field holds unsigned integers that aren't corners, or it's marked as triangles and has a field of either triangle kind. There's no other limit.
 - A refusal names a field by its position in the caller's list, from 0. Of several faults it gives one: the stride, or else the first field that's wrong by itself, or else the overlap that's nearest the record's start.
 - The last record may stop short if all its fields are whole, so a layout with no fields accepts a buffer of any size.
 - A layout that's marked as triangles only accepts whole triangles of full records, even if it has no fields or the conversion reverses nothing. Reversing exchanges the second and third records, with all their bytes.
