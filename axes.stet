@@ -33,6 +33,7 @@ pub type Lane = shuffles.Lane
 pub type NumberType = shuffles.NumberType
 pub type IncompleteItem = shuffles.IncompleteItem
 pub type NeedsFloats = shuffles.NeedsFloats
+pub type CannotNegate = shuffles.CannotNegate
 
 pub type Field = layouts.Field
 pub type RecordLayout = layouts.RecordLayout

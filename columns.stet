@@ -23,7 +23,9 @@ internal inline fn convert_column(
 
   spec before = bytes
   size = kind.width * number_type.size
-  done = if size <= 8 {
+  done = if size <= 4 {
+    convert_by_vectors<4>(kind, picks, number_type, edit bytes, column)
+  } else if size <= 8 {
     convert_by_vectors<8>(kind, picks, number_type, edit bytes, column)
   } else if size <= 16 {
     convert_by_vectors<16>(kind, picks, number_type, edit bytes, column)
@@ -164,13 +166,14 @@ inline fn ByteControl.of(
   ByteControl { sources, flips }
 }
 
-type ByteShift = Int where 1 <= it <= 3
+type ByteShift = Int where 0 <= it <= 3
 
 // A vector can't divide by a number's size, but it can shift.
 table byte_shift(number_type: NumberType) -> ByteShift {
-  :f16 or :u16 => 1
-  :f32 or :u32 => 2
-  :f64         => 3
+  :i8                  => 0
+  :f16 or :u16 or :i16 => 1
+  :f32 or :u32         => 2
+  :f64                 => 3
 }
 
 inline fn ByteControl.permute(self, row: [u8; n]) -> [u8; n] {

@@ -6,10 +6,10 @@ import ./conventions { Convention, QuaternionOrder }
 import ./frames { Axis, Direction, Frame }
 import ./layouts { IncompleteRecord, IncompleteTriangle, RecordLayout, end_of }
 import ./shuffles {
-  Column, IncompleteItem, Kind, Lane, NeedsFloats, NumberType, PackedPicks, Pick, Shuffle,
-  are_bytes_shuffled, check_whole_items, first_item_decides, is_shuffled, stays_inside, unpacked,
-  are_exchanged, is_byte_picked, is_column_done, locate, offset_of, partner, record_of, source_byte,
-  sources_stay_inside,
+  CannotNegate, Column, IncompleteItem, Kind, Lane, NeedsFloats, NumberType, PackedPicks, Pick,
+  Shuffle, are_bytes_shuffled, check_whole_items, first_item_decides, is_shuffled, stays_inside,
+  unpacked, are_exchanged, is_byte_picked, is_column_done, locate, offset_of, partner, record_of,
+  source_byte, sources_stay_inside,
 }
 
 pub data Conversion { from: Convention, to: Convention }
@@ -73,7 +73,7 @@ pub inline fn Conversion.apply_f64(self, kind: Kind, edit numbers: [F64]) fails 
 
 // Converts little-endian numbers as they lie in a file or a GPU's buffer.
 pub inline fn Conversion.apply_bytes(self, kind: Kind, number_type: NumberType, edit bytes: [u8])
-    fails IncompleteItem | NeedsFloats {
+    fails IncompleteItem | NeedsFloats | CannotNegate {
   claim never panics
   claim terminates
   claim never allocates

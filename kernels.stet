@@ -56,13 +56,36 @@ pub table NumberType | size: Int | is_float: Bool {
   f64                | 8         | true
   u16                | 2         | false
   u32                | 4         | false
+  // These are in two's complement.
+  i8                 | 1         | false
+  i16                | 2         | false
+}
+
+internal inline fn NumberType.is_signed_integer(self) -> Bool { self is :i8 | :i16 }
+
+// Whether a kind can be stored in this type.
+internal inline fn NumberType.can_hold(self, kind: Kind) -> Bool {
+  @is_float or @is_signed_integer() or kind == :triangle_corners
 }
 
 // Unsigned integers have no sign to flip, so they can only be triangle corners.
 pub data NeedsFloats { kind: Kind }
 
 NeedsFloats is Shown {
-  fn text(self) -> Text { "{@kind.name} have to be stored as floats" }
+  fn text(self) -> Text {
+    "{@kind.name} have to be stored as floats or signed integers"
+  }
+}
+
+// A conversion would have negated -128 in 8 bits or -32768 in 16, whose opposite doesn't fit.
+// Keeping it would leave a point on the wrong side, and clamping it would lose the way back. The
+// offset is that of the first such number, in bytes from the buffer's start.
+pub data CannotNegate { offset: Size }
+
+CannotNegate is Shown {
+  fn text(self) -> Text {
+    "the integer at byte {@offset} has to be negated, but its opposite is too large for its type"
+  }
 }
 
 // What converting bytes means: each number has the bytes of the one that its pick names in the same
@@ -96,10 +119,10 @@ internal spec fn is_copied(
   }
 }
 
-// Converts numbers as they lie in a file or a GPU's buffer, at any alignment. It only moves bytes
-// and flips sign bits, so even a NaN's payload is kept.
+// Converts numbers as they lie in a file or a GPU's buffer, at any alignment. A float only has its
+// bytes moved and its sign bit flipped, so even a NaN's payload is kept.
 pub inline fn Shuffle.apply_bytes(self, number_type: NumberType, edit bytes: [u8])
-    fails IncompleteItem | NeedsFloats {
+    fails IncompleteItem | NeedsFloats | CannotNegate {
   claim never panics
   claim terminates
   claim never allocates
@@ -143,7 +166,7 @@ internal inline fn convert_bytes<P: Picks>(
   picks: P,
   number_type: NumberType,
   edit bytes: [u8],
-) fails IncompleteItem | NeedsFloats {
+) fails IncompleteItem | NeedsFloats | CannotNegate {
   proved require is_repeating(kind, unpacked(picks))
 
   claim succeeds
@@ -154,8 +177,10 @@ internal inline fn convert_bytes<P: Picks>(
     are_bytes_shuffled(kind, unpacked(picks), number_type.size, old bytes, bytes)
   }
 
-  if not number_type.is_float and kind != :triangle_corners { fail NeedsFloats { kind } }
+  if not number_type.can_hold(kind) { fail NeedsFloats { kind } }
   check_whole_items(bytes.size, kind.width * number_type.size)
+  if number_type is :i8 { check_negatable<1, P>(kind, picks, bytes) }
+  if number_type is :i16 { check_negatable<2, P>(kind, picks, bytes) }
   convert_numbers(kind, picks, number_type, edit bytes)
 }
 
@@ -174,6 +199,8 @@ inline fn convert_numbers<P: Picks>(
     :f16 | :u16 => convert<Bits16, P>(kind, picks, edit bytes)
     :f32 | :u32 => convert<Bits32, P>(kind, picks, edit bytes)
     :f64 => convert<Bits64, P>(kind, picks, edit bytes)
+    :i8 => convert<Signed8, P>(kind, picks, edit bytes)
+    :i16 => convert<Signed16, P>(kind, picks, edit bytes)
   }
 
   proof numbers_are_their_bytes(kind, unpacked(picks), number_type.size, old bytes, bytes)
@@ -364,6 +391,40 @@ Bits64 is Storage {
   inline fn store(edit buffer: [u8], at: Int, number: u64) { buffer.store_le64(8 * at, number) }
   inline fn prefetch(buffer: [u8], at: Int) { buffer.prefetch(8 * at) }
   inline fn negate(number: u64) -> u64 { number ^ (1 << 63) }
+}
+
+// These two hold the bits of integers in two's complement. A buffer in which `negate` would
+// overflow is refused before it's converted.
+type Signed8 {}
+
+Signed8 is Storage {
+  Element = u8
+  Number = u8
+  size = 1
+
+  spec fn numbers(buffer: [u8]) -> [u8] { buffer }
+
+  inline fn count(buffer: [u8]) -> Size { buffer.size }
+  inline fn load(buffer: [u8], at: Int) -> u8 { buffer[at] }
+  inline fn store(edit buffer: [u8], at: Int, number: u8) { buffer[at] = number }
+  inline fn prefetch(buffer: [u8], at: Int) { buffer.prefetch(at) }
+  inline fn negate(number: u8) -> u8 { 0 -% number }
+}
+
+type Signed16 {}
+
+Signed16 is Storage {
+  Element = u8
+  Number = u16
+  size = 2
+
+  spec fn numbers(buffer: [u8]) -> [u16] { Bits16.numbers(buffer) }
+
+  inline fn count(buffer: [u8]) -> Size { Bits16.count(buffer) }
+  inline fn load(buffer: [u8], at: Int) -> u16 { Bits16.load(buffer, at) }
+  inline fn store(edit buffer: [u8], at: Int, number: u16) { Bits16.store(edit buffer, at, number) }
+  inline fn prefetch(buffer: [u8], at: Int) { Bits16.prefetch(buffer, at) }
+  inline fn negate(number: u16) -> u16 { 0 -% number }
 }
 
 // How far ahead the loops ask for memory. A processor's own prefetching stops at the end of a page.

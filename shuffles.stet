@@ -1,6 +1,6 @@
 // The kinds of array, and the shuffle and sign mask that convert one.
 
-part column_lemmas, columns, kernel_lemmas, kernels
+part column_lemmas, columns, kernel_lemmas, kernels, minimums
 
 // Every kind of item fits in this many numbers.
 internal const lane_count = 16

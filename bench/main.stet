@@ -25,7 +25,7 @@ fn main() {
     var singles = List.filled(size / 4, F32(1)), doubles = List.filled(size / 8, 1.0)
     var bytes = List.filled(size, u8(1))
     Console.print(
-      "{"GB/s on {size / 1000} kB".pad_end(20)}     F32     F64 raw f16 raw f32 raw f64"
+      "{"GB/s on {size / 1000} kB".pad_end(20)}     F32     F64 raw f16 raw f32 raw f64  raw i8 raw i16"
     )
     for kind in Kind.all {
       shuffle = conversion.shuffle(kind)
@@ -34,7 +34,9 @@ fn main() {
         speed(size, () => shuffle.apply_f64(edit doubles) catch e { panic("{e}") }),
       ]
 
-      byte_columns = [NumberType.f16, NumberType.f32, NumberType.f64].map(number_type => {
+      byte_columns = NumberType.all.filter(it => it is not :u16 | :u32).map(number_type => {
+        // What the last type left behind could hold an integer that can't be negated.
+        bytes.fill(1)
         speed(size, () => shuffle.apply_bytes(number_type, edit bytes) catch e { panic("{e}") })
       })
 

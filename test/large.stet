@@ -1,7 +1,7 @@
 // Runs the built vector code on large arrays, and on every different shuffle at every size around a
 // vector's edge. The proofs are about the source, and ordinary tests run it a lane at a time.
 
-import axes { Convention, Conversion, Kind, NumberType, blender, ros, unity }
+import axes { CannotNegate, Convention, Conversion, Kind, NumberType, blender, ros, unity }
 import random
 
 // An odd number, so that there's a tail after the last whole vector.
@@ -63,6 +63,42 @@ fn check_bytes(conversion: Conversion, kind: Kind, items: Size, number_type: Num
   verify(bytes == original, "{back} on {number_type.name} bytes")
 }
 
+fn stored(number_type: NumberType, numbers: [Int]) -> List<u8> {
+  size = number_type.size
+  List.filled_by(size * numbers.size, at => u8.wrap(numbers[at / size] >> (8 * (at % size))))
+}
+
+// The minimum has no opposite. It's put in one place, which varies with the number of items.
+fn check_integers(conversion: Conversion, kind: Kind, items: Size, number_type: NumberType) {
+  (there, width) = (conversion.shuffle(kind), kind.width)
+  largest = if number_type == :i8 { 127 } else { 32767 }
+  var rng = random.new(items)
+  var numbers = List.filled_by(items * width, _ => rng.below(2 * largest + 1) - largest)
+  if items > 0 {
+    (at, pick) = (rng.below(items) * width, there.picks[rng.below(width)])
+    numbers[at + pick.source] = -largest - 1
+    if pick.is_negated {
+      var refused = stored(number_type, numbers), offset = -1
+      there.apply_bytes(number_type, edit refused) catch CannotNegate(e) { offset = e.offset }
+      verify(offset == (at + pick.source) * number_type.size, "{there} on a minimum")
+      verify(refused == stored(number_type, numbers), "a buffer that's refused")
+      numbers[at + pick.source] = -largest
+    }
+  }
+
+  expected = List.filled_by(numbers.size, i => {
+    pick = there.picks[i % width]
+    number = numbers[i - i % width + pick.source]
+    if pick.is_negated { -number } else { number }
+  })
+
+  var bytes = stored(number_type, numbers)
+  there.apply_bytes(number_type, edit bytes)
+  verify(bytes == stored(number_type, expected), "{there} on {number_type.name}")
+  conversion.inverse().apply_bytes(kind, number_type, edit bytes)
+  verify(bytes == stored(number_type, numbers), "the way back from {there} on {number_type.name}")
+}
+
 fn check_corners(conversion: Conversion, triangles: Size) {
   picks = conversion.shuffle(:triangle_corners).picks
   expected = List.filled_by(3 * triangles, at => at - at % 3 + picks[at % 3].source)
@@ -83,6 +119,8 @@ fn check(conversion: Conversion, kind: Kind, items: Size) {
     if number_type.is_float or kind == :triangle_corners {
       check_bytes(conversion, kind, items, number_type)
     }
+
+    if number_type is :i8 | :i16 { check_integers(conversion, kind, items, number_type) }
   }
 }
 

@@ -54,7 +54,7 @@ expect "{BadLayout.fields_overlap(0, 2)}" == "fields 0 and 2 share a byte"
 fn plain_is_good(stride: Int, fields: [Field], is_triangles: Bool) -> Bool {
   var free = Set.of(List.filled_by(max(stride, 0), at => at))
   for field in fields {
-    if field.number_type is :u16 | :u32 and field.kind != :triangle_corners { return false }
+    if not field.number_type.is_float and field.kind != :triangle_corners { return false }
     if is_triangles and field.kind is :triangle_corners | :triangle_positions { return false }
     for k in 0..field.kind.width * field.number_type.size {
       if not free.has(field.offset + k) { return false }
