@@ -23,7 +23,9 @@ internal inline fn convert_column(
 
   spec before = bytes
   size = kind.width * number_type.size
-  done = if size <= 4 {
+  done = if number_type.is_signed_integer() {
+    column.first
+  } else if size <= 4 {
     convert_by_vectors<4>(kind, picks, number_type, edit bytes, column)
   } else if size <= 8 {
     convert_by_vectors<8>(kind, picks, number_type, edit bytes, column)

@@ -27,7 +27,8 @@ BadLayout is Shown {
       :bad_stride => "the stride has to be 1 or more"
       :starts_before_record(at) => "field {at} starts before its record"
       :ends_after_record(at) => "field {at} ends after its record"
-      :needs_floats(at) => "field {at} has to be stored as floats, since it isn't triangle corners"
+      :needs_floats(at) =>
+        "field {at} has to be stored as floats or signed integers, since it isn't triangle corners"
       :triangle_in_corner(at) => "field {at} is a whole triangle, but its record is only a corner"
       :fields_overlap(first, second) => "fields {first} and {second} share a byte"
     }
@@ -53,7 +54,7 @@ internal spec fn is_good_layout(stride: Int, fields: [Field], is_triangles: Bool
 spec fn is_good_field(field: Field, stride: Int, is_triangles: Bool) -> Bool {
   0 <= field.offset
     and end_of(field) <= stride
-    and (field.number_type is :f16 | :f32 | :f64 or field.kind == :triangle_corners)
+    and (field.number_type is :f16 | :f32 | :f64 | :i8 | :i16 or field.kind == :triangle_corners)
     and not (is_triangles and field.kind is :triangle_corners | :triangle_positions)
 }
 
@@ -94,7 +95,7 @@ fn Field.check(self, at: Int, stride: Int, is_triangles: Bool) fails BadLayout {
 
   // A huge offset would overflow `end`.
   if @offset > stride - @size() { fail :ends_after_record(at) }
-  if not @number_type.is_float and @kind != :triangle_corners { fail :needs_floats(at) }
+  if not @number_type.can_hold(@kind) { fail :needs_floats(at) }
   if is_triangles and @kind is :triangle_corners | :triangle_positions {
     fail :triangle_in_corner(at)
   }

@@ -42,3 +42,43 @@ simd fn next_minimum<size>(bytes: [u8], start: Size) -> Size {
   while at < bytes.size / size and not is_minimum<size>(bytes, size * at) { at += 1 }
   at
 }
+
+// Returns where the column's first minimum that has to be negated is, or else the buffer's size.
+internal inline fn first_unnegatable(
+  kind: Kind,
+  picks: PackedPicks,
+  number_type: NumberType,
+  bytes: [u8],
+  column: Column,
+) -> Size {
+  var first = bytes.size
+  if not number_type.is_signed_integer() { return first }
+  for lane in 0..kind.width {
+    if not picks.is_negated(lane) { continue }
+    numbers = Column { ..column, offset: column.offset + number_type.size * picks.source(lane) }
+    found = if number_type is :i8 {
+      first_minimum<1>(bytes, numbers)
+    } else {
+      first_minimum<2>(bytes, numbers)
+    }
+
+    first = min(first, found)
+  }
+
+  first
+}
+
+// Returns where the first minimum is in a column of single integers, or else the buffer's size.
+inline fn first_minimum<size>(bytes: [u8], column: Column) -> Size {
+  require column.place(column.end - 1) + size <= bytes.size
+
+  var at: Int = column.place(column.first)
+  last = column.place(column.end - 1)
+  while at < last {
+    bytes.prefetch(at + prefetch_bytes)
+    if is_minimum<size>(bytes, at) { return at }
+    at += column.stride
+  }
+
+  if is_minimum<size>(bytes, last) { last } else { bytes.size }
+}

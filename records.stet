@@ -13,7 +13,7 @@ const min_block_triangles = 4
 // If the layout is marked as triangles, the buffer has to hold whole triangles of full records, and
 // reversing one exchanges its second and third records.
 pub fn Conversion.apply_records(self, layout: RecordLayout, edit bytes: [u8])
-    fails IncompleteRecord | IncompleteTriangle {
+    fails IncompleteRecord | IncompleteTriangle | CannotNegate {
   claim never panics
   claim terminates
   claim never allocates
@@ -24,6 +24,7 @@ pub fn Conversion.apply_records(self, layout: RecordLayout, edit bytes: [u8])
   spec before = bytes
   count = layout.count_records(bytes.size)
   block = 3 * max(min_block_triangles, block_bytes / 3 / layout.stride)
+  @check_negatable(layout, bytes, count, block)
   var first: Size = 0
   while first < count {
     // Each block starts a triangle, and the records before it are finished.
@@ -43,6 +44,35 @@ pub fn Conversion.apply_records(self, layout: RecordLayout, edit bytes: [u8])
   }
 
   proof locate(layout.stride, count, bytes.size)
+}
+
+// The whole buffer is searched before any of it is converted, so that a refusal changes nothing.
+fn Conversion.check_negatable(self, layout: RecordLayout, bytes: [u8], count: Size, block: Size)
+    fails CannotNegate {
+  require block >= 1
+
+  if not layout.fields.any(field => field.number_type.is_signed_integer()) { return }
+  var first: Size = 0
+  while first < count {
+    end = min(first + block, count)
+    var offset = bytes.size
+    for field in layout.fields {
+      column = Column { stride: layout.stride, offset: field.offset, first, end }
+      offset = min(
+        offset,
+        shuffles.first_unnegatable(
+          field.kind,
+          @packed(field.kind),
+          field.number_type,
+          bytes,
+          column,
+        ),
+      )
+    }
+
+    if offset < bytes.size { fail CannotNegate { offset } }
+    first = end
+  }
 }
 
 inline fn Conversion.convert_fields(

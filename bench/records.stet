@@ -1,6 +1,6 @@
 // Times buffers of records, beside a packed array of the same size.
 
-import axes { Conversion, Field, RecordLayout, blender, unity }
+import axes { Conversion, Field, RecordLayout, blender, gltf, unity, unreal }
 
 // This is 5 million vertices of 48 bytes.
 const buffer_bytes = 240_000_000
@@ -53,4 +53,16 @@ fn main() {
       () => conversion.apply_records(layout, edit bytes[..size]),
     )
   }
+
+  // A buffer is refused if it has an integer that can't be negated, and these bytes make none.
+  for at, edit byte in bytes { byte = u8(at % 127) }
+  quantized = RecordLayout(20, [
+    Field(0, :positions, :i16),
+    Field(8, :positions, :i8),
+    Field(12, :tangents, :i8),
+  ])
+  report(
+    "5 million quantized vertices (20 bytes)",
+    () => Conversion(from: gltf, to: unreal).apply_records(quantized, edit bytes[..100_000_000]),
+  )
 }

@@ -1,7 +1,10 @@
 // Runs the built vector code on buffers of records: each kind and type of field at every stride
 // around a vector's size, and then 5 million vertices.
 
-import axes { Conversion, Field, Kind, NumberType, RecordLayout, blender, gltf, ros, unity, unreal }
+import axes {
+  CannotNegate, Conversion, Field, Kind, NumberType, RecordLayout, blender, gltf, ros, unity,
+  unreal,
+}
 import random
 
 fn random_bytes(size: Size) -> List<u8> {
@@ -26,9 +29,46 @@ fn plain_apply(conversion: Conversion, layout: RecordLayout, edit bytes: [u8]) {
   }
 }
 
+// Raises each integer that has no opposite by one.
+fn raise_minimums(layout: RecordLayout, edit bytes: [u8]) {
+  for field in layout.fields.filter(it => it.number_type is :i8 | :i16) {
+    for start in field.offset..bytes.size by layout.stride {
+      for lane in 0..field.kind.width {
+        at = start + lane * field.number_type.size
+        is_minimum = if field.number_type == :i8 {
+          bytes[at] == 0x80
+        } else {
+          bytes.le16(at) == 0x8000
+        }
+
+        if is_minimum { bytes[at] += 1 }
+      }
+    }
+  }
+}
+
+// One integer that has no opposite is refused just if it's negated.
+fn check_minimum(conversion: Conversion, field: Field, stride: Int, count: Size) {
+  var rng = random.new(stride * count), bytes = List.filled(stride * count, u8(1))
+  (pick, size) =
+    (conversion.shuffle(field.kind).picks[rng.below(field.kind.width)], field.number_type.size)
+  at = rng.below(count) * stride + field.offset + size * pick.source
+  bytes[at] = 0
+  bytes[at + size - 1] = 0x80
+  original = copy bytes
+  var offset = -1
+  conversion.apply_records(RecordLayout(stride, [field]), edit bytes) catch CannotNegate(e) {
+    offset = e.offset
+  }
+
+  is_right = if pick.is_negated { offset == at and bytes == original } else { offset == -1 }
+  if not is_right { panic("wrong answer for a minimum at {at}, in {field}") }
+}
+
 // The records lie at an odd place in a larger buffer, whose other bytes mustn't change.
 fn check(conversion: Conversion, layout: RecordLayout, size: Size) {
-  original = random_bytes(size + 67)
+  var original = random_bytes(size + 67)
+  raise_minimums(layout, edit original[3..3 + size])
   var bytes = copy original, expected = copy original
   conversion.apply_records(layout, edit bytes[3..3 + size])
   plain_apply(conversion, layout, edit expected[3..3 + size])
@@ -46,6 +86,7 @@ fn check_field(conversion: Conversion, field: Field) {
         check(conversion, RecordLayout(stride, [field]), (count - 1) * stride + last)
       }
 
+      if field.number_type is :i8 | :i16 { check_minimum(conversion, field, stride, count) }
       if field.kind is not :triangle_corners | :triangle_positions {
         check(conversion, RecordLayout(stride, [field], is_triangles: true), 3 * count * stride)
       }
@@ -56,7 +97,9 @@ fn check_field(conversion: Conversion, field: Field) {
 fn main() {
   for conversion in [Conversion(blender, unity), Conversion(gltf, unreal), Conversion(ros, gltf)] {
     for kind in Kind.all {
-      for number_type in NumberType.all.filter(it => it.is_float or kind == :triangle_corners) {
+      for number_type in NumberType.all.filter(
+        it => it is not :u16 | :u32 or kind == :triangle_corners
+      ) {
         for offset in [0, 5] { check_field(conversion, Field(offset, kind, number_type)) }
       }
     }
@@ -65,4 +108,7 @@ fn main() {
   vertex = [Field(0, :positions, :f32), Field(12, :positions, :f32), Field(24, :tangents, :f32)]
   check(Conversion(ros, unity), RecordLayout(48, vertex), 5_000_000 * 48 - 8)
   check(Conversion(ros, unity), RecordLayout(48, vertex, is_triangles: true), 5_000_001 * 48)
+
+  quantized = [Field(0, :positions, :i16), Field(8, :positions, :i8), Field(12, :tangents, :i8)]
+  check(Conversion(gltf, unreal), RecordLayout(20, quantized), 5_000_000 * 20 - 4)
 }

@@ -27,10 +27,24 @@ test "two fields may touch, but can't share a byte" {
   expect RecordLayout(96, [position(20), position(64), matrix]) fails :fields_overlap(0, 2)
 }
 
-test "only triangle corners can be integers" {
+test "only triangle corners can be unsigned integers" {
   integers = each(NumberType.u16, NumberType.u32)
   expect RecordLayout(24, [Field(0, :positions, integers)]) fails :needs_floats(0)
   expect RecordLayout(24, [Field(0, :triangle_corners, integers)]).fields.size == 1
+}
+
+expect "{BadLayout.needs_floats(1)}"
+  == "field 1 has to be stored as floats or signed integers, since it isn't triangle corners"
+
+test "a field of signed integers takes one byte for each number, or two" {
+  expect RecordLayout(8, [Field(3, :positions, :i16)]) fails :ends_after_record(0)
+  expect RecordLayout(8, [Field(2, :positions, :i16)]).fields.size == 1
+  expect RecordLayout(8, [
+    Field(0, :positions, :i8),
+    Field(2, :positions, :i8),
+  ]) fails :fields_overlap(0, 1)
+  expect RecordLayout(8, [Field(0, :positions, :i8), Field(3, :positions, :i8)]).fields.size == 2
+  expect RecordLayout(8, [Field(0, :positions, :u16)]) fails :needs_floats(0)
 }
 
 test "a record that's a corner can't hold a triangle" {
@@ -54,7 +68,7 @@ expect "{BadLayout.fields_overlap(0, 2)}" == "fields 0 and 2 share a byte"
 fn plain_is_good(stride: Int, fields: [Field], is_triangles: Bool) -> Bool {
   var free = Set.of(List.filled_by(max(stride, 0), at => at))
   for field in fields {
-    if not field.number_type.is_float and field.kind != :triangle_corners { return false }
+    if field.number_type is :u16 | :u32 and field.kind != :triangle_corners { return false }
     if is_triangles and field.kind is :triangle_corners | :triangle_positions { return false }
     for k in 0..field.kind.width * field.number_type.size {
       if not free.has(field.offset + k) { return false }

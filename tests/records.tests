@@ -1,6 +1,6 @@
 import axes {
-  Conversion, Field, IncompleteRecord, IncompleteTriangle, Kind, NumberType, RecordLayout, blender,
-  gltf, unity, unreal,
+  CannotNegate, Conversion, Field, IncompleteRecord, IncompleteTriangle, Kind, NumberType,
+  RecordLayout, blender, gltf, unity, unreal,
 }
 import random { Rng }
 
@@ -156,15 +156,31 @@ test "marked records make the same triangles as a packed flat mesh" (conversion:
   expect as_records == singles(flat)
 }
 
+fn places_of(field: Field, layout: RecordLayout, size: Size) -> List<Int> {
+  end = field.offset + field.kind.width * field.number_type.size
+  List.filled_by(size, at => at).filter(at => field.offset <= at % layout.stride < end)
+}
+
+// Returns where the first integer is that a packed array of its field would be refused for.
+fn plain_refusal(conversion: Conversion, layout: RecordLayout, original: [u8]) -> Int? {
+  var offsets = List<Int>()
+  for field in layout.fields.filter(it => it.number_type is :i8 | :i16) {
+    places = places_of(field, layout, original.size)
+    var packed = places.map(at => original[at])
+    conversion.apply_bytes(field.kind, field.number_type, edit packed) catch CannotNegate(e) {
+      offsets.push(places[e.offset])
+    }
+  }
+
+  offsets.min()
+}
+
 // Gathers each field into a packed array, converts that, and puts it back. Marked records are then
 // put in order as any other corners are.
 fn plain_converted(conversion: Conversion, layout: RecordLayout, original: [u8]) -> List<u8> {
   var bytes = copy original
   for field in layout.fields {
-    size = field.kind.width * field.number_type.size
-    places = List
-      .filled_by(original.size, at => at)
-      .filter(at => field.offset <= at % layout.stride < field.offset + size)
+    places = places_of(field, layout, original.size)
     var packed = places.map(at => original[at])
     conversion.apply_bytes(field.kind, field.number_type, edit packed)
     for k, at in places { bytes[at] = packed[k] }
@@ -183,7 +199,7 @@ fn random_layout(edit rng: Rng, is_triangles: Bool) -> (RecordLayout, Int) {
   var fields = List<Field>(), end = 0
   for _ in 0..rng.below(5) {
     kind = kinds[rng.below(kinds.size)]
-    types = NumberType.all.filter(it => it.is_float or kind == :triangle_corners)
+    types = NumberType.all.filter(it => it is not :u16 | :u32 or kind == :triangle_corners)
     field = Field(end + rng.below(2) * rng.below(8), kind, types[rng.below(types.size)])
     fields.push(field)
     end = field.offset + kind.width * field.number_type.size
@@ -206,7 +222,18 @@ test "any layout's fields get the bits of packed arrays, and come back as they w
     rng.below(60) * layout.stride + end + rng.below(layout.stride - end + 1)
   }
 
-  original = random_bytes(edit rng, size)
+  // Random bytes are seldom -32768, so some are planted.
+  var original = random_bytes(edit rng, size)
+  for _ in 0..size / 100 { original.store_le16(rng.below(size - 1), 0x8000) }
+
+  // Each integer that's refused is raised by one, until the buffer is accepted.
+  while plain_refusal(conversion, layout, original) is some(offset) {
+    var bytes = copy original
+    expect conversion.apply_records(layout, edit bytes) fails CannotNegate { offset }
+    expect bytes == original
+    original[offset] += 1
+  }
+
   there = converted(conversion, layout, original)
   expect there == plain_converted(conversion, layout, original)
   expect converted(conversion.inverse(), layout, there) == original
