@@ -23,9 +23,7 @@ internal inline fn convert_column(
 
   spec before = bytes
   size = kind.width * number_type.size
-  done = if number_type.is_signed_integer() {
-    column.first
-  } else if size <= 4 {
+  done = if size <= 4 {
     convert_by_vectors<4>(kind, picks, number_type, edit bytes, column)
   } else if size <= 8 {
     convert_by_vectors<8>(kind, picks, number_type, edit bytes, column)
@@ -75,14 +73,20 @@ inline fn convert_by_vectors<n>(
 
   end = if column.place(column.end - 1) + n <= bytes.size { column.end } else { column.end - 1 }
   if end > column.first {
-    slide_down<n>(kind, picks, number_type, edit bytes, Column { ..column, end })
+    items = Column { ..column, end }
+    match number_type {
+      :i8 => slide_down<n, 1>(kind, picks, number_type, edit bytes, items)
+      :i16 => slide_down<n, 2>(kind, picks, number_type, edit bytes, items)
+      else => slide_down<n, 0>(kind, picks, number_type, edit bytes, items)
+    }
   }
 
   end
 }
 
-// Moves a vector of n bytes from item to item.
-simd fn slide_down<n>(
+// Moves a vector of n bytes from item to item. `integer_size` is the size of a signed integer, or
+// 0 for the other types, whose loop then has no arithmetic in it.
+simd fn slide_down<n, integer_size>(
   kind: Kind,
   picks: PackedPicks,
   number_type: NumberType,
@@ -103,7 +107,7 @@ simd fn slide_down<n>(
 
   // This is a whole number of records, so that only the lines that hold items are fetched.
   ahead = 4 * (last - at)
-  control = ByteControl<n>.of(kind, picks, number_type)
+  control = ByteControl<n, integer_size>.of(kind, picks, number_type)
   var row = load_bytes<n>(bytes, at)
   while at <= last - step {
     invariant column.first <= record < column.end
@@ -130,15 +134,16 @@ simd fn slide_down<n>(
   proof item_is_next(kind, unpacked(picks), number_type, column, before, after_loop, bytes, record)
 }
 
-// Output byte k is byte sources[k], with the bits of flips[k] flipped.
-type ByteControl<n> { sources: [u8; n], flips: [u8; n] }
+// Output byte k is byte sources[k], with the bits of flips[k] flipped. An integer that's
+// negated has all of its bits flipped, and then 1 is added to it.
+type ByteControl<n, integer_size> { sources: [u8; n], flips: [u8; n] }
 
 // Returns the shuffle for a vector that starts with one item, and keeps the bytes after it.
 inline fn ByteControl.of(
   kind: Kind,
   picks: PackedPicks,
   number_type: NumberType,
-) -> ByteControl<n> {
+) -> ByteControl<n, integer_size> {
   spec item_size = kind.width * number_type.size
 
   proved require item_size <= n, stays_inside(picks, kind.width)
@@ -162,7 +167,11 @@ inline fn ByteControl.of(
   }
 
   for k in 0..n {
-    flips[k] = if (u8(k) < size) & ((u8(k) & top) == top) { lanes[k] & 0x80 } else { 0 }
+    flips[k] = if integer_size > 0 {
+      if (u8(k) < size) & (lanes[k] >= 0x80) { 0xff } else { 0 }
+    } else {
+      if (u8(k) < size) & ((u8(k) & top) == top) { lanes[k] & 0x80 } else { 0 }
+    }
   }
 
   ByteControl { sources, flips }
@@ -185,7 +194,23 @@ inline fn ByteControl.permute(self, row: [u8; n]) -> [u8; n] {
 
   var out = copy row
   for k in 0..n { out[k] = row[Int(@sources[k] & (n - 1))] }
-  for k in 0..n { out[k] ^= @flips[k] }
+  if integer_size == 0 {
+    for k in 0..n { out[k] ^= @flips[k] }
+    return out
+  }
+
+  // The 1 that's added only carries into a high byte if the low one was 0.
+  var lows = [u8(0); n]
+  if integer_size == 2 {
+    for k in 0..n {
+      lows[k] = if k % 2 == 1 { out[k - 1] } else { 0 }
+    }
+  }
+
+  for k in 0..n {
+    out[k] = (out[k] ^ @flips[k]) +% if lows[k] == 0 { @flips[k] & 1 } else { 0 }
+  }
+
   out
 }
 
