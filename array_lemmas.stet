@@ -74,27 +74,27 @@ proof fn bytes_chain(
   first: Conversion,
   second: Conversion,
   kind: Kind,
-  size: Int,
+  number_type: NumberType,
   before: [u8],
   halfway: [u8],
   after: [u8],
 ) {
-  require first.to == second.from, size is 2 | 4 | 8
-  require are_bytes_shuffled(kind, first.shuffle(kind).picks, size, before, halfway)
-  require are_bytes_shuffled(kind, second.shuffle(kind).picks, size, halfway, after)
+  require first.to == second.from
+  require are_bytes_shuffled(kind, first.shuffle(kind).picks, number_type, before, halfway)
+  require are_bytes_shuffled(kind, second.shuffle(kind).picks, number_type, halfway, after)
 
   spec whole = Conversion { from: first.from, to: second.to }
 
-  claim are_bytes_shuffled(kind, whole.shuffle(kind).picks, size, before, after)
+  claim are_bytes_shuffled(kind, whole.shuffle(kind).picks, number_type, before, after)
 
-  prove every at in 0..before.size / size {
-    is_copied(size, before, source_of(whole, kind, at), after, at, negates(whole, kind, at))
+  prove every at in 0..before.size / number_type.size {
+    is_copied(number_type, before, source_of(whole, kind, at), after, at, negates(whole, kind, at))
   } by {
     middle = source_of(second, kind, at)
     sources_chain(first, second, kind, at)
-    copy_is_inside(size, halfway, middle, after, at, negates(second, kind, at))
+    copy_is_inside(number_type, halfway, middle, after, at, negates(second, kind, at))
     copied_twice(
-      size,
+      number_type,
       before,
       source_of(first, kind, middle),
       halfway,
@@ -108,20 +108,20 @@ proof fn bytes_chain(
 }
 
 proof fn copy_is_inside(
-  size: Int,
+  number_type: NumberType,
   before: [u8],
   source: Int,
   after: [u8],
   target: Int,
   is_negated: Bool,
 ) {
-  require size is 2 | 4 | 8, is_copied(size, before, source, after, target, is_negated)
+  require is_copied(number_type, before, source, after, target, is_negated)
 
-  claim 0 <= source < before.size / size
+  claim 0 <= source < before.size / number_type.size
 }
 
 proof fn copied_twice(
-  size: Int,
+  number_type: NumberType,
   before: [u8],
   source: Int,
   halfway: [u8],
@@ -131,10 +131,10 @@ proof fn copied_twice(
   first_negates: Bool,
   second_negates: Bool,
 ) {
-  require is_copied(size, before, source, halfway, middle, first_negates)
-  require is_copied(size, halfway, middle, after, target, second_negates)
+  require is_copied(number_type, before, source, halfway, middle, first_negates)
+  require is_copied(number_type, halfway, middle, after, target, second_negates)
 
-  claim is_copied(size, before, source, after, target, first_negates != second_negates)
+  claim is_copied(number_type, before, source, after, target, first_negates != second_negates)
 }
 
 proof fn bytes_have_one_answer(
@@ -148,15 +148,15 @@ proof fn bytes_have_one_answer(
   spec size = number_type.size
 
   require before.size % (kind.width * size) == 0
-  require are_bytes_shuffled(kind, conversion.shuffle(kind).picks, size, before, a)
-  require are_bytes_shuffled(kind, conversion.shuffle(kind).picks, size, before, b)
+  require are_bytes_shuffled(kind, conversion.shuffle(kind).picks, number_type, before, a)
+  require are_bytes_shuffled(kind, conversion.shuffle(kind).picks, number_type, before, b)
 
   claim a == b
 
   prove every i in 0..before.size { a[i] == b[i] } by {
-    at = i / size
+    at = i / number_type.size
     copies_agree(
-      size,
+      number_type,
       before,
       source_of(conversion, kind, at),
       a,
@@ -168,7 +168,7 @@ proof fn bytes_have_one_answer(
 }
 
 proof fn copies_agree(
-  size: Int,
+  number_type: NumberType,
   before: [u8],
   source: Int,
   a: [u8],
@@ -176,9 +176,9 @@ proof fn copies_agree(
   i: Int,
   is_negated: Bool,
 ) {
-  require size is 2 | 4 | 8, 0 <= i < a.size, a.size == b.size
-  require is_copied(size, before, source, a, i / size, is_negated)
-  require is_copied(size, before, source, b, i / size, is_negated)
+  require 0 <= i < a.size, a.size == b.size
+  require is_copied(number_type, before, source, a, i / number_type.size, is_negated)
+  require is_copied(number_type, before, source, b, i / number_type.size, is_negated)
 
   claim a[i] == b[i]
 }
@@ -194,20 +194,28 @@ proof fn bytes_go_back(
   spec size = number_type.size
 
   require before.size % (kind.width * size) == 0
-  require are_bytes_shuffled(kind, conversion.shuffle(kind).picks, size, before, there)
-  require are_bytes_shuffled(kind, conversion.inverse().shuffle(kind).picks, size, there, back)
+  require are_bytes_shuffled(kind, conversion.shuffle(kind).picks, number_type, before, there)
+  require are_bytes_shuffled(
+    kind,
+    conversion.inverse().shuffle(kind).picks,
+    number_type,
+    there,
+    back,
+  )
 
   claim back == before
 
   staying = Conversion { from: conversion.from, to: conversion.from }
-  bytes_chain(conversion, conversion.inverse(), kind, size, before, there, back)
-  prove every at in 0..before.size / size {
+  bytes_chain(conversion, conversion.inverse(), kind, number_type, before, there, back)
+  prove every at in 0..before.size / number_type.size {
     source_of(staying, kind, at) == at and not negates(staying, kind, at)
   } by {
     staying_moves_nothing(conversion.from, kind, at % kind.width)
   }
 
-  prove every at in 0..before.size / size { is_copied(size, before, at, before, at, false) }
+  prove every at in 0..before.size / number_type.size {
+    is_copied(number_type, before, at, before, at, false)
+  }
 
   bytes_have_one_answer(staying, kind, number_type, before, back, before)
 }

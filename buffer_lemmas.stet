@@ -49,7 +49,10 @@ proof fn record_bytes_chain(
   offset = offset_of(layout.stride, at)
   if layout.fields.get(field_at(layout, offset)) is some(field) {
     k = offset - field.offset
-    middle = from - k + source_byte(second.shuffle(field.kind).picks, field.number_type, k)
+    (earlier, later) = (first.shuffle(field.kind).picks, second.shuffle(field.kind).picks)
+    number_type = field.number_type
+    picked = source_byte(later, number_type, k)
+    middle = from - k + picked
     source_is_in_field(second, layout, from)
     moves_are_exchanges(first, layout, middle)
     prove moved_from(first, layout, middle) - middle == moved_from(first, layout, from) - from
@@ -61,7 +64,76 @@ proof fn record_bytes_chain(
       halfway[middle],
     )
     item_bytes_chain(first, second, field, k)
+
+    // An integer's high byte also depends on its low one, which takes the same path.
+    if number_type is :i16 and k % 2 == 1 {
+      low_byte_is_beside(first, layout, field, before, halfway, middle, picked)
+    }
+
+    source = moved_from(first, layout, middle) - picked + source_byte(earlier, number_type, picked)
+    flips_chain(
+      number_type,
+      before[source],
+      sign_flip(earlier, number_type, picked),
+      byte_below(number_type, before, source, picked),
+      sign_flip(later, number_type, k),
+      byte_below(number_type, halfway, middle, k),
+    )
   }
+}
+
+proof fn flips_chain(
+  number_type: NumberType,
+  byte: u8,
+  first: u8,
+  below: u8,
+  second: u8,
+  then_below: u8,
+) {
+  spec flip = negating_flip(number_type, number_type.size - 1)
+
+  require first == 0 or first == flip,
+    second == 0 or second == flip,
+    (below == 0) == (then_below == 0)
+
+  claim flipped(flipped(byte, first, below), second, then_below)
+    == flipped(byte, first ^ second, below)
+}
+
+proof fn low_byte_is_beside(
+  conversion: Conversion,
+  layout: RecordLayout,
+  field: Field,
+  before: [u8],
+  after: [u8],
+  at: Int,
+  k: Int,
+) {
+  require are_records_converted(conversion, layout, before, after), 0 <= at < after.size
+  require layout.fields.has(field),
+    field.number_type is :i16,
+    0 <= k < 2 * field.kind.width,
+    k % 2 == 1
+  require offset_of(layout.stride, at) == field.offset + k
+
+  spec picks = conversion.shuffle(field.kind).picks
+  spec source = moved_from(conversion, layout, at) - k + source_byte(picks, :i16, k)
+
+  claim at >= 1 and before.get(source - 1) is some(low) and (after[at - 1] == 0) == (low == 0)
+
+  locate(layout.stride, record_of(layout.stride, at), after.size)
+  moves_are_exchanges(conversion, layout, at)
+  moves_are_exchanges(conversion, layout, at - 1)
+  prove moved_from(conversion, layout, at - 1) == moved_from(conversion, layout, at) - 1
+  prove is_byte_picked(
+    picks,
+    :i16,
+    before,
+    moved_from(conversion, layout, at) - k,
+    k - 1,
+    after[at - 1],
+  )
+  prove source_byte(picks, :i16, k - 1) == source_byte(picks, :i16, k) - 1
 }
 
 proof fn records_chain(
@@ -245,7 +317,7 @@ proof fn triangle_is_flat(
   require are_records_converted(conversion, layout, before, after)
   require is_gathered(layout, before, triangle, field, gathered)
   require is_gathered(layout, after, triangle, field, from_records)
-  require are_bytes_shuffled(:triangle_positions, picks, field.number_type.size, gathered, flat)
+  require are_bytes_shuffled(:triangle_positions, picks, field.number_type, gathered, flat)
 
   claim flat == from_records
 

@@ -39,6 +39,8 @@ internal proof fn locate(stride: Int, record: Int, size: Int) {
 internal spec fn source_byte(picks: [Pick], number_type: NumberType, k: Int) -> Int {
   opaque
 
+  claim if number_type is :i16 and k >= 0 { result % 2 == k % 2 }
+
   pick = picks.get(k / number_type.size) else Pick { source: 0 }
   number_type.size * pick.source + k % number_type.size
 }
@@ -47,7 +49,7 @@ internal spec fn sign_flip(picks: [Pick], number_type: NumberType, k: Int) -> u8
   opaque
 
   pick = picks.get(k / number_type.size) else Pick { source: 0 }
-  if pick.is_negated and k % number_type.size == number_type.size - 1 { 0x80 } else { 0 }
+  if pick.is_negated { negating_flip(number_type, k % number_type.size) } else { 0 }
 }
 
 internal proof fn sources_stay_inside(kind: Kind, picks: [Pick], number_type: NumberType) {
@@ -68,7 +70,9 @@ internal spec fn is_byte_picked(
   byte: u8,
 ) -> Bool {
   source = start + source_byte(picks, number_type, k)
-  0 <= source < before.size and byte == before[source] ^ sign_flip(picks, number_type, k)
+  below = byte_below(number_type, before, source, k)
+  0 <= source < before.size
+    and byte == flipped(before[source], sign_flip(picks, number_type, k), below)
 }
 
 // The item at `start` is converted, and the other bytes are as they were.
@@ -150,7 +154,8 @@ internal proof fn item_is_its_bytes(
 ) {
   spec size = number_type.size
 
-  require before.size == kind.width * size, are_bytes_shuffled(kind, picks, size, before, after)
+  require before.size == kind.width * size,
+    are_bytes_shuffled(kind, picks, number_type, before, after)
 
   claim every k in 0..before.size {
     is_byte_picked(picks, number_type, before, 0, k, after[k])
@@ -164,7 +169,7 @@ proof fn byte_is_copied(picks: [Pick], number_type: NumberType, before: [u8], af
 
   require 0 <= k < after.size, k / size < picks.size
   require is_copied(
-    size,
+    number_type,
     before,
     picks[k / size].source,
     after,

@@ -96,6 +96,7 @@ simd fn slide_down<n, integer_size>(
   require column.place(column.end - 1) + n <= bytes.size
   proved require is_repeating(kind, unpacked(picks)), kind.width * number_type.size <= n
   proved require column.fits(kind.width * number_type.size, bytes.size)
+  proved require integer_size == integer_size_of(number_type)
 
   claim is_column_done(kind, unpacked(picks), number_type, column, old bytes, bytes, column.end)
 
@@ -147,6 +148,7 @@ inline fn ByteControl.of(
   spec item_size = kind.width * number_type.size
 
   proved require item_size <= n, stays_inside(picks, kind.width)
+  proved require integer_size == integer_size_of(number_type)
 
   claim every k in 0..item_size {
     result.sources[k] == source_byte(unpacked(picks), number_type, k)
@@ -154,6 +156,13 @@ inline fn ByteControl.of(
   }
 
   claim every k in item_size..n { result.sources[k] == k and result.flips[k] == 0 }
+  claim every k in 0..n {
+    result.flips[k] == 0 or result.flips[k] == if integer_size > 0 { 0xff } else { 0x80 }
+  }
+
+  claim every k in 0..n {
+    if integer_size == 2 and k % 2 == 1 { result.sources[k] == result.sources[k - 1] + 1 }
+  }
 
   shift = byte_shift(number_type)
   (size, top) = (u8(kind.width * number_type.size), u8(number_type.size - 1))
@@ -177,6 +186,10 @@ inline fn ByteControl.of(
   ByteControl { sources, flips }
 }
 
+spec fn integer_size_of(number_type: NumberType) -> Int {
+  if number_type is :i8 | :i16 { number_type.size } else { 0 }
+}
+
 type ByteShift = Int where 0 <= it <= 3
 
 // A vector can't divide by a number's size, but it can shift.
@@ -189,8 +202,14 @@ table byte_shift(number_type: NumberType) -> ByteShift {
 
 inline fn ByteControl.permute(self, row: [u8; n]) -> [u8; n] {
   proved require every k in 0..n { @sources[k] < n }
+  proved require every k in 0..n {
+    @flips[k] == 0 or @flips[k] == if integer_size > 0 { 0xff } else { 0x80 }
+  }
 
-  claim every k in 0..n { result[k] == row[@sources[k]] ^ @flips[k] }
+  claim every k in 0..n {
+    below = if integer_size == 2 and k % 2 == 1 { row[@sources[k - 1]] } else { 0 }
+    result[k] == flipped(row[@sources[k]], @flips[k], below)
+  }
 
   var out = copy row
   for k in 0..n { out[k] = row[Int(@sources[k] & (n - 1))] }

@@ -9,7 +9,7 @@ import ./shuffles {
   CannotNegate, Column, IncompleteItem, Kind, Lane, NeedsFloats, NumberType, PackedPicks, Pick,
   Shuffle, are_bytes_shuffled, check_whole_items, first_item_decides, is_shuffled, stays_inside,
   unpacked, are_exchanged, is_byte_picked, is_column_done, locate, offset_of, partner, record_of,
-  source_byte, sources_stay_inside,
+  source_byte, sources_stay_inside, are_negatable, is_item_negatable, is_column_negatable,
 }
 
 pub data Conversion { from: Convention, to: Convention }
@@ -78,11 +78,12 @@ pub inline fn Conversion.apply_bytes(self, kind: Kind, number_type: NumberType, 
   claim terminates
   claim never allocates
   claim succeeds
-    == ((number_type is :f16 | :f32 | :f64 or kind == :triangle_corners)
-      and bytes.size % (kind.width * number_type.size) == 0)
+    == ((number_type is :f16 | :f32 | :f64 | :i8 | :i16 or kind == :triangle_corners)
+      and bytes.size % (kind.width * number_type.size) == 0
+      and are_negatable(kind, @shuffle(kind).picks, number_type, old bytes))
   claim if fails { bytes == old bytes }
   claim if succeeds {
-    are_bytes_shuffled(kind, @shuffle(kind).picks, number_type.size, old bytes, bytes)
+    are_bytes_shuffled(kind, @shuffle(kind).picks, number_type, old bytes, bytes)
   }
 
   shuffles.convert_bytes(kind, @packed(kind), number_type, edit bytes)

@@ -123,26 +123,44 @@ proof fn window_is_all<S: Storage>(
   claim is_all_done<S>(kind, picks, before, after)
 }
 
-proof fn numbers_are_their_bytes(kind: Kind, picks: [Pick], size: Int, before: [u8], after: [u8]) {
+proof fn numbers_are_their_bytes(
+  kind: Kind,
+  picks: [Pick],
+  number_type: NumberType,
+  before: [u8],
+  after: [u8],
+) {
   require after.size == before.size
-  require match size {
-    2 => is_all_done<Bits16>(kind, picks, Bits16.numbers(before), Bits16.numbers(after))
-    4 => is_all_done<Bits32>(kind, picks, Bits32.numbers(before), Bits32.numbers(after))
-    8 => is_all_done<Bits64>(kind, picks, Bits64.numbers(before), Bits64.numbers(after))
-    else => false
+  require match number_type {
+    :f16 | :u16 => is_all_done<Bits16>(kind, picks, Bits16.numbers(before), Bits16.numbers(after))
+    :f32 | :u32 => is_all_done<Bits32>(kind, picks, Bits32.numbers(before), Bits32.numbers(after))
+    :f64 => is_all_done<Bits64>(kind, picks, Bits64.numbers(before), Bits64.numbers(after))
+    :i8 => is_all_done<Signed8>(kind, picks, before, after)
+    :i16 => is_all_done<Signed16>(kind, picks, Signed16.numbers(before), Signed16.numbers(after))
   }
 
-  claim are_bytes_shuffled(kind, picks, size, before, after)
+  claim are_bytes_shuffled(kind, picks, number_type, before, after)
 
-  prove every at in 0..before.size / size {
+  prove every at in 0..before.size / number_type.size {
     lane = lane_of(kind, at)
-    is_copied(size, before, at - lane + picks[lane].source, after, at, picks[lane].is_negated)
+    is_copied(
+      number_type,
+      before,
+      at - lane + picks[lane].source,
+      after,
+      at,
+      picks[lane].is_negated,
+    )
   } by {
     pick = picks[lane_of(kind, at)]
     source = at - lane_of(kind, at) + pick.source
-    if size == 2 { copied_16(before, source, after, at, pick) }
-    if size == 4 { copied_32(before, source, after, at, pick) }
-    if size == 8 { copied_64(before, source, after, at, pick) }
+    match number_type {
+      :f16 | :u16 => copied_16(before, source, after, at, pick)
+      :f32 | :u32 => copied_32(before, source, after, at, pick)
+      :f64 => copied_64(before, source, after, at, pick)
+      :i8 => copied_signed_8(before, source, after, at, pick)
+      :i16 => copied_signed_16(before, source, after, at, pick)
+    }
   }
 }
 
@@ -150,19 +168,33 @@ proof fn copied_16(before: [u8], source: Int, after: [u8], target: Int, pick: Pi
   require 0 <= source < before.size / 2, 0 <= target < after.size / 2
   require after.load_le16(2 * target) == signed<Bits16>(pick, before.load_le16(2 * source))
 
-  claim is_copied(2, before, source, after, target, pick.is_negated)
+  claim is_copied(:f16, before, source, after, target, pick.is_negated)
 }
 
 proof fn copied_32(before: [u8], source: Int, after: [u8], target: Int, pick: Pick) {
   require 0 <= source < before.size / 4, 0 <= target < after.size / 4
   require after.load_le32(4 * target) == signed<Bits32>(pick, before.load_le32(4 * source))
 
-  claim is_copied(4, before, source, after, target, pick.is_negated)
+  claim is_copied(:f32, before, source, after, target, pick.is_negated)
 }
 
 proof fn copied_64(before: [u8], source: Int, after: [u8], target: Int, pick: Pick) {
   require 0 <= source < before.size / 8, 0 <= target < after.size / 8
   require after.load_le64(8 * target) == signed<Bits64>(pick, before.load_le64(8 * source))
 
-  claim is_copied(8, before, source, after, target, pick.is_negated)
+  claim is_copied(:f64, before, source, after, target, pick.is_negated)
+}
+
+proof fn copied_signed_8(before: [u8], source: Int, after: [u8], target: Int, pick: Pick) {
+  require 0 <= source < before.size, 0 <= target < after.size
+  require after[target] == signed<Signed8>(pick, before[source])
+
+  claim is_copied(:i8, before, source, after, target, pick.is_negated)
+}
+
+proof fn copied_signed_16(before: [u8], source: Int, after: [u8], target: Int, pick: Pick) {
+  require 0 <= source < before.size / 2, 0 <= target < after.size / 2
+  require after.load_le16(2 * target) == signed<Signed16>(pick, before.load_le16(2 * source))
+
+  claim is_copied(:i16, before, source, after, target, pick.is_negated)
 }

@@ -89,34 +89,59 @@ CannotNegate is Shown {
 }
 
 // What converting bytes means: each number has the bytes of the one that its pick names in the same
-// item. If the pick negates it, the top bit of its last byte is flipped.
+// item. If the pick negates it, a float has the top bit of its last byte flipped, and an integer
+// has all of its bits flipped and 1 added.
 internal spec fn are_bytes_shuffled(
   kind: Kind,
   picks: [Pick],
-  size: Int,
+  number_type: NumberType,
   before: [u8],
   after: [u8],
 ) -> Bool {
-  require size > 0
-
-  picks.size == lane_count and after.size == before.size and every at in 0..before.size / size {
+  count = before.size / number_type.size
+  picks.size == lane_count and after.size == before.size and every at in 0..count {
     lane = at % kind.width
-    is_copied(size, before, at - lane + picks[lane].source, after, at, picks[lane].is_negated)
+    is_copied(
+      number_type,
+      before,
+      at - lane + picks[lane].source,
+      after,
+      at,
+      picks[lane].is_negated,
+    )
   }
 }
 
 internal spec fn is_copied(
-  size: Int,
+  number_type: NumberType,
   before: [u8],
   source: Int,
   after: [u8],
   target: Int,
   is_negated: Bool,
 ) -> Bool {
+  size = number_type.size
   every k in 0..size {
-    sign: u8 = if is_negated and k == size - 1 { 0x80 } else { 0 }
-    before.get(size * source + k) is some(byte) and after.get(size * target + k) == byte ^ sign
+    flip = if is_negated { negating_flip(number_type, k) } else { 0 }
+    below = byte_below(number_type, before, size * source + k, k)
+    before.get(size * source + k) is some(byte)
+      and after.get(size * target + k) == flipped(byte, flip, below)
   }
+}
+
+// Which bits of a number's byte k are flipped to negate it.
+internal spec fn negating_flip(number_type: NumberType, k: Int) -> u8 {
+  if number_type is :i8 | :i16 { 0xff } else if k == number_type.size - 1 { 0x80 } else { 0 }
+}
+
+// The 1 that's added to an integer only reaches a byte if the one below it was 0.
+internal spec fn flipped(byte: u8, flip: u8, below: u8) -> u8 {
+  (byte ^ flip) +% if flip == 0xff and below == 0 { 1 } else { 0 }
+}
+
+// If the byte at `at`, which is byte k of its item, is an integer's high byte, this is its low one.
+internal spec fn byte_below(number_type: NumberType, bytes: [u8], at: Int, k: Int) -> u8 {
+  if number_type is :i16 and k % 2 == 1 { bytes.get(at - 1) else 0 } else { 0 }
 }
 
 // Converts numbers as they lie in a file or a GPU's buffer, at any alignment. A float only has its
@@ -127,11 +152,12 @@ pub inline fn Shuffle.apply_bytes(self, number_type: NumberType, edit bytes: [u8
   claim terminates
   claim never allocates
   claim succeeds
-    == ((number_type is :f16 | :f32 | :f64 or @kind == :triangle_corners)
-      and bytes.size % (@kind.width * number_type.size) == 0)
+    == ((number_type is :f16 | :f32 | :f64 | :i8 | :i16 or @kind == :triangle_corners)
+      and bytes.size % (@kind.width * number_type.size) == 0
+      and are_negatable(@kind, @picks, number_type, old bytes))
   claim if fails { bytes == old bytes }
   claim if succeeds {
-    are_bytes_shuffled(@kind, @picks, number_type.size, old bytes, bytes)
+    are_bytes_shuffled(@kind, @picks, number_type, old bytes, bytes)
   }
 
   convert_bytes(@kind, self, number_type, edit bytes)
@@ -170,11 +196,12 @@ internal inline fn convert_bytes<P: Picks>(
   proved require is_repeating(kind, unpacked(picks))
 
   claim succeeds
-    == ((number_type is :f16 | :f32 | :f64 or kind == :triangle_corners)
-      and bytes.size % (kind.width * number_type.size) == 0)
+    == ((number_type is :f16 | :f32 | :f64 | :i8 | :i16 or kind == :triangle_corners)
+      and bytes.size % (kind.width * number_type.size) == 0
+      and are_negatable(kind, unpacked(picks), number_type, old bytes))
   claim if fails { bytes == old bytes }
   claim if succeeds {
-    are_bytes_shuffled(kind, unpacked(picks), number_type.size, old bytes, bytes)
+    are_bytes_shuffled(kind, unpacked(picks), number_type, old bytes, bytes)
   }
 
   if not number_type.can_hold(kind) { fail NeedsFloats { kind } }
@@ -193,7 +220,7 @@ inline fn convert_numbers<P: Picks>(
   proved require is_repeating(kind, unpacked(picks))
   proved require bytes.size % (kind.width * number_type.size) == 0
 
-  claim are_bytes_shuffled(kind, unpacked(picks), number_type.size, old bytes, bytes)
+  claim are_bytes_shuffled(kind, unpacked(picks), number_type, old bytes, bytes)
 
   match number_type {
     :f16 | :u16 => convert<Bits16, P>(kind, picks, edit bytes)
@@ -203,7 +230,7 @@ inline fn convert_numbers<P: Picks>(
     :i16 => convert<Signed16, P>(kind, picks, edit bytes)
   }
 
-  proof numbers_are_their_bytes(kind, unpacked(picks), number_type.size, old bytes, bytes)
+  proof numbers_are_their_bytes(kind, unpacked(picks), number_type, old bytes, bytes)
 }
 
 // A scene's nodes are converted an item at a time. Their sizes are usually known where this is

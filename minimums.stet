@@ -3,14 +3,87 @@
 
 part of shuffles
 
+// Whether this is a signed type's minimum: the number at `index`, of those that begin at byte
+// `start`.
+internal spec fn has_no_opposite(
+  number_type: NumberType,
+  bytes: [u8],
+  start: Int,
+  index: Int,
+) -> Bool {
+  match number_type {
+    :i8 => bytes.get(start + index) == 0x80
+    :i16 => bytes.get(start + 2 * index) == 0 and bytes.get(start + 2 * index + 1) == 0x80
+    else => false
+  }
+}
+
+// Each number that the picks negate in a packed buffer has an opposite.
+internal spec fn are_negatable(
+  kind: Kind,
+  picks: [Pick],
+  number_type: NumberType,
+  bytes: [u8],
+) -> Bool {
+  picks.size == lane_count and every at in 0..bytes.size / number_type.size {
+    lane = at % kind.width
+    not (picks[lane].is_negated
+      and has_no_opposite(number_type, bytes, 0, at - lane + picks[lane].source))
+  }
+}
+
+// So does each in the item that begins at byte `start`.
+internal spec fn is_item_negatable(
+  kind: Kind,
+  picks: [Pick],
+  number_type: NumberType,
+  bytes: [u8],
+  start: Int,
+) -> Bool {
+  picks.size == lane_count and every lane in 0..kind.width {
+    not (picks[lane].is_negated and has_no_opposite(number_type, bytes, start, picks[lane].source))
+  }
+}
+
+internal spec fn is_column_negatable(
+  kind: Kind,
+  picks: [Pick],
+  number_type: NumberType,
+  column: Column,
+  bytes: [u8],
+) -> Bool {
+  every at in 0..bytes.size {
+    if column.has_item_at(at) { is_item_negatable(kind, picks, number_type, bytes, at) }
+  }
+}
+
+internal spec fn Column.has_item_at(self, at: Int) -> Bool {
+  at >= 0 and @first <= record_of(@stride, at) < @end and offset_of(@stride, at) == @offset
+}
+
+spec fn signed_type(size: Int) -> NumberType {
+  if size == 1 { :i8 } else { :i16 }
+}
+
 inline fn is_minimum<size>(bytes: [u8], at: Int) -> Bool {
+  claim result == has_no_opposite(signed_type(size), bytes, at, 0)
+
   if size == 1 { bytes[at] == 0x80 } else { bytes.load_le16(at) == 0x8000 }
 }
 
 // Minimums are rare, so this searches for one by vectors, and only then asks which lane it's in.
 fn check_negatable<size, P: Picks>(kind: Kind, picks: P, bytes: [u8]) fails CannotNegate {
+  proved require is_repeating(kind, unpacked(picks)), bytes.size % (kind.width * size) == 0
+
+  claim succeeds == are_negatable(kind, unpacked(picks), signed_type(size), bytes)
+
   var is_negated = [false; lane_count]
   for lane in 0..kind.width {
+    invariant every source in 0..lane_count {
+      is_negated[source]
+        == any k in 0..lane { unpacked(picks)[k] == Pick { source, is_negated: true } }
+    }
+
     if picks.is_negated(lane) { is_negated[picks.source(lane)] = true }
   }
 
@@ -18,6 +91,15 @@ fn check_negatable<size, P: Picks>(kind: Kind, picks: P, bytes: [u8]) fails Cann
   count = bytes.size / size
   var at = next_minimum<size>(bytes, 0)
   while at < count {
+    invariant at >= count or has_no_opposite(signed_type(size), bytes, 0, at)
+    invariant every i in 0..min(at, count) {
+      not (is_negated[i % kind.width] and has_no_opposite(signed_type(size), bytes, 0, i))
+    }
+
+    proof if is_negated[at % kind.width] {
+      minimum_is_negated(kind, unpacked(picks), signed_type(size), bytes, at)
+    }
+
     if is_negated[at % kind.width] { fail CannotNegate { offset: size * at } }
     at = next_minimum<size>(bytes, at + 1)
   }
@@ -25,7 +107,11 @@ fn check_negatable<size, P: Picks>(kind: Kind, picks: P, bytes: [u8]) fails Cann
 
 // Returns the position of the first minimum from `start` on, or else how many integers there are.
 simd fn next_minimum<size>(bytes: [u8], start: Size) -> Size {
-  claim result >= start
+  proved require start <= bytes.size / size
+
+  claim start <= result <= bytes.size / size
+  claim result == bytes.size / size or has_no_opposite(signed_type(size), bytes, 0, result)
+  claim every i in start..result { not has_no_opposite(signed_type(size), bytes, 0, i) }
 
   var at = start
   while size * (at + 32) <= bytes.size {
@@ -51,15 +137,31 @@ internal inline fn first_unnegatable(
   bytes: [u8],
   column: Column,
 ) -> Size {
+  proved require is_repeating(kind, unpacked(picks))
+  proved require column.fits(kind.width * number_type.size, bytes.size)
+
+  claim result <= bytes.size
+  claim (result == bytes.size)
+    == is_column_negatable(kind, unpacked(picks), number_type, column, bytes)
+
   var first = bytes.size
   if not number_type.is_signed_integer() { return first }
   for lane in 0..kind.width {
+    invariant first <= bytes.size
+    invariant (first == bytes.size) == every at in 0..bytes.size {
+      every k in 0..lane {
+        not (column.has_item_at(at)
+          and picks.is_negated(k)
+          and has_no_opposite(number_type, bytes, at, picks.source(k)))
+      }
+    }
+
     if not picks.is_negated(lane) { continue }
-    numbers = Column { ..column, offset: column.offset + number_type.size * picks.source(lane) }
+    source = picks.source(lane)
     found = if number_type is :i8 {
-      first_minimum<1>(bytes, numbers)
+      first_minimum<1>(bytes, column, source)
     } else {
-      first_minimum<2>(bytes, numbers)
+      first_minimum<2>(bytes, column, source)
     }
 
     first = min(first, found)
@@ -68,17 +170,62 @@ internal inline fn first_unnegatable(
   first
 }
 
-// Returns where the first minimum is in a column of single integers, or else the buffer's size.
-inline fn first_minimum<size>(bytes: [u8], column: Column) -> Size {
-  require column.place(column.end - 1) + size <= bytes.size
+// Returns where the first minimum is in one lane of a column's items, or else the buffer's size.
+inline fn first_minimum<size>(bytes: [u8], column: Column, lane: Lane) -> Size {
+  require column.place(column.end - 1) + size * (lane + 1) <= bytes.size
+  proved require column.offset < column.stride
 
-  var at: Int = column.place(column.first)
-  last = column.place(column.end - 1)
-  while at < last {
-    bytes.prefetch(at + prefetch_bytes)
-    if is_minimum<size>(bytes, at) { return at }
-    at += column.stride
+  claim result <= bytes.size
+  claim (result == bytes.size) == every at in 0..bytes.size {
+    not (column.has_item_at(at) and has_no_opposite(signed_type(size), bytes, at, lane))
   }
 
-  if is_minimum<size>(bytes, last) { last } else { bytes.size }
+  spec var record: Int = column.first
+  var at: Int = column.place(column.first) + size * lane
+  (step, last) = (column.stride, column.place(column.end - 1) + size * lane)
+  while at <= last - step {
+    invariant column.first <= record < column.end
+      and at == record * step + column.offset + size * lane
+      and 0 <= at <= last
+    invariant every i in 0..bytes.size {
+      not (column.has_item_at(i)
+        and record_of(step, i) < record
+        and has_no_opposite(signed_type(size), bytes, i, lane))
+    }
+
+    proof locate(step, record, bytes.size)
+    prove column.has_item_at(at - size * lane)
+    bytes.prefetch(at + prefetch_bytes)
+    if is_minimum<size>(bytes, at) { return at }
+    at += step
+    spec record += 1
+  }
+
+  proof locate(step, record, bytes.size)
+  prove column.has_item_at(at - size * lane)
+  if is_minimum<size>(bytes, at) { at } else { bytes.size }
+}
+
+proof fn minimum_is_negated(
+  kind: Kind,
+  picks: [Pick],
+  number_type: NumberType,
+  bytes: [u8],
+  at: Int,
+) {
+  require is_repeating(kind, picks), bytes.size % (kind.width * number_type.size) == 0
+  require 0 <= at < bytes.size / number_type.size, has_no_opposite(number_type, bytes, 0, at)
+
+  spec wanted = Pick { source: at % kind.width, is_negated: true }
+
+  require any lane in 0..kind.width { picks[lane] == wanted }
+
+  claim not are_negatable(kind, picks, number_type, bytes)
+
+  lane = picks.find(wanted) else 0
+  target = at - at % kind.width + lane
+  prove lane < kind.width
+  prove 0 <= target < bytes.size / number_type.size and target % kind.width == lane by {
+    cases kind
+  }
 }

@@ -1,7 +1,7 @@
 // The laws that every conversion obeys. This file is only here for its proofs, and the
 // package's users can't import it.
 
-part array_lemmas, buffer_lemmas, geometry_lemmas
+part array_lemmas, buffer_lemmas, geometry_lemmas, minimum_lemmas
 part proved_arrays, proved_geometry, proved_records, proved_searches
 
 import ./axes {
@@ -11,13 +11,14 @@ import ./axes {
 import ./conventions { Convention, MatrixLayout }
 import ./conversions {
   Conversion, chained_picks, staying_moves_nothing, are_records_converted, field_at,
-  is_byte_converted, moved_from, moves_are_exchanges, source_is_in_field,
+  is_byte_converted, moved_from, moves_are_exchanges, source_is_in_field, are_records_negatable,
 }
 import ./frames { Direction, Frame }
 import ./layouts { Field, RecordLayout, end_of }
 import ./shuffles {
   Kind, Lane, NumberType, Pick, are_bytes_shuffled, is_byte_picked, is_copied, is_shuffled,
-  item_is_its_bytes, locate, offset_of, sign_flip, source_byte,
+  item_is_its_bytes, locate, offset_of, sign_flip, source_byte, CannotNegate, are_negatable,
+  byte_below, flipped, has_no_opposite, negating_flip, is_item_negatable, record_of,
 }
 
 // Each lane gets its own number back, after no sign flips or two.

@@ -30,13 +30,16 @@ pub fn bytes_come_back(
   number_type: NumberType,
   edit bytes: [u8],
 ) {
-  require number_type.is_float or kind == :triangle_corners
+  require number_type is not :u16 | :u32 or kind == :triangle_corners
   require bytes.size % (kind.width * number_type.size) == 0
 
-  claim succeeds and bytes == old bytes
+  // The way back is never refused.
+  claim succeeds == are_negatable(kind, conversion.shuffle(kind).picks, number_type, old bytes)
+  claim bytes == old bytes
 
   conversion.apply_bytes(kind, number_type, edit bytes)
   spec there = bytes
+  proof bytes_can_go_back(conversion, kind, number_type, old bytes, there)
   conversion.inverse().apply_bytes(kind, number_type, edit bytes)
   proof bytes_go_back(conversion, kind, number_type, old bytes, there, bytes)
 }
@@ -79,25 +82,27 @@ pub fn a_chain_of_f64s_equals_its_steps(
   (stepped, at_once)
 }
 
+// Returns none if a step can't negate an integer. Otherwise the combined chain can too.
 pub fn a_chain_of_bytes_equals_its_steps(
   first: Conversion,
   second: Conversion,
   kind: Kind,
   number_type: NumberType,
   bytes: [u8],
-) -> (List<u8>, List<u8>) {
-  require first.to == second.from, number_type.is_float or kind == :triangle_corners
+) -> (List<u8>, List<u8>)? {
+  require first.to == second.from, number_type is not :u16 | :u32 or kind == :triangle_corners
   require bytes.size % (kind.width * number_type.size) == 0
 
-  claim succeeds and result.0 == result.1
+  claim succeeds and if result is some(both) { both.0 == both.1 } else { number_type is :i8 | :i16 }
 
   var stepped = copy bytes, at_once = copy bytes
-  first.apply_bytes(kind, number_type, edit stepped)
+  first.apply_bytes(kind, number_type, edit stepped) catch CannotNegate(_) { return none }
   spec halfway = stepped
-  second.apply_bytes(kind, number_type, edit stepped)
+  second.apply_bytes(kind, number_type, edit stepped) catch CannotNegate(_) { return none }
+  proof bytes_can_chain(first, second, kind, number_type, bytes, halfway)
   whole = first.then(second)
   whole.apply_bytes(kind, number_type, edit at_once)
-  proof bytes_chain(first, second, kind, number_type.size, bytes, halfway, stepped)
+  proof bytes_chain(first, second, kind, number_type, bytes, halfway, stepped)
   proof bytes_have_one_answer(whole, kind, number_type, bytes, stepped, at_once)
   (stepped, at_once)
 }

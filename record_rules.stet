@@ -15,6 +15,41 @@ internal spec fn are_records_converted(
   }
 }
 
+// Each integer that a conversion negates has an opposite, in each field of each record.
+internal spec fn are_records_negatable(
+  conversion: Conversion,
+  layout: RecordLayout,
+  bytes: [u8],
+) -> Bool {
+  every at in 0..bytes.size {
+    is_start_negatable(conversion, layout, bytes, at, layout.fields.size)
+  }
+}
+
+// If one of the first `count` fields begins at this byte, its integers can be negated.
+internal spec fn is_start_negatable(
+  conversion: Conversion,
+  layout: RecordLayout,
+  bytes: [u8],
+  at: Int,
+  count: Int,
+) -> Bool {
+  require at >= 0
+
+  every i in 0..min(count, layout.fields.size) {
+    field = layout.fields[i]
+    if offset_of(layout.stride, at) == field.offset {
+      is_item_negatable(
+        field.kind,
+        conversion.shuffle(field.kind).picks,
+        field.number_type,
+        bytes,
+        at,
+      )
+    }
+  }
+}
+
 // Marked records move as the corners in a triangle list do. Others stay where they are.
 internal spec fn moved_from(conversion: Conversion, layout: RecordLayout, at: Int) -> Int {
   opaque

@@ -17,7 +17,7 @@ pub fn Conversion.apply_records(self, layout: RecordLayout, edit bytes: [u8])
   claim never panics
   claim terminates
   claim never allocates
-  claim succeeds == layout.accepts(bytes.size)
+  claim succeeds == (layout.accepts(bytes.size) and are_records_negatable(self, layout, old bytes))
   claim if fails { bytes == old bytes }
   claim if succeeds { are_records_converted(self, layout, old bytes, bytes) }
 
@@ -50,13 +50,31 @@ pub fn Conversion.apply_records(self, layout: RecordLayout, edit bytes: [u8])
 fn Conversion.check_negatable(self, layout: RecordLayout, bytes: [u8], count: Size, block: Size)
     fails CannotNegate {
   require block >= 1
+  proved require count == 0 or has_fields(layout, count, bytes.size)
+  proved require count * layout.stride >= bytes.size
+
+  claim succeeds == are_records_negatable(self, layout, bytes)
 
   if not layout.fields.any(field => field.number_type.is_signed_integer()) { return }
   var first: Size = 0
+  proof locate(layout.stride, count, bytes.size)
   while first < count {
+    invariant every at in 0..bytes.size {
+      if record_of(layout.stride, at) < first {
+        is_start_negatable(self, layout, bytes, at, layout.fields.size)
+      }
+    }
+
     end = min(first + block, count)
     var offset = bytes.size
-    for field in layout.fields {
+    for done, field in layout.fields {
+      invariant offset <= bytes.size
+      invariant (offset == bytes.size) == every at in 0..bytes.size {
+        if first <= record_of(layout.stride, at) < end {
+          is_start_negatable(self, layout, bytes, at, done)
+        }
+      }
+
       column = Column { stride: layout.stride, offset: field.offset, first, end }
       offset = min(
         offset,
