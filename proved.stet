@@ -2,7 +2,7 @@
 // package's users can't import it.
 
 part array_lemmas, buffer_lemmas, geometry_lemmas, minimum_lemmas
-part proved_arrays, proved_geometry, proved_records, proved_searches
+part proved_arrays, proved_geometry, proved_integers, proved_records, proved_searches
 
 import ./axes {
   Example, are_finite, an_exact_example_is_explained, corners_ignore_the_tolerance,
