@@ -123,8 +123,6 @@ proof fn low_byte_is_beside(
 
   locate(layout.stride, record_of(layout.stride, at), after.size)
   moves_are_exchanges(conversion, layout, at)
-  moves_are_exchanges(conversion, layout, at - 1)
-  prove moved_from(conversion, layout, at - 1) == moved_from(conversion, layout, at) - 1
   prove is_byte_picked(
     picks,
     :i16,
@@ -216,8 +214,6 @@ proof fn byte_moves_with_its_record(
   claim at >= 0 and offset_of(layout.stride, at) == offset
   claim to >= 0 and moved_from(conversion, layout, to) == at
 
-  size = at + layout.stride + 1
-  locate(layout.stride, record, size)
   moves_are_exchanges(conversion, layout, to)
 }
 

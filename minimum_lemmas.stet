@@ -19,11 +19,11 @@ proof fn minimum_is_copied(
 
   spec middle = source_of(second, kind, at)
 
-  claim 0 <= middle < before.size / number_type.size by { cases kind }
+  claim 0 <= middle < before.size / number_type.size
   claim has_no_opposite(number_type, halfway, 0, middle)
     == has_no_opposite(number_type, before, 0, source_of(first, kind, middle))
 
-  prove 0 <= middle < before.size / number_type.size by { cases kind }
+  prove 0 <= middle < before.size / number_type.size
   copy_keeps_minimum(
     number_type,
     before,
@@ -80,9 +80,7 @@ proof fn bytes_can_go_back(
     not is_stuck(back, kind, number_type, there, at)
   } by {
     there_and_back_restores_each_lane(conversion, kind, at % kind.width)
-    sources_chain(conversion, back, kind, at)
     minimum_is_copied(conversion, back, kind, number_type, before, there, at)
-    prove not is_stuck(conversion, kind, number_type, before, source_of(back, kind, at))
   }
 }
 
@@ -108,8 +106,6 @@ proof fn bytes_can_chain(
   } by {
     sources_chain(first, second, kind, at)
     minimum_is_copied(first, second, kind, number_type, before, halfway, at)
-    prove not is_stuck(first, kind, number_type, before, source_of(second, kind, at))
-    prove not is_stuck(second, kind, number_type, halfway, at)
   }
 }
 
@@ -147,7 +143,6 @@ proof fn item_moves_with_its_record(
 
   record = record_of(layout.stride, start)
   locate(layout.stride, record, size)
-  record_is_inside(conversion, layout, size, record)
   moves_are_exchanges(conversion, layout, start)
   moves_are_exchanges(conversion, layout, other)
   prove every k in 0..item_size {
@@ -225,7 +220,6 @@ proof fn records_can_go_back(
   } by {
     if offset_of(layout.stride, at) == field.offset {
       item_moves_with_its_record(conversion, layout, field, before.size, at)
-      prove is_field_negatable(conversion, field, before, moved_from(conversion, layout, at))
       back = conversion.inverse().shuffle(field.kind).picks
       prove every lane in 0..field.kind.width {
         not (back[lane].is_negated
@@ -264,8 +258,6 @@ proof fn records_can_chain(
     if offset_of(layout.stride, at) == field.offset {
       other = moved_from(first, layout, at)
       item_moves_with_its_record(first, layout, field, before.size, at)
-      prove is_field_negatable(first, field, before, at)
-        and is_field_negatable(second, field, halfway, other)
       picks = whole.shuffle(field.kind).picks
       prove every lane in 0..field.kind.width {
         not (picks[lane].is_negated
@@ -292,8 +284,6 @@ proof fn field_is_negatable(
   require are_records_negatable(conversion, layout, bytes)
 
   claim is_field_negatable(conversion, field, bytes, start)
-
-  byte_moves_with_its_record(conversion, layout, record, field.offset)
 }
 
 proof fn item_is_an_array(
@@ -309,13 +299,6 @@ proof fn item_is_an_array(
 
   claim are_negatable(field.kind, conversion.shuffle(field.kind).picks, field.number_type, item)
     == is_field_negatable(conversion, field, bytes, start)
-
-  prove item.size / field.number_type.size == field.kind.width
-  prove every lane in 0..field.kind.width {
-    lane % field.kind.width == lane
-      and has_no_opposite(field.number_type, item, 0, lane)
-        == has_no_opposite(field.number_type, bytes, start, lane)
-  }
 }
 
 proof fn triangle_is_negatable(
@@ -335,7 +318,6 @@ proof fn triangle_is_negatable(
 
   claim are_negatable(:triangle_positions, flat, field.number_type, gathered)
 
-  a = 3 * triangle * layout.stride + field.offset
   prove every lane in 0..9 {
     not (flat[lane].is_negated
       and has_no_opposite(field.number_type, gathered, 0, flat[lane].source))
@@ -344,7 +326,5 @@ proof fn triangle_is_negatable(
     pick = conversion.shuffle(:positions).picks[lane % 3]
     prove 0 <= corner < 3 and flat[lane] == Pick { ..pick, source: 3 * corner + pick.source }
     field_is_negatable(conversion, layout, bytes, 3 * triangle + corner, field)
-    prove has_no_opposite(field.number_type, gathered, 0, flat[lane].source)
-      == has_no_opposite(field.number_type, bytes, a + times(corner, layout.stride), pick.source)
   }
 }

@@ -202,7 +202,6 @@ inline fn first_minimum<size>(bytes: [u8], column: Column, lane: Lane) -> Size {
   }
 
   proof locate(step, record, bytes.size)
-  prove column.has_item_at(at - size * lane)
   if is_minimum<size>(bytes, at) { at } else { bytes.size }
 }
 
@@ -224,8 +223,5 @@ proof fn minimum_is_negated(
 
   lane = picks.find(wanted) else 0
   target = at - at % kind.width + lane
-  prove lane < kind.width
-  prove 0 <= target < bytes.size / number_type.size and target % kind.width == lane by {
-    cases kind
-  }
+  prove 0 <= target < bytes.size / number_type.size and target % kind.width == lane
 }
