@@ -24,7 +24,10 @@ pub fn Conversion.apply_records(self, layout: RecordLayout, edit bytes: [u8])
   spec before = bytes
   count = layout.count_records(bytes.size)
   block = 3 * max(min_block_triangles, block_bytes / 3 / layout.stride)
-  @check_negatable(layout, bytes, count, block)
+  if layout.fields.any(field => field.number_type.is_signed_integer()) {
+    @check_negatable(layout, bytes, count, block)
+  }
+
   var first: Size = 0
   while first < count {
     // Each block starts a triangle, and the records before it are finished.
@@ -55,7 +58,6 @@ fn Conversion.check_negatable(self, layout: RecordLayout, bytes: [u8], count: Si
 
   claim succeeds == are_records_negatable(self, layout, bytes)
 
-  if not layout.fields.any(field => field.number_type.is_signed_integer()) { return }
   var first: Size = 0
   proof locate(layout.stride, count, bytes.size)
   while first < count {
@@ -76,16 +78,9 @@ fn Conversion.check_negatable(self, layout: RecordLayout, bytes: [u8], count: Si
       }
 
       column = Column { stride: layout.stride, offset: field.offset, first, end }
-      offset = min(
-        offset,
-        shuffles.first_unnegatable(
-          field.kind,
-          @packed(field.kind),
-          field.number_type,
-          bytes,
-          column,
-        ),
-      )
+      picks = @packed(field.kind)
+      found = shuffles.first_unnegatable(field.kind, picks, field.number_type, bytes, column)
+      offset = min(offset, found)
     }
 
     if offset < bytes.size { fail CannotNegate { offset } }
