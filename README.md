@@ -55,6 +55,19 @@ Those places of the translation are in a 4x4 matrix. In a 3x4 one, 12, 13, 14 be
 | `:triangle_positions` | 9 | Triangles that have no indexes |
 | `:tangents` | 4 | A direction and then w, where the bitangent is w times normal × direction. A mirror negates w. |
 
+## Number types
+A buffer of bytes, or a record's field, holds little-endian numbers of one of these types.
+
+| `NumberType` | Bytes | For |
+|-|-|-|
+| `:f16`, `:f32`, `:f64` | 2, 4, 8 | Any kind |
+| `:i8`, `:i16` | 1, 2 | Any kind, as in a quantized mesh. They're signed, in two's complement. |
+| `:u16`, `:u32` | 2, 4 | Only `:triangle_corners`, since they have no sign |
+
+Signed integers move as floats do, and are negated where a float would have its sign flipped. Nothing is scaled, so they can stand for fractions or for steps of a grid.
+
+**-128 in 8 bits and -32768 in 16 have no opposite.** If a conversion would negate one, the call fails with `CannotNegate`, which gives the first one's `offset` in bytes, and the buffer is left as it was. One that only has to move is kept. If your integers are fractions, -127 and -32767 stand for the same -1, so you can raise them to those first.
+
 ## Interleaved meshes
 Describe a record once, and convert a whole little-endian buffer in one call.
 
@@ -87,7 +100,7 @@ A layout that can't work fails with a `BadLayout` when it's made. `i` and `j` ar
 | `:bad_stride` | The stride is less than 1. |
 | `:starts_before_record(i)`, `:ends_after_record(i)` | A field isn't inside its record. |
 | `:fields_overlap(i, j)` | Two fields share a byte. |
-| `:needs_floats(i)` | A field holds integers that aren't triangle corners. |
+| `:needs_floats(i)` | A field holds unsigned integers that aren't triangle corners. |
 | `:triangle_in_corner(i)` | The layout is marked as triangles, and has a field of either triangle kind. |
 
 ## Calls
@@ -96,7 +109,7 @@ Except for records, arrays are tightly packed, and are converted in place. One t
 | Call | What it does |
 |-|-|
 | `conversion.apply_f32(kind, edit numbers)`, `apply_f64` | Converts floats. |
-| `conversion.apply_bytes(kind, :f32, edit bytes)` | Converts a little-endian buffer of `:f16`, `:f32` or `:f64`, or of `:u16` or `:u32` corners. Use it if a NaN's payload matters, since Stet's own floats have only one NaN. |
+| `conversion.apply_bytes(kind, :f32, edit bytes)` | Converts a little-endian buffer of any number type. Use it if a NaN's payload matters, since Stet's own floats have only one NaN. |
 | `conversion.apply_corners(edit corners)` | Puts a triangle list's corners in order, whatever their type. |
 | `conversion.apply_records(layout, edit bytes)` | Converts a buffer of interleaved records, as above. |
 | `conversion.inverse()` | Returns the way back. |
@@ -136,6 +149,14 @@ A conversion looks its shuffles up in a constant table of 27 kB, so there's noth
 
 A field of up to 64 bytes takes one vector shuffle, and only matrices and triangles of 64-bit floats are larger. Without AVX-512, the vertices take as long, and the STL triangles twice as long. A busy machine slows records more than it does packed arrays, and the vertices have taken 25 ms beside 16.
 
+Signed integers take two passes, since the whole buffer is searched for one that can't be negated before any of it changes. These were measured on a faster server, so floats are given again beside them.
+
+| On that server | Signed integers | 32-bit floats |
+|-|-|-|
+| 5 million vertices with a position, a normal and a tangent | 19 ms, from glTF to Unreal, in 20 bytes each with a 16-bit position and the others in 8 bits | 13 ms, in 48 bytes each |
+| Packed, in the cache | 14 to 34 GB/s | 73 to 147 GB/s |
+| Packed, in memory | 10 to 26 GB/s | 23 to 29 GB/s |
+
 bench/main.stet times the arrays, bench/records.stet the records, and bench/level.stet the rest.
 
 No call starts a thread, since that would allocate. To use more cores, give each its own arrays, as in `meshes.parallel_each((_, edit mesh) => …)`, or its own whole items of one array, by `parallel_chunks`. On another server, four cores converted that level nearly three times as fast as one.
@@ -144,15 +165,18 @@ No call starts a thread, since that would allocate. To use more cores, give each
 All of this holds between any two conventions, and for arrays of any size.
 
 **What the calls do** (conversions.stet, kernels.stet and shuffles.stet)
-- After `apply_f32`, `apply_f64` or `apply_bytes`, each number is the one that `conversion.shuffle(kind)` picks from the same item, with its sign flipped if the shuffle says so, and no other bit changed. That covers a conversion's calls, which read the table, and a shuffle's own.
+- After `apply_f32`, `apply_f64` or `apply_bytes`, each number is the one that `conversion.shuffle(kind)` picks from the same item, negated if the shuffle says so. A float has its sign flipped, and no other bit changed. That covers a conversion's calls, which read the table, and a shuffle's own.
 - `apply_corners` moves corners as the shuffle for `:triangle_corners` does.
-- Those calls refuse an array exactly when it ends partway through an item, or holds integers that aren't corners, and then leave it as it was.
+- Those calls refuse an array exactly when it ends partway through an item, holds unsigned integers that aren't corners, or has a -128 or a -32768 to negate, and then leave it as it was.
 - They and `shuffle` always end, never panic and never allocate.
 - `sources()` and `sign_mask()` give the shuffle for each whole item in a vector of 16 numbers, and keep the other lanes. `stride()` is how many lanes those items fill.
 
+**Signed integers** (proved_integers.stet)
+- `apply_bytes` gives signed integers the values that `apply_f64` gives floats of the same values. It refuses whole items of them exactly when one of the floats' answers is too large for the type.
+
 **Round trips and chains** (proved_arrays.stet)
-- Converting there and back restores every bit of floats, bytes and corners.
-- Two steps that are combined by `then` give the same bits as one after the other. The result starts where the first does and ends where the second does, so that holds for a chain of any length.
+- Converting there and back restores every bit of floats, bytes and corners. If the way there isn't refused, nor is the way back.
+- Two steps that are combined by `then` give the same bits as one after the other, and aren't refused unless one of the steps is. The result starts where the first does and ends where the second does, so that holds for a chain of any length.
 
 **What the numbers mean** (proved_geometry.stet). These are about the same shuffles, applied to exact numbers.
 - A point stays as far to the right, above and ahead as it was.
@@ -162,9 +186,9 @@ All of this holds between any two conventions, and for arrays of any size.
 
 **Records** (layouts.stet, records.stet and proved_records.stet). These hold for any layout.
 - A layout is refused exactly when it has one of the faults in the table above, and otherwise keeps the stride, fields and mark that it was given.
-- `apply_records` refuses a buffer exactly when it cuts a field short or leaves one out of its last record, or is marked and isn't whole triangles of full records. It then leaves the buffer as it was.
+- `apply_records` refuses a buffer exactly when it cuts a field short or leaves one out of its last record, is marked and isn't whole triangles of full records, or has a -128 or a -32768 to negate in a field. It then leaves the buffer as it was.
 - Each field gets the bits that `apply_bytes` gives it as a packed item. No other byte changes, except to move with its record. Only the second and third records of a marked triangle move, and exactly when the windings differ.
-- Converting there and back restores every byte, and a chain gives the same bytes as its steps.
+- Converting there and back restores every byte, and a chain gives the same bytes as its steps. The way back is never refused, and nor is a chain whose steps aren't.
 - A marked triangle's three positions come out as a packed item of `:triangle_positions` does, so its outside still faces out.
 - `apply_records` always ends, never panics and never allocates.
 
@@ -184,8 +208,8 @@ All of this holds between any two conventions, and for arrays of any size.
 
 ## What's only tested
 - That rotations in floats agree to within rounding. A conversion itself never rounds, but your own arithmetic may add its terms in another order afterward.
-- The built vector code, on the processor that runs the tests. test/large.stet compares it with a plain loop for every different shuffle and number type at up to 40 items, and for two conversions on large arrays. test/every_pair.stet tries the built table on every pair of conventions. test/records.stet tries each kind and type of field at 35 strides, and 5 million vertices.
-- That a search lists its answers in order, and which reason a refusal gives, or which field it names.
+- The built vector code, on the processor that runs the tests. test/large.stet compares it with a plain loop for every different shuffle and number type at up to 40 items, and for two conversions on large arrays. test/every_pair.stet tries the built table on every pair of conventions. test/records.stet tries each kind and type of field at 35 strides, and 5 million vertices, both of floats and quantized.
+- That a search lists its answers in order, and which reason a refusal gives, or which field or offset it names.
 - That each number type has the size that its name says. The claims about bytes take that size from the code.
 - That the presets are as the table above says, and what `MatrixLayout.from_terms` returns.
 
