@@ -165,14 +165,14 @@ No call starts a thread, since that would allocate. To use more cores, give each
 All of this holds between any two conventions, and for arrays of any size.
 
 **What the calls do** (conversions.stet, kernels.stet and shuffles.stet)
-- After `apply_f32`, `apply_f64` or `apply_bytes`, each number is the one that `conversion.shuffle(kind)` picks from the same item, negated if the shuffle says so. A float has its sign flipped, and no other bit changed. That covers a conversion's calls, which read the table, and a shuffle's own.
+- After `apply_f32`, `apply_f64` or `apply_bytes`, each number is the one that `conversion.shuffle(kind)` picks from the same item, negated if the shuffle says so. Negating a float flips its sign and no other bit. This holds whether you call them on a conversion or on its shuffle.
 - `apply_corners` moves corners as the shuffle for `:triangle_corners` does.
 - Those calls refuse an array exactly when it ends partway through an item, holds unsigned integers that aren't corners, or has a -128 or a -32768 to negate, and then leave it as it was.
 - They and `shuffle` always end, never panic and never allocate.
 - `sources()` and `sign_mask()` give the shuffle for each whole item in a vector of 16 numbers, and keep the other lanes. `stride()` is how many lanes those items fill.
 
 **Signed integers** (proved_integers.stet)
-- `apply_bytes` gives signed integers the values that `apply_f64` gives floats of the same values. It refuses whole items of them exactly when one of the floats' answers is too large for the type.
+- `apply_bytes` gives signed integers the values that `apply_f64` gives floats of the same values. If any of those answers is too large for the type, it refuses the whole buffer. Otherwise it accepts any buffer of the right size.
 
 **Round trips and chains** (proved_arrays.stet)
 - Converting there and back restores every bit of floats, bytes and corners. If the way there isn't refused, nor is the way back.
@@ -180,28 +180,28 @@ All of this holds between any two conventions, and for arrays of any size.
 
 **What the numbers mean** (proved_geometry.stet). These are about the same shuffles, applied to exact numbers.
 - A point stays as far to the right, above and ahead as it was.
-- Converting a point after a quaternion, matrix, spin or scale has acted on it gives the same answer as converting both first.
+- You can apply a quaternion, matrix, spin or scale to a point and then convert the answer, or convert both and then apply it. The result is the same.
 - The bitangent of a converted normal and tangent is the converted bitangent.
 - A triangle that showed its outside still does, and one that showed its inside still does, in a flat mesh or an indexed one. `apply_corners` reverses triangles only when they'd otherwise face the wrong way.
 
 **Records** (layouts.stet, records.stet and proved_records.stet). These hold for any layout.
-- A layout is refused exactly when it has one of the faults in the table above, and otherwise keeps the stride, fields and mark that it was given.
-- `apply_records` refuses a buffer exactly when it cuts a field short or leaves one out of its last record, is marked and isn't whole triangles of full records, or has a -128 or a -32768 to negate in a field. It then leaves the buffer as it was.
-- Each field gets the bits that `apply_bytes` gives it as a packed item. No other byte changes, except to move with its record. Only the second and third records of a marked triangle move, and exactly when the windings differ.
+- A layout is refused exactly when it has one of the faults in the table above, and otherwise keeps the stride, fields and `is_triangles` that it was given.
+- `apply_records` refuses a buffer exactly when its last record lacks all or part of a field, a field has a -128 or a -32768 to negate, or the layout says `is_triangles` and the buffer isn't full records in threes. It then leaves the buffer as it was.
+- Each field gets the bits that `apply_bytes` gives it as a packed item. No other byte changes, except to move with its record. Records only move under `is_triangles`, where each triangle's second and third change places exactly when the windings differ.
 - Converting there and back restores every byte, and a chain gives the same bytes as its steps. The way back is never refused, and nor is a chain whose steps aren't.
-- A marked triangle's three positions come out as a packed item of `:triangle_positions` does, so its outside still faces out.
+- Under `is_triangles`, a triangle's three positions come out as a packed item of `:triangle_positions` does, so its outside still faces out.
 - `apply_records` always ends, never panics and never allocates.
 
 **Searches** (fitting_rules.stet and proved_searches.stet)
 - A search returns every candidate that fits, once, and no other. For `fitting_targets` and `fitting_sources`, the candidates are all 768 conventions. One fits if its shuffle turns each item into the one that was seen, exactly for `:triangle_corners` and within the tolerance for other kinds, allowing for -q and for a triangle that starts at another corner.
-- Given an example that `apply_f64` made from finite numbers, those two never miss the convention that made it. Nor does `fitting_conversions`, if both ends are in its lists.
+- Given an example that `apply_f64` made from finite numbers, `fitting_targets` and `fitting_sources` never miss the convention that made it. Nor does `fitting_conversions`, if both ends are in its lists.
 - Whatever `fitting_targets` finds from an example of `:triangle_corners` makes `apply_f64` give the very corners that were seen, in the same order round each triangle.
 - Raising the tolerance never loses an answer. If all the examples are of `:triangle_corners`, it never adds one either.
-- A search is refused exactly when an example's sizes are wrong, one of its numbers isn't finite, or the tolerance is negative or NaN. It always ends, and never panics.
+- A search is refused exactly when an example's sizes are wrong, one of its numbers isn't finite, or the tolerance is negative or NaN. It always ends, and never panics. Nothing is proved about how long it takes.
 
 **Where the proofs stop**
 - The table's entries are checked while it's built, with one conversion for each, and a wrong one stops the build. It's proved that every other conversion that reads an entry has the same shuffle.
-- `apply_corners` is proved for corners that are `u16`, `u32` or `[F32; 8]`. Other types run the same source.
+- `apply_corners` is proved for corners that are `u16`, `u32` or `[F32; 8]`. Other types run the same source. It takes each element for one corner, so 16-bit or 32-bit indexes in a buffer of bytes need `apply_bytes`.
 - Stet's floats have only one NaN, so only `apply_bytes` is proved to keep a NaN's payload.
 - A program that says `must not panic` is refused if it converts floats, bytes or records, asks for a shuffle or searches, since some run-time checks remain, though they're proved never to fail. Write `must only panic explicitly` instead, and `claim never panics` on your functions that make those calls.
 - The proofs are about the source, and not the machine code.
