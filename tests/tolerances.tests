@@ -1,6 +1,7 @@
 // Follows README.md's advice on choosing a tolerance.
 
-import axes { Convention, Example, gltf, unity }
+import axes { Convention, Conversion, Example, Kind, gltf, unity }
+import random { Rng }
 
 // Keep this the same as the rule in README.md.
 fn advised_tolerance(_examples: [Example], last_place: F64) -> F64 { last_place }
@@ -20,4 +21,70 @@ test "the advised tolerance allows for 32-bit floats, and for ties that are roun
 test "a search adds nothing to the tolerance that it's given" {
   expect axes.fitting_targets(point_seen_as(100.1, -100.099998), gltf, 0.000001).is_empty()
   expect axes.fitting_targets(point_seen_as(0.12, -0.13), gltf, 0.01).is_empty()
+}
+
+type Places = Int where 0 <= it <= 12
+type Digits = Int where 1 <= it <= 12
+type Format = unprinted | places(Places) | digits(Digits)
+type Rounding = ties_away | ties_up | down
+
+// How a tool stores and shows its numbers.
+type Tool { is_32_bit: Bool, format: Format, rounding: Rounding }
+
+// Returns the value of the last place that the tool shows of x.
+fn Tool.last_place(self, x: F64) -> F64 {
+  match @format {
+    :unprinted => 0.0
+    :places(count) => 10.0.powi(-count)
+    :digits(count) => if x == 0.0 {
+      0.0
+    } else {
+      10.0.pow(x.abs().log10().floor() + F64(1 - count))
+    }
+  }
+}
+
+fn Tool.shown(self, exact: F64) -> F64 {
+  stored = if @is_32_bit { F64(F32(exact)) } else { exact }
+  step = @last_place(stored)
+  if step == 0.0 { return stored }
+  step * match @rounding {
+    :ties_away => (stored / step).round()
+    :ties_up => (stored / step + 0.5).floor()
+    :down => (stored / step).floor()
+  }
+}
+
+// Half of these are in sixteenths, which often make a tie.
+fn drawn_number(edit rng: Rng, scale: F64) -> F64 {
+  x = scale * (2.0 * rng.float() - 1.0)
+  if rng.below(2) == 0 { x } else { (16.0 * x).round() / 16.0 }
+}
+
+type Exponent = Int where -37 <= it <= 38
+
+test "with the advised tolerance, printing and storing never hide the real convention" (
+  real: Conversion,
+  ours: Tool,
+  theirs: Tool,
+  exponent: Exponent,
+  seed: Int,
+) {
+  var rng = random.new(seed)
+  for kind in Kind.all.filter(kind => kind != :triangle_corners) {
+    before = List.filled_by(3 * kind.width, _ => drawn_number(edit rng, 10.0.powi(exponent)))
+    var after = copy before
+    real.apply_f64(kind, edit after)
+    seen = Example {
+      kind,
+      before: before.map(x => ours.shown(x)),
+      after: after.map(x => theirs.shown(x)),
+    }
+
+    places = seen.before.map(x => ours.last_place(x)) + seen.after.map(x => theirs.last_place(x))
+    tolerance = advised_tolerance([seen], last_place: places.max() else panic("it has numbers"))
+    expect axes.fitting_targets([seen], real.from, tolerance).has(real.to)
+    expect axes.fitting_sources([seen], real.to, tolerance).has(real.from)
+    expect axes.fitting_conversions([seen], [real.from], [real.to], tolerance) == [real]
+  }
 }
