@@ -1,6 +1,7 @@
 # Notes
 
 ## Open questions about the spec
+- Should rule 13 reach two extremes that the advised tolerance can't? A corner index that was rounded, as a 32-bit float does above 16,777,216, fits nothing, since rule 9 keeps corners exact. And a millionth is too little for unprinted 32-bit floats that are all below 1e-38. For now README.md names both as limits of its advice.
 - What should happen to -128 in 8 bits, or -32768 in 16, when a conversion negates it? Its opposite doesn't fit. Leaving it as it is would put a point on the wrong side, against rules 2 and 12, and making it 127 or 32767 would break rule 1, and rule 12 for steps of a grid. So for now such a buffer is refused. If these are fractions, the caller can first raise them to -127 or -32767, which stand for the same -1.
 
 ## Rules that must always hold
@@ -16,6 +17,7 @@
 10. Each field of a record gets exactly the bits that it would get in a packed array of its kind, and no other byte changes, except to move with its record. Rules 1 to 5 hold for records too.
 11. The bitangent of a converted normal and tangent is the converted bitangent.
 12. A converted buffer of signed integers stands for the same values as if it had been widened to floats and those converted.
+13. With the tolerance that README.md advises, printing numbers or storing them as 32-bit floats never hides the real convention.
 
 ## Other rules that a user would notice
 - A spin is read with the hand of its own frame, so that a point's velocity is spin × point in every convention. A passive convention changes only quaternions.

@@ -118,7 +118,17 @@ Except for records, arrays are tightly packed, and are converted in place. One t
 | `fitting_targets(examples, from)`, `fitting_sources(examples, to)` | Returns every convention that fits, given the other one. A `tolerance` allows for rounded numbers. |
 | `fitting_conversions(examples, from, to)` | Does the same for two lists of candidates, in their order. One that's listed twice only counts the first time. |
 
-If a tool rounds its numbers, give a tolerance of one in the last place that it shows, such as 0.01 for two decimal places. Half of that can miss the real convention, since 0.13 - 0.125 is more than 0.005 in floats.
+## Choosing a tolerance
+A search can't know how a tool rounds, so it keeps exactly to the tolerance that you give it. Give it **twice the last place that the coarser tool shows, plus a millionth of the examples' largest magnitude**, leaving out corner indexes.
+
+| Before | Seen as | Last place | Tolerance |
+|-|-|-|-|
+| (0.12, 2, 3) | (-0.13, 2, 3) | 0.01 | 0.02 + 0.000003 = 0.020003 |
+| (100.1, 2, 3) | (-100.099998, 2, 3) | 0.000001 | 0.000002 + 0.0001001 = 0.0001021 |
+
+If a tool shows so many significant digits, take the last place of its largest number. If neither tool prints its numbers, the last place is 0.
+
+That covers printing, and storing in 32-bit or 64-bit floats. It doesn't cover a tool's own arithmetic, or coarser storage, such as 16-bit floats, quantized integers, or 32-bit floats that are all below 1e-38, where they have fewer digits. No tolerance covers a rounded corner index, so copy those in full, and not through 32-bit floats, which round them above 16,777,216.
 
 An example of `:triangle_corners` is compared exactly, whatever the tolerance, since an index names a vertex. So (0, 1, 2), seen as (0, 2, 1), always settles the winding. A triangle may still start at any corner, 0 equals -0, and a corner that isn't a whole number is compared exactly too. Every other kind keeps the tolerance, including `:triangle_positions` and `:tangents`. Unlike a quaternion, a negated tangent is a different tangent.
 
@@ -209,6 +219,7 @@ All of this holds between any two conventions, and for arrays of any size.
 ## What's only tested
 - That rotations in floats agree to within rounding. A conversion itself never rounds, but your own arithmetic may add its terms in another order afterward.
 - The built vector code, on the processor that runs the tests. test/large.stet compares it with a plain loop for every different shuffle and number type at up to 40 items, and for two conversions on large arrays. test/every_pair.stet tries the built table on every pair of conventions. test/records.stet tries each kind and type of field at 35 strides, and 5 million vertices, both of floats and quantized.
+- That the advised tolerance finds the real convention. tests/tolerances.tests draws tools that store, print and round in different ways.
 - That a search lists its answers in order, and which reason a refusal gives, or which field or offset it names.
 - That each number type has the size that its name says. The claims about bytes take that size from the code.
 - That the presets are as the table above says, and what `MatrixLayout.from_terms` returns.

@@ -36,8 +36,10 @@ fn convert_an_interleaved_mesh() {
 }
 
 // Each example is something that we know in glTF, beside what the unknown tool shows for it. It
-// shows two decimal places, so the tolerance is one in the last of those.
+// shows two decimal places, so the tolerance is twice the last of those, plus a millionth of the
+// largest magnitude.
 fn identify_a_tool() {
+  tolerance = 2.0 * 0.01 + 3.0 / 1_000_000.0
   examples = [
     Example { kind: :positions, before: [1.0, 2.0, 3.0], after: [3.0, -1.0, 2.0] },
     Example { kind: :quaternions, before: [0.2, 0.4, 0.1, 0.889], after: [0.89, -0.1, 0.2, -0.4] },
@@ -45,12 +47,12 @@ fn identify_a_tool() {
   ]
 
   for count in 1..=examples.size {
-    found = axes.fitting_targets(examples[..count], from: gltf, tolerance: 0.01)
+    found = axes.fitting_targets(examples[..count], gltf, tolerance)
     Console.print("With {count.with_noun("example", "examples")}, {found.size} conventions fit.")
   }
 
   // No example had a matrix, so both layouts are left.
-  for convention in axes.fitting_targets(examples, from: gltf, tolerance: 0.01) {
+  for convention in axes.fitting_targets(examples, gltf, tolerance) {
     Console.print("  {convention}")
   }
 }

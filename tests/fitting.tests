@@ -62,7 +62,7 @@ test "without a tolerance, the smallest difference rules a convention out" {
   expect axes.fitting_conversions(off, from: [gltf], to: [gltf]).is_empty()
 }
 
-// This is README's advice. Half as much isn't enough, since 0.13 - 0.125 > 0.005 in floats.
+// Only one side is rounded here. Half as much isn't enough, since 0.13 - 0.125 > 0.005 in floats.
 test "a tolerance of one in the last printed place finds the real convention" {
   for thousandths in 0..=2000 {
     exact = example(Conversion(gltf, unity), :positions, [F64(thousandths) / 1000.0, 3.0, 4.0])

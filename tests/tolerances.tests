@@ -4,18 +4,38 @@ import axes { Convention, Conversion, Example, Kind, gltf, unity }
 import random { Rng }
 
 // Keep this the same as the rule in README.md.
-fn advised_tolerance(_examples: [Example], last_place: F64) -> F64 { last_place }
+fn advised_tolerance(examples: [Example], last_place: F64) -> F64 {
+  var largest = 0.0
+  for example in examples {
+    if example.kind == :triangle_corners { continue }
+    for x in example.before + example.after { largest = max(largest, x.abs()) }
+  }
+
+  2.0 * last_place + largest / 1_000_000.0
+}
 
 fn point_seen_as(x: F64, seen_x: F64) -> List<Example> {
   [Example { kind: :positions, before: [x, 2.0, 3.0], after: [seen_x, 2.0, 3.0] }]
 }
 
 test "the advised tolerance allows for 32-bit floats, and for ties that are rounded two ways" {
-  (x, seen_x, last_place) =
-    each((100.1, -100.099998, 0.000001), (0.12, -0.13, 0.01), (25000.1, -25000.099609, 0.000001))
+  (x, seen_x, last_place, tolerance) = each(
+    (100.1, -100.099998, 0.000001, 0.0001021),
+    (0.12, -0.13, 0.01, 0.020003),
+    (25000.1, -25000.099609, 0.000001, 0.0250021),
+  )
+
   examples = point_seen_as(x, seen_x)
-  expect axes.fitting_targets(examples, gltf, advised_tolerance(examples, last_place))
+  expect advised_tolerance(examples, last_place).is_near(tolerance, 1e-12)
+  expect axes.fitting_targets(examples, gltf, tolerance)
     == Convention.all().filter(to => to.frame == unity.frame)
+}
+
+test "a large index doesn't loosen the advised tolerance" {
+  corners = Example { kind: :triangle_corners, before: [0.0, 1.0, 5e6], after: [0.0, 5e6, 1.0] }
+  examples = point_seen_as(0.12, -0.13) + [corners]
+  expect axes.fitting_targets(examples, gltf, advised_tolerance(examples, last_place: 0.01))
+    == Convention.all().filter(to => to.frame == unity.frame and to.winding == :clockwise)
 }
 
 test "a search adds nothing to the tolerance that it's given" {
