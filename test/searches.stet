@@ -1,0 +1,80 @@
+// Times searches on data of a real size, in a built program.
+
+import axes { Convention, Conversion, Example, Kind, gltf, unity }
+
+const time_limit = 10s
+
+fn example(kind: Kind, take before: List<F64>) -> Example {
+  var after = copy before
+  Conversion(gltf, unity).apply_f64(kind, edit after)
+  Example { kind, before, after }
+}
+
+fn timed<T, E>(name: Str, search: fn() -> List<T> fails E) -> List<T> fails E {
+  start = Clock.monotonic()
+  found = search()
+  time = Clock.monotonic() - start
+  Console.print("{name}: {found.size} found in {time.ms()} ms")
+  if time > time_limit { panic("{name}: took {time}") }
+  found
+}
+
+fn between_all(name: Str, examples: [Example], count: Size) -> List<Conversion> {
+  all = Convention.all()
+  found = timed(name, () => axes.fitting_conversions(examples, all, all))
+  if found.size != count { panic("{name}: found {found.size}, and not {count}") }
+  found
+}
+
+fn check_both_orders(name: Str, first: [Example], second: [Example], count: Size) {
+  if between_all("{name} first", first + second, count)
+      != between_all("{name} last", second + first, count) {
+    panic("{name}: the order of the examples changed the answer")
+  }
+}
+
+fn corners(triangles: Size, vertices: Size) -> Example {
+  example(:triangle_corners, List.filled_by(3 * triangles, i => F64((i / 3 + i % 3) % vertices)))
+}
+
+fn translation(x: F64, y: F64, z: F64) -> List<F64> {
+  [1.0, 0.0, 0.0, 0.0, 0.0, 1.0, 0.0, 0.0, 0.0, 0.0, 1.0, 0.0, x, y, z, 1.0]
+}
+
+fn check_a_mesh() {
+  indexes = [corners(200_000, vertices: 100_000)]
+  positions = [example(:positions, List.filled_by(300_000, i => F64(i + 1)))]
+  check_both_orders("corners", indexes, positions, 6144)
+  _ = between_all("corners alone", indexes, 294_912)
+}
+
+fn check_unmoved_nodes() {
+  (identity, point) = (translation(0.0, 0.0, 0.0), [example(:positions, [1.0, 2.0, 3.0])])
+  check_both_orders("matrices", [example(:matrices_4x4, identity.repeat(10_000))], point, 12_288)
+
+  singles = List.filled(10_000, example(:matrices_4x4, identity))
+  check_both_orders("single matrices", singles, point, 12_288)
+  check_both_orders("scales", [example(:scales, List.filled(30_000, 1.0))], point, 12_288)
+
+  quaternions = example(:quaternions, [0.0, 0.0, 0.0, 1.0].repeat(10_000))
+  check_both_orders("quaternions", [quaternions], point, 6144)
+
+  var nodes = example(:matrices_4x4, identity.repeat(10_000) + translation(1.0, 2.0, 3.0))
+  _ = between_all("a late translation", [nodes], 6144)
+  nodes.after[16 * 10_000] = 2.0
+  _ = between_all("a late misfit", [nodes], 0)
+}
+
+fn check_ten_million_triangles() {
+  examples = [corners(10_000_000, vertices: 5_000_000)]
+  if timed("10 million triangles", () => axes.fitting_targets(examples, gltf))
+      != Convention.all().filter(to => to.winding == :clockwise) {
+    panic("10 million triangles should give the clockwise conventions")
+  }
+}
+
+fn main() {
+  check_unmoved_nodes()
+  check_a_mesh()
+  check_ten_million_triangles()
+}
