@@ -1,6 +1,7 @@
 // Times searches on data of a real size, in a built program.
 
 import axes { Convention, Conversion, Example, Kind, gltf, unity }
+import random { Rng }
 
 const time_limit = 10s
 
@@ -73,7 +74,55 @@ fn check_ten_million_triangles() {
   }
 }
 
+const tolerance = 0.25
+
+// Returns an item that every conversion fits. No two are alike, so skipping repeats wouldn't help.
+fn tie(edit rng: Rng, kind: Kind) -> Example {
+  if kind == :triangle_corners {
+    return example(kind, List.filled(3, F64(rng.below(1 << 32))))
+  }
+
+  example(kind, List.filled_by(kind.width, _ => tolerance * (rng.float() - 0.5)))
+}
+
+fn joined(kind: Kind, items: [Example]) -> Example {
+  example(kind, items.filter(item => item.kind == kind).flat_map(item => item.before))
+}
+
+fn check_same_answers(name: Str, examples: [Example], as_from: [Example]) {
+  all = Convention.all()
+  if timed(name, () => axes.fitting_conversions(examples, all, all, tolerance))
+        != axes.fitting_conversions(as_from, all, all, tolerance)
+      or timed("  targets", () => axes.fitting_targets(examples, gltf, tolerance))
+        != axes.fitting_targets(as_from, gltf, tolerance)
+      or timed("  sources", () => axes.fitting_sources(examples, unity, tolerance))
+        != axes.fitting_sources(as_from, unity, tolerance) {
+    panic("{name}: items that settle nothing changed the answer")
+  }
+}
+
+// Hides one telling item of each of these kinds among ties. No search may be slow or miss one,
+// wherever they are, and whether each item is an example or each kind is.
+fn check_ties(edit rng: Rng, kinds: [Kind]) {
+  telling = kinds.map(kind => example(kind, List.filled_by(kind.width, i => F64(i + 1))))
+  ties = List.filled_by(30_000, _ => {
+    kind = kinds[rng.below(kinds.size)]
+    tie(edit rng, kind)
+  })
+
+  for at in [0, rng.below(ties.size), ties.size] {
+    items = ties[..at] + copy telling + ties[at..]
+    name = "{kinds.map(kind => kind.name).join(", ")} after {at} ties"
+    check_same_answers("{name}, apart", items, as_from: telling)
+    check_same_answers("{name}, joined", kinds.map(kind => joined(kind, items)), as_from: telling)
+  }
+}
+
 fn main() {
+  var rng = random.new(1)
+  for kind in Kind.all { check_ties(edit rng, [kind]) }
+  check_ties(edit rng, Kind.all)
+
   check_unmoved_nodes()
   check_a_mesh()
   check_ten_million_triangles()
