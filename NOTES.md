@@ -18,6 +18,7 @@
 11. The bitangent of a converted normal and tangent is the converted bitangent.
 12. A converted buffer of signed integers stands for the same values as if it had been widened to floats and those converted.
 13. With the tolerance that README.md advises, printing numbers or storing them as 32-bit floats never hides the real convention.
+14. A search on a whole mesh or scene takes a few seconds at most, whatever the order of its examples or their items, and even if most items settle nothing. Every item still counts.
 
 ## Other rules that a user would notice
 - A spin is read with the hand of its own frame, so that a point's velocity is spin × point in every convention. A passive convention changes only quaternions.

@@ -167,7 +167,16 @@ Signed integers take two passes, since the whole buffer is searched for one that
 | Packed, in the cache | 14 to 34 GB/s | 73 to 147 GB/s |
 | Packed, in memory | 10 to 26 GB/s | 23 to 29 GB/s |
 
-bench/main.stet times the arrays, bench/records.stet the records, and bench/level.stet the rest.
+A search compares an item with each different shuffle of its kind at most once, however many candidates share that shuffle. Corners have two, positions 48, and no kind more than 192. So its time grows in step with the examples, and is longest if their items rule out nothing.
+
+| A search | Time |
+|-|-|
+| Between all conventions, from a mesh of 100,000 vertices and 200,000 triangles | 10 ms |
+| Between all, from 10,000 identity matrices and then a position | 30 ms |
+| Between all, from a million items that rule out nothing | 0.6 s for positions, and up to 8 s for matrices |
+| For targets, from the corners of 10 million triangles | 0.2 s |
+
+bench/main.stet times the arrays, bench/records.stet the records, test/searches.stet large searches, and bench/level.stet the rest.
 
 No call starts a thread, since that would allocate. To use more cores, give each its own arrays, as in `meshes.parallel_each((_, edit mesh) => …)`, or its own whole items of one array, by `parallel_chunks`. On another server, four cores converted that level nearly three times as fast as one.
 
@@ -219,6 +228,7 @@ All of this holds between any two conventions, and for arrays of any size.
 ## What's only tested
 - That rotations in floats agree to within rounding. A conversion itself never rounds, but your own arithmetic may add its terms in another order afterward.
 - The built vector code, on the processor that runs the tests. test/large.stet compares it with a plain loop for every different shuffle and number type at up to 40 items, and for two conversions on large arrays. test/every_pair.stet tries the built table on every pair of conventions. test/records.stet tries each kind and type of field at 35 strides, and 5 million vertices, both of floats and quantized.
+- That searches are fast. test/searches.stet gives each 10 seconds, on a mesh, a scene, and 30,000 items of each kind that settle nothing, in several orders.
 - That the advised tolerance finds the real convention. tests/tolerances.tests draws tools that store, print and round in different ways.
 - That a search lists its answers in order, and which reason a refusal gives, or which field or offset it names.
 - That each number type has the size that its name says. The claims about bytes take that size from the code.

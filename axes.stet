@@ -6,7 +6,7 @@ pub module
 part fitting, fitting_lemmas, fitting_rules
 
 import ./conventions
-import ./conversions { Motion }
+import ./conversions { Motion, Variant, is_variant_of, slot_contents, slot_count }
 import ./frames
 import ./layouts
 import ./shuffles { PackedPicks, Picks, is_shuffled, stays_inside, unpacked }

@@ -41,7 +41,7 @@ pub fn fitting_conversions(
     }
   }
 
-  check_search(examples, tolerance)
+  var search = Search(examples, tolerance)
   (sources, targets) = (Set.of(from).keys(), Set.of(to).keys())
   var found = List<Conversion>()
   for row, source in sources {
@@ -67,7 +67,7 @@ pub fn fitting_conversions(
       }
 
       conversion = Conversion { from: source, to: target }
-      if fits_all(conversion, examples, tolerance) { found.push(conversion) }
+      if search.fits(conversion) { found.push(conversion) }
     }
   }
 
@@ -90,8 +90,8 @@ pub fn fitting_targets(
     }
   }
 
-  check_search(examples, tolerance)
-  fitting_conventions(examples, tolerance, from, :target)
+  var search = Search(examples, tolerance)
+  search.fitting_conventions(from, :target)
 }
 
 // Returns every convention that the examples could have been converted from.
@@ -110,8 +110,8 @@ pub fn fitting_sources(
     }
   }
 
-  check_search(examples, tolerance)
-  fitting_conventions(examples, tolerance, to, :source)
+  var search = Search(examples, tolerance)
+  search.fitting_conventions(to, :source)
 }
 
 // Which end of a conversion a search is looking for.
@@ -124,76 +124,38 @@ fn End.conversion(self, known: Convention, candidate: Convention) -> Conversion 
   }
 }
 
-const all_frames: List<Frame> = Frame.all()
-
-fn fitting_conventions(
+// There are 589,824 conversions, but no kind has more than 192 different shuffles. So a search
+// remembers whether each shuffle fits, and compares no item with the same one twice.
+type Search {
   examples: [Example],
   tolerance: F64,
-  known: Convention,
-  wanted: End,
-) -> List<Convention> {
-  proved require is_good_search(examples, tolerance)
-
-  claim result.all_distinct(it => it)
-  claim every other: Convention {
-    result.has(other) == explains_all(wanted.conversion(known, other), examples, tolerance)
-  }
-
-  var found = List<Convention>()
-  for done, frame in all_frames {
-    invariant found.all_distinct(it => it)
-    invariant every other: Convention {
-      found.has(other)
-        == (all_frames[..done].has(other.frame)
-          and explains_all(wanted.conversion(known, other), examples, tolerance))
-    }
-
-    found.append(fitting_with_frame(frame, examples, tolerance, known, wanted))
-  }
-
-  found
+  kinds: List<Kind>,
+  // Whether the shuffle in each slot fits all the examples of its kind, once that's been tried.
+  verdicts: [Bool?; slot_count],
 }
-
-// Returns the conventions with this frame that fit. Most frames can be ruled out at once.
-fn fitting_with_frame(
-  frame: Frame,
-  examples: [Example],
-  tolerance: F64,
-  known: Convention,
-  wanted: End,
-) -> List<Convention> {
-  proved require is_good_search(examples, tolerance)
-
-  claim result.all_distinct(it => it)
-  claim every other: Convention {
-    result.has(other)
-      == (other.frame == frame
-        and explains_all(wanted.conversion(known, other), examples, tolerance))
-  }
-
-  motion = wanted.conversion(known, Convention { ..known, frame }).motion()
-  if not might_fit_all(motion, examples, tolerance) { return [] }
-  candidates = Convention.all_with(frame)
-  var found = List<Convention>()
-  for done, candidate in candidates {
-    invariant found.all_distinct(it => it)
-    invariant every other: Convention {
-      found.has(other)
-        == (candidates[..done].has(other)
-          and explains_all(wanted.conversion(known, other), examples, tolerance))
+  claim is_good_search(@examples, @tolerance)
+  claim every example in @examples { @kinds.has(example.kind) }
+  claim every slot in 0..slot_count {
+    (kind, picks) = slot_contents(slot)
+    if @verdicts[slot] is some(verdict) {
+      verdict == explains_kind(kind, unpacked(picks), @examples, @tolerance)
     }
-
-    if fits_all(wanted.conversion(known, candidate), examples, tolerance) { found.push(candidate) }
   }
 
-  found
-}
-
-fn check_search(examples: [Example], tolerance: F64) fails BadSearch {
+fn Search.new(examples: [Example], tolerance: F64) -> Search fails BadSearch {
   claim succeeds == is_good_search(examples, tolerance)
+  claim if succeeds {
+    identical(result.examples, examples) and identical(result.tolerance, tolerance)
+  }
 
   if not (tolerance >= 0.0) { fail BadSearch.bad_tolerance }
-  for at, example in examples { example.check(at) }
+  var kinds = List<Kind>()
+  for at, example in examples {
+    example.check(at)
+    kinds.push_unique(example.kind)
+  }
+
+  Search { examples, tolerance, kinds, verdicts: [none; slot_count] }
 }
 
 fn Example.check(self, at: Int) fails BadSearch {
@@ -204,45 +166,130 @@ fn Example.check(self, at: Int) fails BadSearch {
   }
 }
 
-fn fits_all(conversion: Conversion, examples: [Example], tolerance: F64) -> Bool {
-  proved require is_good_search(examples, tolerance)
+const all_frames: List<Frame> = Frame.all()
 
-  claim result == explains_all(conversion, examples, tolerance)
-
-  examples.all(example => example.fits(conversion.packed(example.kind), tolerance))
-}
-
-fn might_fit_all(motion: Motion, examples: [Example], tolerance: F64) -> Bool {
-  proved require is_good_search(examples, tolerance)
-
-  claim every conversion: Conversion {
-    if conversion.motion() == motion and explains_all(conversion, examples, tolerance) { result }
+fn Search.fitting_conventions(edit self, known: Convention, wanted: End) -> List<Convention> {
+  claim result.all_distinct(it => it)
+  claim every other: Convention {
+    result.has(other) == explains_all(wanted.conversion(known, other), @examples, @tolerance)
   }
 
-  examples.all(example => example.might_fit(motion, tolerance))
+  var found = List<Convention>()
+  for done, frame in all_frames {
+    invariant found.all_distinct(it => it)
+    invariant every other: Convention {
+      found.has(other)
+        == (all_frames[..done].has(other.frame)
+          and explains_all(wanted.conversion(known, other), @examples, @tolerance))
+    }
+
+    prove not all_frames[..done].has(frame)
+    more = @fitting_with_frame(frame, known, wanted)
+    prove every other in more { not found.has(other) }
+    found.append(more)
+  }
+
+  found
 }
 
-// Whether the example fits this motion of the axes, with some way of storing its kind.
-fn Example.might_fit(self, motion: Motion, tolerance: F64) -> Bool {
-  proved require is_good_example(self)
+// Returns the conventions with this frame that fit. Most frames can be ruled out at once.
+fn Search.fitting_with_frame(
+  edit self,
+  frame: Frame,
+  known: Convention,
+  wanted: End,
+) -> List<Convention> {
+  claim result.all_distinct(it => it)
+  claim every other: Convention {
+    result.has(other)
+      == (other.frame == frame
+        and explains_all(wanted.conversion(known, other), @examples, @tolerance))
+  }
 
+  motion = wanted.conversion(known, Convention { ..known, frame }).motion()
+  if not @might_fit(motion) { return [] }
+  candidates = Convention.all_with(frame)
+  var found = List<Convention>()
+  for done, candidate in candidates {
+    invariant found.all_distinct(it => it)
+    invariant every other: Convention {
+      found.has(other)
+        == (candidates[..done].has(other)
+          and explains_all(wanted.conversion(known, other), @examples, @tolerance))
+    }
+
+    if @fits(wanted.conversion(known, candidate)) { found.push(candidate) }
+  }
+
+  found
+}
+
+fn Search.fits(edit self, conversion: Conversion) -> Bool {
+  claim result == explains_all(conversion, @examples, @tolerance)
+
+  motion = conversion.motion()
+  for at in 0..@kinds.size {
+    invariant every kind in @kinds[..at] {
+      explains_kind(kind, conversion.shuffle(kind).picks, @examples, @tolerance)
+    }
+
+    kind = @kinds[at]
+    prove unpacked(conversion.packed(kind)) == conversion.shuffle(kind).picks
+    if not @kind_fits(kind, motion, conversion.variant(kind)) { return false }
+  }
+
+  true
+}
+
+fn Search.might_fit(edit self, motion: Motion) -> Bool {
+  claim every conversion: Conversion {
+    if conversion.motion() == motion and explains_all(conversion, @examples, @tolerance) { result }
+  }
+
+  for at in 0..@kinds.size {
+    if not @kind_might_fit(@kinds[at], motion) { return false }
+  }
+
+  true
+}
+
+// Whether a kind's examples fit this motion of the axes, with some way of storing the kind.
+fn Search.kind_might_fit(edit self, kind: Kind, motion: Motion) -> Bool {
   claim every conversion: Conversion {
     if conversion.motion() == motion
-        and explains(conversion.shuffle(@kind).picks, self, tolerance) {
+        and explains_kind(kind, conversion.shuffle(kind).picks, @examples, @tolerance) {
       result
     }
   }
 
   prove every conversion: Conversion {
-    unpacked(conversion.packed(@kind)) == conversion.shuffle(@kind).picks
+    unpacked(conversion.packed(kind)) == conversion.shuffle(kind).picks
   }
 
-  (first, count) = conversions.variants(@kind)
+  (first, count) = conversions.variants(kind)
   for variant in first..first + count {
-    if @fits(conversions.packed_shuffle(motion, variant), tolerance) { return true }
+    if @kind_fits(kind, motion, variant) { return true }
   }
 
   false
+}
+
+fn Search.kind_fits(edit self, kind: Kind, motion: Motion, variant: Variant) -> Bool {
+  proved require is_variant_of(kind, variant)
+
+  claim result == explains_kind(
+    kind,
+    unpacked(conversions.packed_shuffle(motion, variant)),
+    @examples,
+    @tolerance,
+  )
+
+  slot = conversions.first_alike(motion, variant)
+  if @verdicts[slot] is some(verdict) { return verdict }
+  picks = conversions.packed_shuffle(motion, variant)
+  verdict = @examples.all(example => example.kind != kind or example.fits(picks, @tolerance))
+  @verdicts[slot] = verdict
+  verdict
 }
 
 fn Example.fits(self, picks: PackedPicks, tolerance: F64) -> Bool {

@@ -25,6 +25,12 @@ internal spec fn explains_all(conversion: Conversion, examples: [Example], toler
   }
 }
 
+spec fn explains_kind(kind: Kind, picks: [Pick], examples: [Example], tolerance: F64) -> Bool {
+  every example in examples {
+    if example.kind == kind { explains(picks, example, tolerance) }
+  }
+}
+
 spec fn explains(picks: [Pick], example: Example, tolerance: F64) -> Bool {
   every item in 0..example.before.size / example.kind.width {
     explains_item(picks, example, item, tolerance)

@@ -24,8 +24,7 @@ internal inline fn Conversion.packed(self, kind: Kind) -> read PackedPicks {
 
 internal inline fn packed_shuffle(motion: Motion, variant: Variant) -> read PackedPicks {
   claim every kind: Kind {
-    (first, count) = variants(kind)
-    if first <= variant < first + count { stays_inside(result, kind.width) }
+    if is_variant_of(kind, variant) { stays_inside(result, kind.width) }
   }
 
   spec sample = samples.by_slot[slot(motion, variant)]
@@ -33,7 +32,8 @@ internal inline fn packed_shuffle(motion: Motion, variant: Variant) -> read Pack
   shuffle_table.slots[slot(motion, variant)]
 }
 
-const slot_count = motion_count * variant_count
+internal const slot_count = motion_count * variant_count
+internal type Slot = Int where 0 <= it < slot_count
 
 inline fn slot(motion: Motion, variant: Variant) -> Int { motion_count * variant + motion }
 
@@ -53,7 +53,12 @@ internal table variants(kind: Kind) -> (Variant, Int) {
   :tangents           => (27, 1)
 }
 
-inline fn Conversion.variant(self, kind: Kind) -> Variant {
+internal spec fn is_variant_of(kind: Kind, variant: Variant) -> Bool {
+  (first, count) = variants(kind)
+  first <= variant < first + count
+}
+
+internal inline fn Conversion.variant(self, kind: Kind) -> Variant {
   variants(kind).0 + match kind {
     :positions | :spins | :scales | :tangents => 0
     :quaternions => {
@@ -144,6 +149,35 @@ fn sample_shuffle(at: Int) -> Shuffle {
 fn all_shuffles() -> [PackedPicks; slot_count] {
   var all = [sample_shuffle(0).packed(); slot_count]
   for at, edit picks in all { picks = sample_shuffle(at).packed() }
+  all
+}
+
+// Returns the first slot that has the same kind and shuffle as this one. Many do, and the 96 slots
+// for corners hold only two shuffles.
+internal inline fn first_alike(motion: Motion, variant: Variant) -> Slot {
+  claim every kind: Kind {
+    if is_variant_of(kind, variant) { slot_contents(result).0 == kind }
+  }
+
+  claim slot_contents(result).1 == packed_shuffle(motion, variant)
+
+  Int(alike_table.firsts[slot(motion, variant)])
+}
+
+internal fn slot_contents(at: Slot) -> (Kind, PackedPicks) {
+  (samples.by_slot[at].0, shuffle_table.slots[at])
+}
+
+type StoredSlot = u16 where it < slot_count
+
+type AlikeTable { firsts: [StoredSlot; slot_count] }
+  where every at in 0..slot_count { slot_contents(Int(firsts[at])) == slot_contents(at) }
+
+const alike_table: AlikeTable = AlikeTable { firsts: all_firsts() }
+
+fn all_firsts() -> [StoredSlot; slot_count] {
+  var all: [StoredSlot; slot_count] = [0; slot_count], seen = Map<(Kind, PackedPicks), StoredSlot>()
+  for at, edit first in all { first = seen.get_or_insert(slot_contents(at), u16(at)) }
   all
 }
 

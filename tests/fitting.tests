@@ -269,6 +269,18 @@ test "a search for mixed, rounded examples matches a plain one, in order" (
     == sources.map(from => Conversion(from, hidden.to))
 }
 
+test "a search between two lists matches a plain one, in order" (hidden: Conversion, seed: Int) {
+  var rng = random.new(seed)
+  examples = List.filled_by(1 + rng.below(6), _ => rounded_example(edit rng, hidden))
+  all = Convention.all()
+  sources = List.filled_by(20, _ => all[rng.below(all.size)]) + [hidden.from]
+  targets = List.filled_by(20, _ => all[rng.below(all.size)]) + [hidden.to]
+  tolerance = [0.25, 1.0, 2.0][rng.below(3)]
+  pairs = Set.of(sources.flat_map(from => targets.map(to => Conversion(from, to)))).keys()
+  expect axes.fitting_conversions(examples, sources, targets, tolerance)
+    == pairs.filter(pair => examples.all(seen => plain_fits(pair, seen, tolerance)))
+}
+
 test "with only corners, a tolerance changes neither the answers nor their order" (
   known: Convention,
   before: [Small; 3],
