@@ -11,7 +11,7 @@
 4. The outside of a triangle still faces out, and its corners are reversed only when that takes it.
 5. A chain that's combined into one conversion gives the same bits as its steps do.
 6. A search by examples returns every convention that fits them, once, and no other, and never misses the convention that really made them.
-7. An array or a buffer of records that's refused is left as it was.
+7. An array or a buffer of records that's refused is left as it was. That covers just what the one call was given.
 8. Converting floats, bytes, corners or records never allocates.
 9. Raising a search's tolerance never loses an answer, and changes nothing if all the examples are of triangle corners.
 10. Each field of a record gets exactly the bits that it would get in a packed array of its kind, and no other byte changes, except to move with its record. Rules 1 to 5 hold for records too.

@@ -178,7 +178,12 @@ A search compares an item with each different shuffle of its kind at most once, 
 
 bench/main.stet times the arrays, bench/records.stet the records, test/searches.stet large searches, and bench/level.stet the rest.
 
-No call starts a thread, since that would allocate. To use more cores, give each its own arrays, as in `meshes.parallel_each((_, edit mesh) => …)`, or its own whole items of one array, by `parallel_chunks`. On another server, four cores converted that level nearly three times as fast as one.
+## Using more cores
+No call starts a thread, since that would allocate. To use more cores, give each its own arrays, as in `meshes.parallel_each((_, edit mesh) => …)`. On another server, four cores converted the game level above nearly three times as fast as one.
+
+**A refusal protects only what that one call was given,** and its `offset` counts from the start of that. This is so even where each core has its own meshes: when one buffer is refused, other meshes may have been converted, and so may the same mesh's other buffers. Keep track of which calls succeeded, and leave those out when you try again, or they'll be converted twice.
+
+**Give a buffer with signed integers to one call, whole,** whether it's packed or holds records. If you split it, a -128 or a -32768 in one chunk leaves the other chunks converted. You can split any other packed array into whole items by `parallel_chunks`, but first check that it doesn't end partway through one, since only its last chunk would be refused.
 
 ## What's proved
 All of this holds between any two conventions, and for arrays of any size.

@@ -4,10 +4,9 @@ import axes { CannotNegate, Conversion, gltf, unity }
 
 fn int8s(numbers: [Int]) -> List<u8> { numbers.map(n => u8.wrap(i8(n))) }
 
+// A buffer with signed integers goes to one call, whole.
 fn convert_as_advised(edit bytes: [u8]) {
-  bytes.parallel_chunks(6, (_, edit chunk) => {
-    Conversion(gltf, unity).apply_bytes(:positions, :i8, edit chunk)
-  })
+  Conversion(gltf, unity).apply_bytes(:positions, :i8, edit bytes)
 }
 
 test "a refused buffer of signed integers can be mended at its offset, and tried again" {
@@ -19,4 +18,23 @@ test "a refused buffer of signed integers can be mended at its offset, and tried
   bytes[6] = u8.wrap(i8(-127))
   convert_as_advised(edit bytes)
   expect bytes == int8s([-1, 2, 3, -4, 5, 6, 127, 8, 9, -10, 11, 12])
+}
+
+type Mesh { positions: List<u8>, is_converted: Bool = false }
+
+fn convert_the_rest(edit meshes: [Mesh]) {
+  meshes.parallel_each((_, edit mesh) => {
+    if not mesh.is_converted { convert_as_advised(edit mesh.positions) }
+    mesh.is_converted = true
+  })
+}
+
+test "a refusal protects only its own mesh, so a second try has to leave out the others" {
+  var meshes = [1, -128, 7].map(x => Mesh { positions: int8s([x, 2, 3]) })
+  expect convert_the_rest(edit meshes) fails CannotNegate { offset: 0 }
+  expect meshes[0].positions == int8s([-1, 2, 3]) and meshes[1].positions == int8s([-128, 2, 3])
+
+  meshes[1].positions[0] = u8.wrap(i8(-127))
+  convert_the_rest(edit meshes)
+  expect meshes.map(mesh => mesh.positions) == [-1, 127, -7].map(x => int8s([x, 2, 3]))
 }
