@@ -110,13 +110,21 @@ Except for records, arrays are tightly packed, and are converted in place. One t
 |-|-|
 | `conversion.apply_f32(kind, edit numbers)`, `apply_f64` | Converts floats. |
 | `conversion.apply_bytes(kind, :f32, edit bytes)` | Converts a little-endian buffer of any number type. Use it if a NaN's payload matters, since Stet's own floats have only one NaN. |
-| `conversion.apply_corners(edit corners)` | Puts a triangle list's corners in order, whatever their type. |
+| `conversion.apply_corners(edit corners)` | Puts a triangle list's corners in order. Each element is one corner, such as an index or a whole vertex. |
 | `conversion.apply_records(layout, edit bytes)` | Converts a buffer of interleaved records, as above. |
 | `conversion.inverse()` | Returns the way back. |
 | `first.then(second)` | Combines two steps into one pass. It fails unless the second starts where the first ends. |
 | `conversion.shuffle(kind)` | Returns the shuffle for a vector of 16 lanes. It has `sources()`, `sign_mask()` and `stride()` for your own SIMD code, and the first three `apply_` calls, without their `kind`. |
 | `fitting_targets(examples, from)`, `fitting_sources(examples, to)` | Returns every convention that fits, given the other one. A `tolerance` allows for rounded numbers. |
 | `fitting_conversions(examples, from, to)` | Does the same for two lists of candidates, in their order. One that's listed twice only counts the first time. |
+
+**One element is one corner, and packed items have no padding.** A call can't see what you meant, so if an array has another shape and its size happens to divide, it's scrambled without warning.
+
+| If you have | The mistake | The right way |
+|-|-|-|
+| Indexes as raw bytes | `apply_corners` takes each byte for a corner. | `conversion.apply_bytes(:triangle_corners, :u16, edit bytes)`, or `:u32` |
+| Whole triangles, as in a `List<[u32; 3]>` | `apply_corners` takes each triangle for a corner. | `for edit triangle in triangles { conversion.apply_corners(edit triangle) }` |
+| Padded items, such as glTF's 8-bit normals in four bytes | `apply_bytes` takes the padding for numbers. | `conversion.apply_records(RecordLayout(4, [Field(0, :positions, :i8)]), edit bytes)` |
 
 ## Choosing a tolerance
 A search can't know how a tool rounds, so it keeps exactly to the tolerance that you give it. Give it **twice the last place that the coarser tool shows, plus a millionth of the examples' largest magnitude**, leaving out corner indexes.
@@ -225,7 +233,7 @@ All of this holds between any two conventions, and for arrays of any size.
 
 **Where the proofs stop**
 - The table's entries are checked while it's built, with one conversion for each, and a wrong one stops the build. It's proved that every other conversion that reads an entry has the same shuffle.
-- `apply_corners` is proved for corners that are `u16`, `u32` or `[F32; 8]`. Other types run the same source. It takes each element for one corner, so 16-bit or 32-bit indexes in a buffer of bytes need `apply_bytes`.
+- `apply_corners` is proved for corners that are `u16`, `u32` or `[F32; 8]`. Other types run the same source.
 - Stet's floats have only one NaN, so only `apply_bytes` is proved to keep a NaN's payload.
 - A program that says `must not panic` is refused if it converts floats, bytes or records, asks for a shuffle or searches, since some run-time checks remain, though they're proved never to fail. Write `must only panic explicitly` instead, and `claim never panics` on your functions that make those calls.
 - The proofs are about the source, and not the machine code.

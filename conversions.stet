@@ -71,7 +71,8 @@ pub inline fn Conversion.apply_f64(self, kind: Kind, edit numbers: [F64]) fails 
   shuffles.convert_f64(kind, @packed(kind), edit numbers)
 }
 
-// Converts little-endian numbers as they lie in a file or a GPU's buffer.
+// Converts little-endian numbers as they lie in a file or a GPU's buffer. The items have to be
+// tightly packed, so padded ones need `apply_records`.
 pub inline fn Conversion.apply_bytes(self, kind: Kind, number_type: NumberType, edit bytes: [u8])
     fails IncompleteItem | NeedsFloats | CannotNegate {
   claim never panics
@@ -89,8 +90,9 @@ pub inline fn Conversion.apply_bytes(self, kind: Kind, number_type: NumberType, 
   shuffles.convert_bytes(kind, @packed(kind), number_type, edit bytes)
 }
 
-// Puts the corners of a triangle list in order. A corner can be an index of any size or a whole
-// vertex, and is only moved, so any position in it has to be converted separately.
+// Puts the corners of a triangle list in order. Each element is one corner, so raw bytes of indexes
+// need `apply_bytes`, and whole triangles need a call each. A corner can be an index of any size or
+// a whole vertex, and is only moved, so any position in it has to be converted separately.
 pub fn Conversion.apply_corners<T>(self, edit corners: [T]) fails IncompleteItem {
   claim never panics
   claim terminates
