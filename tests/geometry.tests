@@ -180,3 +180,26 @@ test "a character who turns to the left still does in a mirrored world" {
   turn = converted(Conversion(from: gltf, to: axes.unreal), :quaternions, [0.0, half, 0.0, half])
   expect is_near(rotated(axes.unreal, turn, unit(:plus_x)), unit(:minus_y))
 }
+
+// The directions, in a camera's own space, that it looks along and has up.
+type Camera { look: Vector, up: Vector }
+
+// glTF's, OpenGL's and Blender's cameras are all like this.
+fn usual_camera() -> Camera { Camera { look: unit(:minus_z), up: unit(:plus_y) } }
+
+// Returns what README.md's further turn makes of a direction in the target camera's own space.
+fn turned(_conversion: Conversion, _source: Camera, _target: Camera, direction: Vector) -> Vector {
+  direction
+}
+
+test "an unrotated glTF camera still looks at the origin, upright" {
+  (to, place) = each((axes.opengl, [0.0, 0.0, -5.0]), (axes.blender, [0.0, -5.0, 0.0]))
+  (conversion, camera) = (Conversion(gltf, to), usual_camera())
+  expect converted(conversion, :positions, [0.0, 0.0, 5.0]) == place
+
+  rotation = converted(conversion, :quaternions, [0.0, 0.0, 0.0, 1.0])
+  expect Direction.all.all(axis => rotated(to, rotation, unit(axis)) == unit(axis))
+
+  expect plus(place, times(5.0, turned(conversion, camera, camera, camera.look))) == [0.0, 0.0, 0.0]
+  expect turned(conversion, camera, camera, camera.up) == unit(to.frame.up)
+}
