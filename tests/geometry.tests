@@ -105,9 +105,13 @@ fn check_tangent(conversion: Conversion, normal: Vector, direction: Vector, w: F
     == converted(conversion, :positions, bitangent(normal, tangent))
 }
 
-fn check_quaternion(conversion: Conversion, point: Vector, axis: Vector, w: F64) {
+fn unit_quaternion(axis: Vector, w: F64) -> [F64; 4] {
   length = (dot(axis, axis) + w * w).sqrt()
-  q = [axis[0] / length, axis[1] / length, axis[2] / length, w / length]
+  [axis[0] / length, axis[1] / length, axis[2] / length, w / length]
+}
+
+fn check_quaternion(conversion: Conversion, point: Vector, axis: Vector, w: F64) {
+  q = unit_quaternion(axis, w)
   moved = converted(conversion, :positions, point)
   expect is_near(
     converted(conversion, :positions, rotated(conversion.from, q, point)),
@@ -202,4 +206,27 @@ test "an unrotated glTF camera still looks at the origin, upright" {
 
   expect plus(place, times(5.0, turned(conversion, camera, camera, camera.look))) == [0.0, 0.0, 0.0]
   expect turned(conversion, camera, camera, camera.up) == unit(to.frame.up)
+}
+
+// Each tool's camera may look along any axis, whatever its convention.
+test "any camera looks at the same things after a conversion and its turn, the same way up" (
+  conversion: Conversion,
+  source_axes: Frame,
+  target_axes: Frame,
+  axis: Drawn,
+  w: i16,
+) {
+  source = Camera { look: unit(source_axes.forward), up: unit(source_axes.up) }
+  target = Camera { look: unit(target_axes.forward), up: unit(target_axes.up) }
+  before = unit_quaternion(vector(axis), F64(w) / 777.0 + 0.5)
+  after = converted(conversion, :quaternions, before)
+  for (old_way, new_way) in [(source.look, target.look), (source.up, target.up)] {
+    expect is_near(
+      as_seen(
+        conversion.to.frame,
+        rotated(conversion.to, after, turned(conversion, source, target, new_way)),
+      ),
+      as_seen(conversion.from.frame, rotated(conversion.from, before, old_way)),
+    )
+  }
 }
