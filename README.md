@@ -43,6 +43,20 @@ To vary one, write `Convention { ..axes.unity, winding: :counterclockwise }`. Un
 
 Those places of the translation are in a 4x4 matrix. In a 3x4 one, 12, 13, 14 become 9, 10, 11. Graphics APIs often keep a 3x4 matrix's translation at 3, 7, 11 whatever the tool, and for those, set `matrix_layout: :interleaved_axes`.
 
+## Cameras and lights
+**A camera or a light can need a further turn.** Its converted rotation is right for a model, whose vertices are converted too. But each tool fixes which of a camera's own axes it looks along, and no conversion changes that.
+
+To find the turn, take the directions that the source tool's camera looks along and has up, in its own space, and convert them as `:positions`. **The turn is the rotation that takes the target tool's own look and up directions to those two.** Apply it first, in the camera's own space, as `rotation × turn` does for active quaternions or column vectors. If the camera's node has children or an uneven scale, put the camera and its turn on a new child node. A light that points somewhere follows the same rule.
+
+The cameras of glTF, OpenGL and Blender all look along their own -z, with +y up. Here's an unrotated glTF camera at (0, 0, 5), which looks at the origin. It's still unrotated once it's converted, and the turn makes it look at the origin again, upright.
+
+| For | It's at | Converted look and up | The turn |
+|-|-|-|-|
+| `opengl` | (0, 0, -5) | +z, +y | A half turn about y |
+| `blender` | (0, -5, 0) | +y, +z | A quarter turn about x that takes +y to +z |
+
+`gltf` and `opengl` have the same hand and up, but differ in what they call forward. For `gltf` it's the way that a model faces, +z, which is opposite to the way that its cameras look. For `opengl` it's the way that the camera looks, -z. So converting between them turns the whole scene half round. If you only want to draw glTF's data with OpenGL as it is, you needn't convert it.
+
 ## Kinds of array
 | Kind | Numbers in an item | For |
 |-|-|-|
@@ -241,6 +255,7 @@ All of this holds between any two conventions, and for arrays of any size.
 ## What's only tested
 - That rotations in floats agree to within rounding. A conversion itself never rounds, but your own arithmetic may add its terms in another order afterward.
 - The built vector code, on the processor that runs the tests. test/large.stet compares it with a plain loop for every different shuffle and number type at up to 40 items, and for two conversions on large arrays. test/every_pair.stet tries the built table on every pair of conventions. test/records.stet tries each kind and type of field at 35 strides, and 5 million vertices, both of floats and quantized.
+- That the further turn points a camera the right way, for drawn conventions, rotations and camera axes.
 - That searches are fast. test/searches.stet gives each 10 seconds, on a mesh, a scene, and 30,000 items of each kind that settle nothing, in several orders.
 - That the advised tolerance finds the real convention. tests/tolerances.tests draws tools that store, print and round in different ways.
 - That a search lists its answers in order, and which reason a refusal gives, or which field or offset it names.

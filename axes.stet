@@ -41,7 +41,7 @@ pub type BadLayout = layouts.BadLayout
 pub type IncompleteRecord = layouts.IncompleteRecord
 pub type IncompleteTriangle = layouts.IncompleteTriangle
 
-// A glTF model faces +z.
+// A glTF model faces +z. Its cameras and lights look along -z, and README.md gives their turn.
 pub const gltf: Convention = Convention {
   frame: Frame(right: :minus_x, up: :plus_y, forward: :plus_z),
   quaternion_order: :xyzw,

@@ -192,8 +192,27 @@ type Camera { look: Vector, up: Vector }
 fn usual_camera() -> Camera { Camera { look: unit(:minus_z), up: unit(:plus_y) } }
 
 // Returns what README.md's further turn makes of a direction in the target camera's own space.
-fn turned(_conversion: Conversion, _source: Camera, _target: Camera, direction: Vector) -> Vector {
-  direction
+// It's the rotation that takes that camera's look and up to the source camera's, converted.
+fn turned(conversion: Conversion, source: Camera, target: Camera, direction: Vector) -> Vector {
+  look = converted(conversion, :positions, source.look)
+  up = converted(conversion, :positions, source.up)
+  sideways = times(dot(direction, cross(target.look, target.up)), cross(look, up))
+  plus(
+    sideways,
+    plus(times(dot(direction, target.look), look), times(dot(direction, target.up), up)),
+  )
+}
+
+test "the further turn is a half turn about y for OpenGL, and a quarter turn about x for Blender" {
+  (to, images) = each(
+    (axes.opengl, [Direction.minus_x, Direction.plus_y, Direction.minus_z]),
+    (axes.blender, [Direction.plus_x, Direction.plus_z, Direction.minus_y]),
+  )
+
+  for at, axis in [Direction.plus_x, Direction.plus_y, Direction.plus_z] {
+    expect turned(Conversion(gltf, to), usual_camera(), usual_camera(), unit(axis))
+      == unit(images[at])
+  }
 }
 
 test "an unrotated glTF camera still looks at the origin, upright" {
