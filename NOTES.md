@@ -2,7 +2,6 @@
 
 ## Open questions about the spec
 - Should rule 13 reach two extremes that the advised tolerance can't? A corner index that was rounded, as a 32-bit float does above 16,777,216, fits nothing, since rule 9 keeps corners exact. And a millionth is too little for unprinted 32-bit floats that are all below 1e-38. For now README.md names both as limits of its advice.
-- What should happen to -128 in 8 bits, or -32768 in 16, when a conversion negates it? Its opposite doesn't fit. Leaving it as it is would put a point on the wrong side, against rules 2 and 12, and making it 127 or 32767 would break rule 1, and rule 12 for steps of a grid. So for now such a buffer is refused. If these are fractions, the caller can first raise them to -127 or -32767, which stand for the same -1.
 
 ## Rules that must always hold
 1. Converting there and back restores every bit.
@@ -43,3 +42,4 @@ The owner has settled these:
 - Rotations are quaternions, matrices or spin vectors. Euler angles and units of length stay out.
 - A matrix maps a convention's space to itself, as a node's transform does. A projection into clip space isn't such a matrix.
 - No call starts a thread. Callers can run their own parallel loop.
+- A buffer with a -128 or a -32768 that has to be negated is refused, even for a grid that uses the whole range.

@@ -80,7 +80,7 @@ A buffer of bytes, or a record's field, holds little-endian numbers of one of th
 
 Signed integers move as floats do, and are negated where a float would have its sign flipped. Nothing is scaled, so they can stand for fractions or for steps of a grid.
 
-**-128 in 8 bits and -32768 in 16 have no opposite.** If a conversion would negate one, the call fails with `CannotNegate`, which gives the first one's `offset` in bytes, and the buffer is left as it was. One that only has to move is kept. If your integers are fractions, -127 and -32767 stand for the same -1, so you can raise them to those first.
+**-128 in 8 bits and -32768 in 16 have no opposite.** If a conversion would negate one, the call fails with `CannotNegate`, which gives the first one's `offset` in bytes, and the buffer is left as it was. One that only has to move is kept. If your integers are fractions, -127 and -32767 stand for the same -1, so you can raise them to those first. Steps of a grid are refused too, even if the grid uses the whole range.
 
 ## Interleaved meshes
 Describe a record once, and convert a whole little-endian buffer in one call.
