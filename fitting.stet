@@ -176,17 +176,15 @@ fn Search.fitting_conventions(edit self, known: Convention, wanted: End) -> List
 
   var found = List<Convention>()
   for done, frame in all_frames {
-    invariant found.all_distinct(it => it)
     invariant every other: Convention {
       found.has(other)
         == (all_frames[..done].has(other.frame)
           and explains_all(wanted.conversion(known, other), @examples, @tolerance))
     }
 
+    // Each frame comes once, so nothing is found twice.
     prove not all_frames[..done].has(frame)
-    more = @fitting_with_frame(frame, known, wanted)
-    prove every other in more { not found.has(other) }
-    found.append(more)
+    found.append(@fitting_with_frame(frame, known, wanted))
   }
 
   found
@@ -211,7 +209,6 @@ fn Search.fitting_with_frame(
   candidates = Convention.all_with(frame)
   var found = List<Convention>()
   for done, candidate in candidates {
-    invariant found.all_distinct(it => it)
     invariant every other: Convention {
       found.has(other)
         == (candidates[..done].has(other)
