@@ -54,6 +54,16 @@ test "a vector holds five positions, and keeps its last lane" {
   expect shuffle.sign_mask() == 0b0_100_100_100_100_100
 }
 
+test "a vector holds four quaternions, or one 3x3 matrix" {
+  quaternions = Conversion(from: blender, to: unity).shuffle(:quaternions)
+  expect quaternions.stride() == 16 and quaternions.sign_mask() == 0x2222
+  expect quaternions.sources() == [1, 3, 2, 0, 5, 7, 6, 4, 9, 11, 10, 8, 13, 15, 14, 12]
+
+  matrices = Conversion(from: gltf, to: unity).shuffle(:matrices_3x3)
+  expect matrices.stride() == 9 and matrices.sign_mask() == 0x004e
+  expect matrices.sources() == [0, 1, 2, 3, 4, 5, 6, 7, 8, 9, 10, 11, 12, 13, 14, 15]
+}
+
 // test/every_pair.stet tries every conversion, through the built code.
 test "the table holds the shuffle that's derived" (conversion: Conversion) {
   for kind in Kind.all {

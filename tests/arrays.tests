@@ -5,6 +5,7 @@ import axes {
 }
 import codec
 import random
+import ./helpers { refusal }
 
 fn plain_apply<T: Plain>(shuffle: Shuffle, numbers: [T], negate: fn(T) -> T) -> List<T> {
   width = shuffle.kind.width
@@ -79,6 +80,12 @@ test "there and back restores every bit of any float" (
 
   expect doubles.map(x => x.bits()) == original.map(x => x.bits())
   expect singles.map(x => x.bits()) == original.map(x => F32(x).bits())
+}
+
+test "a 3x4 matrix changes both its axes and its layout from Unity to ROS" {
+  var matrix = List.filled_by(12, i => F32(i + 1))
+  Conversion(from: unity, to: ros).apply_f32(:matrices_3x4, edit matrix)
+  expect matrix == [9, -3, 6, 12, -7, 1, -4, -10, 8, -2, 5, 11].map(n => F32(n))
 }
 
 test "zero changes its sign like any other number" {
@@ -186,4 +193,10 @@ test "bytes are refused if they end partway through an item, or have no sign to 
   }
 
   expect bytes == List.filled_by(26, i => u8(i))
+}
+
+test "bytes are refused for their type before their size" {
+  var bytes = List.filled(7, u8(0))
+  expect refusal(() => Conversion(gltf, unity).apply_bytes(:positions, :u16, edit bytes))
+    == "positions have to be stored as floats or signed integers"
 }

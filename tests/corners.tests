@@ -1,4 +1,5 @@
 import axes { Conversion, IncompleteItem, gltf, unity, unreal }
+import ./helpers { refusal }
 
 test "indexes are reversed for Unity, but not for Unreal" {
   var indexes: List<u16> = [0, 1, 2, 2, 1, 65_535]
@@ -19,6 +20,12 @@ test "a triangle with a missing corner is refused" {
   expect Conversion(from: gltf, to: each(unity, unreal))
     .apply_corners(edit indexes) fails IncompleteItem { size: 5, item_size: 3 }
   expect indexes == [0, 1, 2, 3, 4]
+}
+
+test "the refusal of five corners gives both sizes" {
+  var indexes = List.filled(5, u16(0))
+  expect refusal(() => Conversion(gltf, unity).apply_corners(edit indexes))
+    == "an array of size 5 can't be cut into items of size 3"
 }
 
 fn flat_triangles(indexes: [u8], vertices: [F64]) -> List<F64> {

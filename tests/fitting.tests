@@ -1,5 +1,6 @@
 import axes { Convention, Conversion, Example, Kind, blender, gltf, opengl, ros, unity, unreal }
 import random { Rng }
+import ./helpers { refusal }
 
 fn example(conversion: Conversion, kind: Kind, before: [F64]) -> Example {
   var after = copy before
@@ -120,6 +121,15 @@ test "the smallest difference in any triangle's corner rules a convention out" {
   expect axes.fitting_targets([close], gltf, F64.infinity()).is_empty()
 }
 
+test "a corner that a 32-bit float has rounded fits nothing" {
+  before = [0.0, 1.0, 16_777_217.0]
+  found = axes.fitting_targets([corners(before, seen_as: [0.0, 16_777_217.0, 1.0])], gltf, 100.0)
+  expect found.size == 384 and found.all(to => to.winding == :clockwise)
+
+  rounded = corners(before, seen_as: [0.0, 16_777_216.0, 1.0])
+  expect axes.fitting_targets([rounded], gltf, 100.0).is_empty()
+}
+
 test "a triangle that repeats a corner shows no winding" {
   flat = corners([4.0, 4.0, 7.0], seen_as: [4.0, 7.0, 4.0])
   expect axes.fitting_targets([flat], gltf, tolerance: each(0.0, 1.0)) == Convention.all()
@@ -217,6 +227,16 @@ test "an example that could never fit is refused, by its position" {
   expect axes.fitting_targets([Example { ..good, before: bad }], gltf) fails :not_finite(0)
   expect axes.fitting_sources([Example { ..good, after: bad }], gltf) fails :not_finite(0)
   expect axes.fitting_targets([good], gltf, tolerance: each(-1.0, F64.nan())) fails :bad_tolerance
+}
+
+test "a search between two empty lists still checks its tolerance, and then its examples" {
+  good = Example { kind: :positions, before: [1.0, 2.0, 3.0], after: [-1.0, 2.0, 3.0] }
+  examples = [good, Example { ..good, before: [1.0, 2.0, 3.0, F64.nan()] }]
+  expect refusal(() => axes.fitting_conversions(examples, [], [], tolerance: -1.0))
+    == "the tolerance has to be zero or more"
+  expect refusal(() => axes.fitting_conversions(examples, [], [], tolerance: 0.0))
+    == "example 1 has different sizes before and after"
+  expect axes.fitting_conversions([good], [], []).is_empty()
 }
 
 // Tries a conversion with its derived shuffle, and every spelling of each item. The tolerance

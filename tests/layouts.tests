@@ -1,4 +1,5 @@
 import axes { BadLayout, Field, Kind, NumberType, RecordLayout }
+import ./helpers { refusal }
 
 fn position(offset: Int) -> Field { Field(offset, :positions, :f32) }
 
@@ -60,6 +61,13 @@ test "of several faults, one field's own comes before an overlap" {
   fields = [position(24), position(25), position(0), position(1), position(40), position(-1)]
   expect RecordLayout(48, fields) fails :ends_after_record(4)
   expect RecordLayout(48, fields[..4]) fails :fields_overlap(2, 3)
+}
+
+test "a field is refused for its place before its type" {
+  expect refusal(() => RecordLayout(4, [Field(0, :positions, :u16)]))
+    == "field 0 ends after its record"
+  expect refusal(() => RecordLayout(4, [Field(-1, :positions, :u16)]))
+    == "field 0 starts before its record"
 }
 
 expect "{BadLayout.fields_overlap(0, 2)}" == "fields 0 and 2 share a byte"

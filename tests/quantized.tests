@@ -1,8 +1,8 @@
 // Signed integers of 8 and 16 bits, as quantized meshes have.
 
 import axes {
-  CannotNegate, Conversion, Field, IncompleteItem, IncompleteRecord, Kind, NeedsFloats, NumberType,
-  RecordLayout, blender, gltf, unity, unreal,
+  CannotNegate, Convention, Conversion, Field, IncompleteItem, IncompleteRecord, Kind, NeedsFloats,
+  NumberType, RecordLayout, blender, gltf, unity, unreal,
 }
 import random { Rng }
 
@@ -84,6 +84,11 @@ test "-128 and -32768 are refused where they'd be negated, and the buffer is lef
 
 expect "{CannotNegate { offset: 6 }}"
   == "the integer at byte 6 has to be negated, but its opposite is too large for its type"
+
+test "a quaternion's w may be -128, since it only moves" {
+  conversion = Conversion(gltf, Convention { ..blender, quaternion_sense: :passive })
+  expect packed(conversion, :quaternions, :i8, int8s([1, 2, 3, -128])) == int8s([-128, -1, 3, -2])
+}
 
 test "a chain whose negations cancel accepts a -128 that its steps would refuse" {
   (there, point) = (Conversion(gltf, unity), int8s([-128, 2, 3]))

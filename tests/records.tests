@@ -3,6 +3,7 @@ import axes {
   RecordLayout, blender, gltf, unity, unreal,
 }
 import random { Rng }
+import ./helpers { refusal }
 
 // A position, a normal and a tangent, and then texture coordinates, which aren't a field.
 fn vertex_layout() -> RecordLayout {
@@ -140,6 +141,15 @@ test "a marked layout needs whole triangles of full records, even if nothing is 
   expect conversion.apply_records(layout, edit bytes[..64]) fails IncompleteTriangle { records: 4 }
   conversion.apply_records(layout, edit bytes[..0])
   expect bytes == colored_triangle().repeat(2)
+}
+
+test "a marked layout's refusal says whether a record or a triangle is cut short" {
+  (conversion, layout) = (Conversion(gltf, unity), colored_layout(true))
+  var bytes = List.filled(64, u8(0))
+  expect refusal(() => conversion.apply_records(layout, edit bytes[..44]))
+    == "a buffer of 44 bytes ends partway through a record of 16"
+  expect refusal(() => conversion.apply_records(layout, edit bytes))
+    == "a count of 4 records can't be cut into triangles"
 }
 
 test "a marked layout with no fields still reverses its triangles" {
