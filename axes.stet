@@ -3,7 +3,7 @@
 
 pub module
 
-part fitting, fitting_lemmas, fitting_rules
+part laws/search_lemmas, searches/calls, searches/rules
 
 import ./conventions
 import ./conversions { Motion, Variant, is_variant_of, slot_contents, slot_count }

@@ -1,6 +1,7 @@
 // Derives the shuffle that takes each kind of array from one convention to another.
 
-part conversion_lemmas, lookup, record_lemmas, record_rules, records
+part lookup/table_lemmas, lookup/tables
+part records/call_lemmas, records/calls, records/rules
 
 import ./conventions { Convention, QuaternionOrder }
 import ./frames { Axis, Direction, Frame }

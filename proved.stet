@@ -1,8 +1,8 @@
 // The laws that every conversion obeys. This file is only here for its proofs, and the
 // package's users can't import it.
 
-part array_lemmas, buffer_lemmas, geometry_lemmas, minimum_lemmas
-part proved_arrays, proved_geometry, proved_integers, proved_records, proved_searches
+part laws/arrays, laws/geometry, laws/integers, laws/records, laws/searches
+part laws/array_lemmas, laws/geometry_lemmas, laws/record_lemmas, laws/refusal_lemmas
 
 import ./axes {
   Example, are_finite, an_exact_example_is_explained, corners_ignore_the_tolerance,

@@ -1,6 +1,7 @@
 // The kinds of array, and the shuffle and sign mask that convert one.
 
-part column_lemmas, columns, kernel_lemmas, kernels, minimums
+part arrays/kernel_lemmas, arrays/kernels, arrays/minimums
+part records/column_lemmas, records/columns
 
 // Every kind of item fits in this many numbers.
 internal const lane_count = 16

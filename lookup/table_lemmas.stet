@@ -1,4 +1,4 @@
-// Steps toward the laws in proved.stet, and the claims in lookup.stet.
+// Steps toward the laws in proved.stet, and the claims in tables.stet.
 
 part of conversions
 

@@ -1,5 +1,5 @@
-// Steps toward the laws that a buffer of signed integers isn't refused: on its way back, by a
-// combined chain, or as a packed array.
+// Steps toward the laws in arrays.stet and records.stet that a buffer of signed integers isn't
+// refused: on its way back, by a combined chain, or as a packed array.
 
 part of proved
 

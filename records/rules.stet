@@ -1,5 +1,5 @@
 // What converting records means, in terms that share no code with it. The laws in
-// proved_records.stet tie it to what packed arrays do.
+// laws/records.stet tie it to what packed arrays do.
 
 part of conversions
 

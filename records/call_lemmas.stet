@@ -1,4 +1,4 @@
-// What the loops in records.stet have done so far, and steps toward their claims.
+// What the loops in calls.stet have done so far, and steps toward their claims.
 
 part of conversions
 

@@ -1,4 +1,4 @@
-// Steps toward the laws in proved_arrays.stet.
+// Steps toward the laws in arrays.stet.
 
 part of proved
 

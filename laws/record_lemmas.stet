@@ -1,4 +1,4 @@
-// Steps toward the laws in proved_records.stet.
+// Steps toward the laws in records.stet.
 
 part of proved
 

@@ -1,4 +1,4 @@
-// Steps toward the claims in fitting.stet, and the laws in proved_searches.stet.
+// Steps toward the laws in searches.stet.
 
 part of axes
 

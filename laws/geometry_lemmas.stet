@@ -1,4 +1,4 @@
-// Steps toward the laws in proved_geometry.stet.
+// Steps toward the laws in geometry.stet.
 
 part of proved
 
