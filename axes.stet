@@ -9,6 +9,7 @@ import ./conventions
 import ./conversions { Motion, Variant, is_variant_of, slot_contents, slot_count }
 import ./frames
 import ./layouts
+import ./number_types
 import ./shuffles { PackedPicks, Picks, is_shuffled, stays_inside, unpacked }
 
 pub type Direction = frames.Direction
@@ -30,7 +31,7 @@ pub type Kind = shuffles.Kind
 pub type Shuffle = shuffles.Shuffle
 pub type Pick = shuffles.Pick
 pub type Lane = shuffles.Lane
-pub type NumberType = shuffles.NumberType
+pub type NumberType = number_types.NumberType
 pub type IncompleteItem = shuffles.IncompleteItem
 pub type NeedsFloats = shuffles.NeedsFloats
 pub type CannotNegate = shuffles.CannotNegate

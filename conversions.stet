@@ -6,11 +6,12 @@ part records/call_lemmas, records/calls, records/rules
 import ./conventions { Convention, QuaternionOrder }
 import ./frames { Axis, Direction, Frame }
 import ./layouts { IncompleteRecord, IncompleteTriangle, RecordLayout, end_of }
+import ./number_types { NumberType }
 import ./shuffles {
-  CannotNegate, Column, IncompleteItem, Kind, Lane, NeedsFloats, NumberType, PackedPicks, Pick,
-  Shuffle, are_bytes_shuffled, check_whole_items, first_item_decides, is_shuffled, stays_inside,
-  unpacked, are_exchanged, is_byte_picked, is_column_done, locate, offset_of, partner, record_of,
-  source_byte, sources_stay_inside, are_negatable, is_item_negatable, is_column_negatable,
+  CannotNegate, Column, IncompleteItem, Kind, Lane, NeedsFloats, PackedPicks, Pick, Shuffle,
+  are_bytes_shuffled, are_exchanged, are_negatable, check_whole_items, first_item_decides,
+  is_byte_picked, is_column_done, is_column_negatable, is_item_negatable, is_shuffled, locate,
+  offset_of, partner, record_of, source_byte, sources_stay_inside, stays_inside, unpacked,
 }
 
 pub data Conversion { from: Convention, to: Convention }

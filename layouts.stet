@@ -1,6 +1,7 @@
 // Describes the records of an interleaved buffer, such as a mesh's vertices.
 
-import ./shuffles { Kind, NumberType }
+import ./number_types { NumberType }
+import ./shuffles { Kind }
 
 // One item of a record. The offset is in bytes from the record's start, and needn't be aligned.
 pub data Field { offset: Int, kind: Kind, number_type: NumberType }

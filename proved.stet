@@ -5,20 +5,21 @@ part laws/arrays, laws/geometry, laws/integers, laws/records, laws/searches
 part laws/array_lemmas, laws/geometry_lemmas, laws/record_lemmas, laws/refusal_lemmas
 
 import ./axes {
-  Example, are_finite, an_exact_example_is_explained, corners_ignore_the_tolerance,
+  Example, an_exact_example_is_explained, are_finite, corners_ignore_the_tolerance,
   explained_numbers_are_near, explained_triangles_are_the_same, is_same_triangle, more_is_explained,
 }
 import ./conventions { Convention, MatrixLayout }
 import ./conversions {
-  Conversion, chained_picks, staying_moves_nothing, are_records_converted, field_at,
-  is_byte_converted, moved_from, moves_are_exchanges, source_is_in_field, are_records_negatable,
+  Conversion, are_records_converted, are_records_negatable, chained_picks, field_at,
+  is_byte_converted, moved_from, moves_are_exchanges, source_is_in_field, staying_moves_nothing,
 }
 import ./frames { Direction, Frame }
 import ./layouts { Field, RecordLayout, end_of }
+import ./number_types { NumberType }
 import ./shuffles {
-  Kind, Lane, NumberType, Pick, are_bytes_shuffled, is_byte_picked, is_copied, is_shuffled,
-  item_is_its_bytes, locate, offset_of, sign_flip, source_byte, CannotNegate, are_negatable,
-  byte_below, flipped, has_no_opposite, negating_flip, is_item_negatable, record_of,
+  CannotNegate, Kind, Lane, Pick, are_bytes_shuffled, are_negatable, byte_below, flipped,
+  has_no_opposite, is_byte_picked, is_copied, is_item_negatable, is_shuffled, item_is_its_bytes,
+  locate, negating_flip, offset_of, record_of, sign_flip, source_byte,
 }
 
 // Each lane gets its own number back, after no sign flips or two.

@@ -1,7 +1,10 @@
 // The kinds of array, and the shuffle and sign mask that convert one.
 
-part arrays/kernel_lemmas, arrays/kernels, arrays/minimums
+part arrays/calls, arrays/kernels, arrays/minimums, arrays/refusals, arrays/rules, arrays/storage
+part arrays/kernel_lemmas, arrays/minimum_lemmas
 part records/column_lemmas, records/columns
+
+import ./number_types { NumberType }
 
 // Every kind of item fits in this many numbers.
 internal const lane_count = 16

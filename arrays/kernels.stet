@@ -1,237 +1,6 @@
-// Applies a shuffle to whole arrays, in place.
+// The loops that convert a packed array, once calls.stet has checked it.
 
 part of shuffles
-
-// An array's size wasn't a whole number of items. Both sizes count the array's own elements.
-pub data IncompleteItem { size: Size, item_size: Size }
-
-IncompleteItem is Shown {
-  fn text(self) -> Text {
-    "an array of size {@size} can't be cut into items of size {@item_size}"
-  }
-}
-
-internal fn check_whole_items(size: Size, item_size: Size) fails IncompleteItem {
-  require item_size > 0
-
-  if size % item_size != 0 { fail IncompleteItem { size, item_size } }
-}
-
-// What converting floats means: each number is the one that its pick names in the same item, bit
-// for bit, and is negated if the pick says so.
-internal spec fn is_shuffled<T: Float>(kind: Kind, picks: [Pick], before: [T], after: [T]) -> Bool {
-  picks.size == lane_count and after.size == before.size and every at in 0..before.size {
-    lane = at % kind.width
-    before.get(at - lane + picks[lane].source) is some(number)
-      and identical(after[at], if picks[lane].is_negated { -number } else { number })
-  }
-}
-
-pub inline fn Shuffle.apply_f32(self, edit numbers: [F32]) fails IncompleteItem {
-  claim never panics
-  claim terminates
-  claim never allocates
-  claim fails == (numbers.size % @kind.width != 0)
-  claim if fails { identical(numbers, old numbers) }
-  claim if succeeds { is_shuffled(@kind, @picks, old numbers, numbers) }
-
-  convert_f32(@kind, self, edit numbers)
-}
-
-pub inline fn Shuffle.apply_f64(self, edit numbers: [F64]) fails IncompleteItem {
-  claim never panics
-  claim terminates
-  claim never allocates
-  claim fails == (numbers.size % @kind.width != 0)
-  claim if fails { identical(numbers, old numbers) }
-  claim if succeeds { is_shuffled(@kind, @picks, old numbers, numbers) }
-
-  convert_f64(@kind, self, edit numbers)
-}
-
-// How a buffer of bytes stores its numbers, which are little-endian.
-pub table NumberType | size: Int | is_float: Bool {
-  f16                | 2         | true
-  f32                | 4         | true
-  f64                | 8         | true
-  u16                | 2         | false
-  u32                | 4         | false
-  // These are in two's complement.
-  i8                 | 1         | false
-  i16                | 2         | false
-}
-
-internal inline fn NumberType.is_signed_integer(self) -> Bool { self is :i8 | :i16 }
-
-// Whether a kind can be stored in this type.
-internal inline fn NumberType.can_hold(self, kind: Kind) -> Bool {
-  @is_float or @is_signed_integer() or kind == :triangle_corners
-}
-
-// Unsigned integers have no sign to flip, so they can only be triangle corners.
-pub data NeedsFloats { kind: Kind }
-
-NeedsFloats is Shown {
-  fn text(self) -> Text {
-    "{@kind.name} have to be stored as floats or signed integers"
-  }
-}
-
-// A conversion would have negated -128 in 8 bits or -32768 in 16, whose opposite doesn't fit.
-// Keeping it would leave a point on the wrong side, and clamping it would lose the way back. The
-// offset is that of the first such number, in bytes from the buffer's start.
-pub data CannotNegate { offset: Size }
-
-CannotNegate is Shown {
-  fn text(self) -> Text {
-    "the integer at byte {@offset} has to be negated, but its opposite is too large for its type"
-  }
-}
-
-// What converting bytes means: each number has the bytes of the one that its pick names in the same
-// item. If the pick negates it, a float has the top bit of its last byte flipped, and an integer
-// has all of its bits flipped and 1 added.
-internal spec fn are_bytes_shuffled(
-  kind: Kind,
-  picks: [Pick],
-  number_type: NumberType,
-  before: [u8],
-  after: [u8],
-) -> Bool {
-  count = before.size / number_type.size
-  picks.size == lane_count and after.size == before.size and every at in 0..count {
-    lane = at % kind.width
-    is_copied(
-      number_type,
-      before,
-      at - lane + picks[lane].source,
-      after,
-      at,
-      picks[lane].is_negated,
-    )
-  }
-}
-
-internal spec fn is_copied(
-  number_type: NumberType,
-  before: [u8],
-  source: Int,
-  after: [u8],
-  target: Int,
-  is_negated: Bool,
-) -> Bool {
-  size = number_type.size
-  every k in 0..size {
-    flip = if is_negated { negating_flip(number_type, k) } else { 0 }
-    below = byte_below(number_type, before, size * source + k, k)
-    before.get(size * source + k) is some(byte)
-      and after.get(size * target + k) == flipped(byte, flip, below)
-  }
-}
-
-// Which bits of a number's byte k are flipped to negate it.
-internal spec fn negating_flip(number_type: NumberType, k: Int) -> u8 {
-  if number_type is :i8 | :i16 { 0xff } else if k == number_type.size - 1 { 0x80 } else { 0 }
-}
-
-// The 1 that's added to an integer only reaches a byte if the one below it was 0.
-internal spec fn flipped(byte: u8, flip: u8, below: u8) -> u8 {
-  (byte ^ flip) +% if flip == 0xff and below == 0 { 1 } else { 0 }
-}
-
-// If the byte at `at`, which is byte k of its item, is an integer's high byte, this is its low one.
-internal spec fn byte_below(number_type: NumberType, bytes: [u8], at: Int, k: Int) -> u8 {
-  if number_type is :i16 and k % 2 == 1 { bytes.get(at - 1) else 0 } else { 0 }
-}
-
-// Converts numbers as they lie in a file or a GPU's buffer, at any alignment. A float only has its
-// bytes moved and its sign bit flipped, so even a NaN's payload is kept.
-pub inline fn Shuffle.apply_bytes(self, number_type: NumberType, edit bytes: [u8])
-    fails IncompleteItem | NeedsFloats | CannotNegate {
-  claim never panics
-  claim terminates
-  claim never allocates
-  claim succeeds
-    == ((number_type is :f16 | :f32 | :f64 | :i8 | :i16 or @kind == :triangle_corners)
-      and bytes.size % (@kind.width * number_type.size) == 0
-      and are_negatable(@kind, @picks, number_type, old bytes))
-  claim if fails { bytes == old bytes }
-  claim if succeeds {
-    are_bytes_shuffled(@kind, @picks, number_type, old bytes, bytes)
-  }
-
-  convert_bytes(@kind, self, number_type, edit bytes)
-}
-
-internal inline fn convert_f32<P: Picks>(kind: Kind, picks: P, edit numbers: [F32])
-    fails IncompleteItem {
-  proved require is_repeating(kind, unpacked(picks))
-
-  claim fails == (numbers.size % kind.width != 0)
-  claim if fails { identical(numbers, old numbers) }
-  claim if succeeds { is_shuffled(kind, unpacked(picks), old numbers, numbers) }
-
-  check_whole_items(numbers.size, kind.width)
-  convert<Floats<F32, 4>, P>(kind, picks, edit numbers)
-}
-
-internal inline fn convert_f64<P: Picks>(kind: Kind, picks: P, edit numbers: [F64])
-    fails IncompleteItem {
-  proved require is_repeating(kind, unpacked(picks))
-
-  claim fails == (numbers.size % kind.width != 0)
-  claim if fails { identical(numbers, old numbers) }
-  claim if succeeds { is_shuffled(kind, unpacked(picks), old numbers, numbers) }
-
-  check_whole_items(numbers.size, kind.width)
-  convert<Floats<F64, 8>, P>(kind, picks, edit numbers)
-}
-
-internal inline fn convert_bytes<P: Picks>(
-  kind: Kind,
-  picks: P,
-  number_type: NumberType,
-  edit bytes: [u8],
-) fails IncompleteItem | NeedsFloats | CannotNegate {
-  proved require is_repeating(kind, unpacked(picks))
-
-  claim succeeds
-    == ((number_type is :f16 | :f32 | :f64 | :i8 | :i16 or kind == :triangle_corners)
-      and bytes.size % (kind.width * number_type.size) == 0
-      and are_negatable(kind, unpacked(picks), number_type, old bytes))
-  claim if fails { bytes == old bytes }
-  claim if succeeds {
-    are_bytes_shuffled(kind, unpacked(picks), number_type, old bytes, bytes)
-  }
-
-  if not number_type.can_hold(kind) { fail NeedsFloats { kind } }
-  check_whole_items(bytes.size, kind.width * number_type.size)
-  if number_type is :i8 { check_negatable<1, P>(kind, picks, bytes) }
-  if number_type is :i16 { check_negatable<2, P>(kind, picks, bytes) }
-  convert_numbers(kind, picks, number_type, edit bytes)
-}
-
-inline fn convert_numbers<P: Picks>(
-  kind: Kind,
-  picks: P,
-  number_type: NumberType,
-  edit bytes: [u8],
-) {
-  proved require is_repeating(kind, unpacked(picks))
-  proved require bytes.size % (kind.width * number_type.size) == 0
-
-  claim are_bytes_shuffled(kind, unpacked(picks), number_type, old bytes, bytes)
-
-  match number_type {
-    :f16 | :u16 => convert<Bits16, P>(kind, picks, edit bytes)
-    :f32 | :u32 => convert<Bits32, P>(kind, picks, edit bytes)
-    :f64 => convert<Bits64, P>(kind, picks, edit bytes)
-    :i8 => convert<Signed8, P>(kind, picks, edit bytes)
-    :i16 => convert<Signed16, P>(kind, picks, edit bytes)
-  }
-
-  proof numbers_are_their_bytes(kind, unpacked(picks), number_type, old bytes, bytes)
-}
 
 // A scene's nodes are converted an item at a time. Their sizes are usually known where this is
 // inlined, so only one branch is built, and a position or a quaternion takes no call.
@@ -331,127 +100,6 @@ fn changes_anything<P: Picks>(picks: P) -> Bool {
   }
 
   false
-}
-
-// How the loops below reach the numbers in a buffer. `at` counts numbers, not elements.
-trait Storage {
-  type Element
-  type Number: Plain
-
-  // How many bytes a number has.
-  const size: Int
-
-  spec numbers(buffer: [Self.Element]) -> [Self.Number]
-
-  count(buffer: [Self.Element]) -> Size uses nothing
-  load(buffer: [Self.Element], at: Int) -> Self.Number uses nothing
-  store(edit buffer: [Self.Element], at: Int, number: Self.Number) uses nothing
-  prefetch(buffer: [Self.Element], at: Int) uses nothing
-  negate(number: Self.Number) -> Self.Number uses nothing
-}
-
-type Floats<T: Float, bytes> {}
-
-Floats<T: Float, bytes> is Storage {
-  Element = T
-  Number = T
-  size = bytes
-
-  spec fn numbers(buffer: [T]) -> [T] { buffer }
-
-  inline fn count(buffer: [T]) -> Size { buffer.size }
-  inline fn load(buffer: [T], at: Int) -> T { buffer[at] }
-  inline fn store(edit buffer: [T], at: Int, number: T) { buffer[at] = number }
-  inline fn prefetch(buffer: [T], at: Int) { buffer.prefetch(at) }
-  inline fn negate(number: T) -> T { -number }
-}
-
-type Bits16 {}
-
-Bits16 is Storage {
-  Element = u8
-  Number = u16
-  size = 2
-
-  spec fn numbers(buffer: [u8]) -> [u16] {
-    range_list(0, buffer.size / 2).map(at => buffer.load_le16(2 * at))
-  }
-
-  inline fn count(buffer: [u8]) -> Size { buffer.size / 2 }
-  inline fn load(buffer: [u8], at: Int) -> u16 { buffer.load_le16(2 * at) }
-  inline fn store(edit buffer: [u8], at: Int, number: u16) { buffer.store_le16(2 * at, number) }
-  inline fn prefetch(buffer: [u8], at: Int) { buffer.prefetch(2 * at) }
-  inline fn negate(number: u16) -> u16 { number ^ (1 << 15) }
-}
-
-type Bits32 {}
-
-Bits32 is Storage {
-  Element = u8
-  Number = u32
-  size = 4
-
-  spec fn numbers(buffer: [u8]) -> [u32] {
-    range_list(0, buffer.size / 4).map(at => buffer.load_le32(4 * at))
-  }
-
-  inline fn count(buffer: [u8]) -> Size { buffer.size / 4 }
-  inline fn load(buffer: [u8], at: Int) -> u32 { buffer.load_le32(4 * at) }
-  inline fn store(edit buffer: [u8], at: Int, number: u32) { buffer.store_le32(4 * at, number) }
-  inline fn prefetch(buffer: [u8], at: Int) { buffer.prefetch(4 * at) }
-  inline fn negate(number: u32) -> u32 { number ^ (1 << 31) }
-}
-
-type Bits64 {}
-
-Bits64 is Storage {
-  Element = u8
-  Number = u64
-  size = 8
-
-  spec fn numbers(buffer: [u8]) -> [u64] {
-    range_list(0, buffer.size / 8).map(at => buffer.load_le64(8 * at))
-  }
-
-  inline fn count(buffer: [u8]) -> Size { buffer.size / 8 }
-  inline fn load(buffer: [u8], at: Int) -> u64 { buffer.load_le64(8 * at) }
-  inline fn store(edit buffer: [u8], at: Int, number: u64) { buffer.store_le64(8 * at, number) }
-  inline fn prefetch(buffer: [u8], at: Int) { buffer.prefetch(8 * at) }
-  inline fn negate(number: u64) -> u64 { number ^ (1 << 63) }
-}
-
-// These two hold the bits of integers in two's complement. A buffer in which `negate` would
-// overflow is refused before it's converted.
-type Signed8 {}
-
-Signed8 is Storage {
-  Element = u8
-  Number = u8
-  size = 1
-
-  spec fn numbers(buffer: [u8]) -> [u8] { buffer }
-
-  inline fn count(buffer: [u8]) -> Size { buffer.size }
-  inline fn load(buffer: [u8], at: Int) -> u8 { buffer[at] }
-  inline fn store(edit buffer: [u8], at: Int, number: u8) { buffer[at] = number }
-  inline fn prefetch(buffer: [u8], at: Int) { buffer.prefetch(at) }
-  inline fn negate(number: u8) -> u8 { 0 -% number }
-}
-
-type Signed16 {}
-
-Signed16 is Storage {
-  Element = u8
-  Number = u16
-  size = 2
-
-  spec fn numbers(buffer: [u8]) -> [u16] { Bits16.numbers(buffer) }
-
-  inline fn count(buffer: [u8]) -> Size { Bits16.count(buffer) }
-  inline fn load(buffer: [u8], at: Int) -> u16 { Bits16.load(buffer, at) }
-  inline fn store(edit buffer: [u8], at: Int, number: u16) { Bits16.store(edit buffer, at, number) }
-  inline fn prefetch(buffer: [u8], at: Int) { Bits16.prefetch(buffer, at) }
-  inline fn negate(number: u16) -> u16 { 0 -% number }
 }
 
 // How far ahead the loops ask for memory. A processor's own prefetching stops at the end of a page.

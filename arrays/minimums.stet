@@ -3,35 +3,6 @@
 
 part of shuffles
 
-// Whether this is a signed type's minimum: the number at `index`, of those that begin at byte
-// `start`.
-internal spec fn has_no_opposite(
-  number_type: NumberType,
-  bytes: [u8],
-  start: Int,
-  index: Int,
-) -> Bool {
-  match number_type {
-    :i8 => bytes.get(start + index) == 0x80
-    :i16 => bytes.get(start + 2 * index) == 0 and bytes.get(start + 2 * index + 1) == 0x80
-    else => false
-  }
-}
-
-// Each number that the picks negate in a packed buffer has an opposite.
-internal spec fn are_negatable(
-  kind: Kind,
-  picks: [Pick],
-  number_type: NumberType,
-  bytes: [u8],
-) -> Bool {
-  picks.size == lane_count and every at in 0..bytes.size / number_type.size {
-    lane = at % kind.width
-    not (picks[lane].is_negated
-      and has_no_opposite(number_type, bytes, 0, at - lane + picks[lane].source))
-  }
-}
-
 // So does each in the item that begins at byte `start`.
 internal spec fn is_item_negatable(
   kind: Kind,
@@ -203,25 +174,4 @@ inline fn first_minimum<size>(bytes: [u8], column: Column, lane: Lane) -> Size {
 
   proof locate(step, record, bytes.size)
   if is_minimum<size>(bytes, at) { at } else { bytes.size }
-}
-
-proof fn minimum_is_negated(
-  kind: Kind,
-  picks: [Pick],
-  number_type: NumberType,
-  bytes: [u8],
-  at: Int,
-) {
-  require is_repeating(kind, picks), bytes.size % (kind.width * number_type.size) == 0
-  require 0 <= at < bytes.size / number_type.size, has_no_opposite(number_type, bytes, 0, at)
-
-  spec wanted = Pick { source: at % kind.width, is_negated: true }
-
-  require any lane in 0..kind.width { picks[lane] == wanted }
-
-  claim not are_negatable(kind, picks, number_type, bytes)
-
-  lane = picks.find(wanted) else 0
-  target = at - at % kind.width + lane
-  prove 0 <= target < bytes.size / number_type.size and target % kind.width == lane
 }

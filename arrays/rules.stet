@@ -1,0 +1,98 @@
+// What converting a packed array means, in terms that share no code with it.
+
+part of shuffles
+
+// What converting floats means: each number is the one that its pick names in the same item, bit
+// for bit, and is negated if the pick says so.
+internal spec fn is_shuffled<T: Float>(kind: Kind, picks: [Pick], before: [T], after: [T]) -> Bool {
+  picks.size == lane_count and after.size == before.size and every at in 0..before.size {
+    lane = at % kind.width
+    before.get(at - lane + picks[lane].source) is some(number)
+      and identical(after[at], if picks[lane].is_negated { -number } else { number })
+  }
+}
+
+// What converting bytes means: each number has the bytes of the one that its pick names in the same
+// item. If the pick negates it, a float has the top bit of its last byte flipped, and an integer
+// has all of its bits flipped and 1 added.
+internal spec fn are_bytes_shuffled(
+  kind: Kind,
+  picks: [Pick],
+  number_type: NumberType,
+  before: [u8],
+  after: [u8],
+) -> Bool {
+  count = before.size / number_type.size
+  picks.size == lane_count and after.size == before.size and every at in 0..count {
+    lane = at % kind.width
+    is_copied(
+      number_type,
+      before,
+      at - lane + picks[lane].source,
+      after,
+      at,
+      picks[lane].is_negated,
+    )
+  }
+}
+
+internal spec fn is_copied(
+  number_type: NumberType,
+  before: [u8],
+  source: Int,
+  after: [u8],
+  target: Int,
+  is_negated: Bool,
+) -> Bool {
+  size = number_type.size
+  every k in 0..size {
+    flip = if is_negated { negating_flip(number_type, k) } else { 0 }
+    below = byte_below(number_type, before, size * source + k, k)
+    before.get(size * source + k) is some(byte)
+      and after.get(size * target + k) == flipped(byte, flip, below)
+  }
+}
+
+// Which bits of a number's byte k are flipped to negate it.
+internal spec fn negating_flip(number_type: NumberType, k: Int) -> u8 {
+  if number_type is :i8 | :i16 { 0xff } else if k == number_type.size - 1 { 0x80 } else { 0 }
+}
+
+// The 1 that's added to an integer only reaches a byte if the one below it was 0.
+internal spec fn flipped(byte: u8, flip: u8, below: u8) -> u8 {
+  (byte ^ flip) +% if flip == 0xff and below == 0 { 1 } else { 0 }
+}
+
+// If the byte at `at`, which is byte k of its item, is an integer's high byte, this is its low one.
+internal spec fn byte_below(number_type: NumberType, bytes: [u8], at: Int, k: Int) -> u8 {
+  if number_type is :i16 and k % 2 == 1 { bytes.get(at - 1) else 0 } else { 0 }
+}
+
+// Each number that the picks negate in a packed buffer has an opposite.
+internal spec fn are_negatable(
+  kind: Kind,
+  picks: [Pick],
+  number_type: NumberType,
+  bytes: [u8],
+) -> Bool {
+  picks.size == lane_count and every at in 0..bytes.size / number_type.size {
+    lane = at % kind.width
+    not (picks[lane].is_negated
+      and has_no_opposite(number_type, bytes, 0, at - lane + picks[lane].source))
+  }
+}
+
+// Whether this is a signed type's minimum: the number at `index`, of those that begin at byte
+// `start`.
+internal spec fn has_no_opposite(
+  number_type: NumberType,
+  bytes: [u8],
+  start: Int,
+  index: Int,
+) -> Bool {
+  match number_type {
+    :i8 => bytes.get(start + index) == 0x80
+    :i16 => bytes.get(start + 2 * index) == 0 and bytes.get(start + 2 * index + 1) == 0x80
+    else => false
+  }
+}
