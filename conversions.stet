@@ -1,17 +1,18 @@
 // Derives the shuffle that takes each kind of array from one convention to another.
 
 part lookup/table_lemmas, lookup/tables
-part records/call_lemmas, records/calls, records/rules
+part records/calls, records/columns, records/minimums, records/rules
+part records/call_lemmas, records/column_lemmas, records/minimum_lemmas
 
 import ./conventions { Convention, QuaternionOrder }
 import ./frames { Axis, Direction, Frame }
 import ./layouts { IncompleteRecord, IncompleteTriangle, RecordLayout, end_of }
 import ./number_types { NumberType }
 import ./shuffles {
-  CannotNegate, Column, IncompleteItem, Kind, Lane, NeedsFloats, PackedPicks, Pick, Shuffle,
-  are_bytes_shuffled, are_exchanged, are_negatable, check_whole_items, first_item_decides,
-  is_byte_picked, is_column_done, is_column_negatable, is_item_negatable, is_shuffled, locate,
-  offset_of, partner, record_of, source_byte, sources_stay_inside, stays_inside, unpacked,
+  CannotNegate, IncompleteItem, Kind, Lane, NeedsFloats, PackedPicks, Pick, Shuffle,
+  are_bytes_shuffled, are_negatable, byte_below, check_whole_items, convert_numbers,
+  first_item_decides, flipped, has_no_opposite, is_copied, is_minimum, is_repeating, is_shuffled,
+  lane_count, negating_flip, prefetch_bytes, signed_type, stays_inside, unpacked,
 }
 
 pub data Conversion { from: Convention, to: Convention }

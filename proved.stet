@@ -11,15 +11,16 @@ import ./axes {
 import ./conventions { Convention, MatrixLayout }
 import ./conversions {
   Conversion, are_records_converted, are_records_negatable, chained_picks, field_at,
-  is_byte_converted, moved_from, moves_are_exchanges, source_is_in_field, staying_moves_nothing,
+  is_byte_converted, is_byte_picked, is_item_negatable, item_is_its_bytes, locate, moved_from,
+  moves_are_exchanges, offset_of, record_of, sign_flip, source_byte, source_is_in_field,
+  staying_moves_nothing,
 }
 import ./frames { Direction, Frame }
 import ./layouts { Field, RecordLayout, end_of }
 import ./number_types { NumberType }
 import ./shuffles {
   CannotNegate, Kind, Lane, Pick, are_bytes_shuffled, are_negatable, byte_below, flipped,
-  has_no_opposite, is_byte_picked, is_copied, is_item_negatable, is_shuffled, item_is_its_bytes,
-  locate, negating_flip, offset_of, record_of, sign_flip, source_byte,
+  has_no_opposite, is_copied, is_shuffled, negating_flip,
 }
 
 // Each lane gets its own number back, after no sign flips or two.

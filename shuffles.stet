@@ -2,7 +2,6 @@
 
 part arrays/calls, arrays/kernels, arrays/minimums, arrays/refusals, arrays/rules, arrays/storage
 part arrays/kernel_lemmas, arrays/minimum_lemmas
-part records/column_lemmas, records/columns
 
 import ./number_types { NumberType }
 
@@ -47,7 +46,7 @@ pub type Shuffle { pub readonly kind: Kind, pub readonly picks: [Pick; lane_coun
   claim is_repeating(@kind, @picks)
 
 // Each whole item in the vector is converted as the first is, from its own numbers.
-spec fn is_repeating(kind: Kind, picks: [Pick]) -> Bool {
+internal spec fn is_repeating(kind: Kind, picks: [Pick]) -> Bool {
   picks.size == lane_count
     and (every lane in 0..kind.width { picks[lane].source < kind.width })
     and (every lane in 0..stride(kind) { repeats_first(kind.width, picks, lane) })
@@ -95,7 +94,7 @@ internal fn Shuffle.repeating(kind: Kind, pick_for: fn(Lane) -> Pick) -> Shuffle
 
 // A shuffle's picks in a byte each, which a vector can load at once. The low four bits are the
 // source, and the byte is negative if the number is negated.
-internal type PackedPicks { lanes: [i8; lane_count] }
+internal type PackedPicks { internal readonly lanes: [i8; lane_count] }
 
 internal fn Shuffle.packed(self) -> PackedPicks {
   claim unpacked(result) == @picks

@@ -92,7 +92,7 @@ internal inline fn convert_bytes<P: Picks>(
   convert_numbers(kind, picks, number_type, edit bytes)
 }
 
-inline fn convert_numbers<P: Picks>(
+internal inline fn convert_numbers<P: Picks>(
   kind: Kind,
   picks: P,
   number_type: NumberType,

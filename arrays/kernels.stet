@@ -104,7 +104,7 @@ fn changes_anything<P: Picks>(picks: P) -> Bool {
 
 // How far ahead the loops ask for memory. A processor's own prefetching stops at the end of a page.
 // Past the end of a short array, this often reaches the one that was allocated next.
-const prefetch_bytes = 4096
+internal const prefetch_bytes = 4096
 
 // Slides a vector along the buffer, and permutes its lanes.
 simd fn slide<S: Storage, P: Picks>(kind: Kind, picks: P, edit buffer: [S.Element]) {

@@ -3,40 +3,11 @@
 
 part of shuffles
 
-// So does each in the item that begins at byte `start`.
-internal spec fn is_item_negatable(
-  kind: Kind,
-  picks: [Pick],
-  number_type: NumberType,
-  bytes: [u8],
-  start: Int,
-) -> Bool {
-  picks.size == lane_count and every lane in 0..kind.width {
-    not (picks[lane].is_negated and has_no_opposite(number_type, bytes, start, picks[lane].source))
-  }
-}
-
-internal spec fn is_column_negatable(
-  kind: Kind,
-  picks: [Pick],
-  number_type: NumberType,
-  column: Column,
-  bytes: [u8],
-) -> Bool {
-  every at in 0..bytes.size {
-    if column.has_item_at(at) { is_item_negatable(kind, picks, number_type, bytes, at) }
-  }
-}
-
-internal spec fn Column.has_item_at(self, at: Int) -> Bool {
-  at >= 0 and @first <= record_of(@stride, at) < @end and offset_of(@stride, at) == @offset
-}
-
-spec fn signed_type(size: Int) -> NumberType {
+internal spec fn signed_type(size: Int) -> NumberType {
   if size == 1 { :i8 } else { :i16 }
 }
 
-inline fn is_minimum<size>(bytes: [u8], at: Int) -> Bool {
+internal inline fn is_minimum<size>(bytes: [u8], at: Int) -> Bool {
   claim result == has_no_opposite(signed_type(size), bytes, at, 0)
 
   if size == 1 { bytes[at] == 0x80 } else { bytes.load_le16(at) == 0x8000 }
@@ -98,80 +69,4 @@ simd fn next_minimum<size>(bytes: [u8], start: Size) -> Size {
 
   while at < bytes.size / size and not is_minimum<size>(bytes, size * at) { at += 1 }
   at
-}
-
-// Returns where the column's first minimum that has to be negated is, or else the buffer's size.
-internal inline fn first_unnegatable(
-  kind: Kind,
-  picks: PackedPicks,
-  number_type: NumberType,
-  bytes: [u8],
-  column: Column,
-) -> Size {
-  proved require is_repeating(kind, unpacked(picks))
-  proved require column.fits(kind.width * number_type.size, bytes.size)
-
-  claim result <= bytes.size
-  claim (result == bytes.size)
-    == is_column_negatable(kind, unpacked(picks), number_type, column, bytes)
-
-  var first = bytes.size
-  if not number_type.is_signed_integer() { return first }
-  for lane in 0..kind.width {
-    invariant first <= bytes.size
-    invariant (first == bytes.size) == every at in 0..bytes.size {
-      every k in 0..lane {
-        not (column.has_item_at(at)
-          and picks.is_negated(k)
-          and has_no_opposite(number_type, bytes, at, picks.source(k)))
-      }
-    }
-
-    if not picks.is_negated(lane) { continue }
-    source = picks.source(lane)
-    found = if number_type is :i8 {
-      first_minimum<1>(bytes, column, source)
-    } else {
-      first_minimum<2>(bytes, column, source)
-    }
-
-    first = min(first, found)
-  }
-
-  first
-}
-
-// Returns where the first minimum is in one lane of a column's items, or else the buffer's size.
-inline fn first_minimum<size>(bytes: [u8], column: Column, lane: Lane) -> Size {
-  require column.place(column.end - 1) + size * (lane + 1) <= bytes.size
-  proved require column.offset < column.stride
-
-  claim result <= bytes.size
-  claim (result == bytes.size) == every at in 0..bytes.size {
-    not (column.has_item_at(at) and has_no_opposite(signed_type(size), bytes, at, lane))
-  }
-
-  spec var record: Int = column.first
-  var at: Int = column.place(column.first) + size * lane
-  (step, last) = (column.stride, column.place(column.end - 1) + size * lane)
-  while at <= last - step {
-    invariant column.first <= record < column.end
-      and at == record * step + column.offset + size * lane
-      and 0 <= at <= last
-    invariant every i in 0..bytes.size {
-      not (column.has_item_at(i)
-        and record_of(step, i) < record
-        and has_no_opposite(signed_type(size), bytes, i, lane))
-    }
-
-    proof locate(step, record, bytes.size)
-    prove column.has_item_at(at - size * lane)
-    bytes.prefetch(at + prefetch_bytes)
-    if is_minimum<size>(bytes, at) { return at }
-    at += step
-    spec record += 1
-  }
-
-  proof locate(step, record, bytes.size)
-  if is_minimum<size>(bytes, at) { at } else { bytes.size }
 }

@@ -39,7 +39,7 @@ pub fn Conversion.apply_records(self, layout: RecordLayout, edit bytes: [u8])
     @convert_fields(layout, edit bytes, first, end)
     spec unmoved = bytes
     if layout.is_triangles and @reverses_triangles() {
-      shuffles.exchange_corners(edit bytes, layout.stride, first, end)
+      exchange_corners(edit bytes, layout.stride, first, end)
     }
 
     proof block_is_next(self, layout, before, earlier, unmoved, bytes, first, end)
@@ -47,45 +47,6 @@ pub fn Conversion.apply_records(self, layout: RecordLayout, edit bytes: [u8])
   }
 
   proof locate(layout.stride, count, bytes.size)
-}
-
-// The whole buffer is searched before any of it is converted, so that a refusal changes nothing.
-fn Conversion.check_negatable(self, layout: RecordLayout, bytes: [u8], count: Size, block: Size)
-    fails CannotNegate {
-  require block >= 1
-  proved require count == 0 or has_fields(layout, count, bytes.size)
-  proved require count * layout.stride >= bytes.size
-
-  claim succeeds == are_records_negatable(self, layout, bytes)
-
-  var first: Size = 0
-  proof locate(layout.stride, count, bytes.size)
-  while first < count {
-    invariant every at in 0..bytes.size {
-      if record_of(layout.stride, at) < first {
-        is_start_negatable(self, layout, bytes, at, layout.fields.size)
-      }
-    }
-
-    end = min(first + block, count)
-    var offset = bytes.size
-    for done, field in layout.fields {
-      invariant offset <= bytes.size
-      invariant (offset == bytes.size) == every at in 0..bytes.size {
-        if first <= record_of(layout.stride, at) < end {
-          is_start_negatable(self, layout, bytes, at, done)
-        }
-      }
-
-      column = Column { stride: layout.stride, offset: field.offset, first, end }
-      picks = @packed(field.kind)
-      found = shuffles.first_unnegatable(field.kind, picks, field.number_type, bytes, column)
-      offset = min(offset, found)
-    }
-
-    if offset < bytes.size { fail CannotNegate { offset } }
-    first = end
-  }
 }
 
 inline fn Conversion.convert_fields(
@@ -106,7 +67,7 @@ inline fn Conversion.convert_fields(
     spec earlier = bytes
     column = Column { stride: layout.stride, offset: field.offset, first, end }
     picks = @packed(field.kind)
-    shuffles.convert_column(field.kind, picks, field.number_type, edit bytes, column)
+    convert_column(field.kind, picks, field.number_type, edit bytes, column)
     proof field_is_next(self, layout, column, before, earlier, bytes, done)
   }
 }

@@ -1,25 +1,6 @@
 // What the loops in columns.stet have done so far, and steps toward their claims.
 
-part of shuffles
-
-// Which record a buffer's byte is in, and where in that record.
-internal spec fn record_of(stride: Int, at: Int) -> Int {
-  opaque
-
-  require stride >= 1, at >= 0
-  claim result >= 0
-
-  at / stride
-}
-
-internal spec fn offset_of(stride: Int, at: Int) -> Int {
-  opaque
-
-  require stride >= 1, at >= 0
-  claim 0 <= result < stride and result <= at
-
-  at % stride
-}
+part of conversions
 
 // Says which of a buffer's bytes are in a record, so that other proofs needn't divide.
 internal proof fn locate(stride: Int, record: Int, size: Int) {
@@ -35,24 +16,7 @@ internal proof fn locate(stride: Int, record: Int, size: Int) {
   }
 }
 
-// Which byte of an item ends up as its byte k, and which of its bits are flipped on the way.
-internal spec fn source_byte(picks: [Pick], number_type: NumberType, k: Int) -> Int {
-  opaque
-
-  claim if number_type is :i16 and k >= 0 { result % 2 == k % 2 }
-
-  pick = picks.get(k / number_type.size) else Pick { source: 0 }
-  number_type.size * pick.source + k % number_type.size
-}
-
-internal spec fn sign_flip(picks: [Pick], number_type: NumberType, k: Int) -> u8 {
-  opaque
-
-  pick = picks.get(k / number_type.size) else Pick { source: 0 }
-  if pick.is_negated { negating_flip(number_type, k % number_type.size) } else { 0 }
-}
-
-internal proof fn sources_stay_inside(kind: Kind, picks: [Pick], number_type: NumberType) {
+proof fn sources_stay_inside(kind: Kind, picks: [Pick], number_type: NumberType) {
   require is_repeating(kind, picks)
 
   spec size = kind.width * number_type.size
@@ -60,23 +24,8 @@ internal proof fn sources_stay_inside(kind: Kind, picks: [Pick], number_type: Nu
   claim every k in 0..size { 0 <= source_byte(picks, number_type, k) < size }
 }
 
-// Whether `byte` is what byte k of the item at `start` becomes.
-internal spec fn is_byte_picked(
-  picks: [Pick],
-  number_type: NumberType,
-  before: [u8],
-  start: Int,
-  k: Int,
-  byte: u8,
-) -> Bool {
-  source = start + source_byte(picks, number_type, k)
-  below = byte_below(number_type, before, source, k)
-  0 <= source < before.size
-    and byte == flipped(before[source], sign_flip(picks, number_type, k), below)
-}
-
 // The item at `start` is converted, and the other bytes are as they were.
-internal spec fn is_item_done(
+spec fn is_item_done(
   kind: Kind,
   picks: [Pick],
   number_type: NumberType,
@@ -94,7 +43,7 @@ internal spec fn is_item_done(
 }
 
 // The column's items before the record `end` are converted, and the other bytes are as they were.
-internal spec fn is_column_done(
+spec fn is_column_done(
   kind: Kind,
   picks: [Pick],
   number_type: NumberType,
@@ -115,7 +64,7 @@ internal spec fn is_column_done(
 }
 
 // Each item of the column is inside its record, and inside the buffer.
-internal spec fn Column.fits(self, item_size: Int, buffer_size: Int) -> Bool {
+spec fn Column.fits(self, item_size: Int, buffer_size: Int) -> Bool {
   @offset + item_size <= @stride and (@end - 1) * @stride + @offset + item_size <= buffer_size
 }
 
@@ -180,12 +129,12 @@ proof fn byte_is_copied(picks: [Pick], number_type: NumberType, before: [u8], af
   claim is_byte_picked(picks, number_type, before, 0, k, after[k])
 }
 
-internal spec fn are_whole_triangles(stride: Int, first: Int, end: Int, size: Int) -> Bool {
+spec fn are_whole_triangles(stride: Int, first: Int, end: Int, size: Int) -> Bool {
   stride >= 1 and 0 <= first < end and first % 3 == 0 and end % 3 == 0 and end * stride <= size
 }
 
 // The byte that this one changes places with, when its triangle is reversed.
-internal spec fn partner(stride: Int, at: Int) -> Int {
+spec fn partner(stride: Int, at: Int) -> Int {
   require stride >= 1, at >= 0
 
   corner = record_of(stride, at) % 3
@@ -193,7 +142,7 @@ internal spec fn partner(stride: Int, at: Int) -> Int {
 }
 
 // The first `done` bytes of the records `first..end` have changed places, and no others have.
-internal spec fn are_exchanged(
+spec fn are_exchanged(
   stride: Int,
   before: [u8],
   now: [u8],

@@ -1,15 +1,14 @@
 // Applies a shuffle to a *column*, which is one field of several records, in place.
 
-part of shuffles
+part of conversions
 
 // The item at `offset` in each of the records `first..end`.
-internal data Column { stride: Int, offset: Size, first: Size, end: Size }
-  where stride >= 1 and first < end
+data Column { stride: Int, offset: Size, first: Size, end: Size } where stride >= 1 and first < end
 
 inline fn Column.place(self, record: Size) -> Size { record * @stride + @offset }
 
 // Any item of up to 64 bytes is converted by one shuffle of bytes, whatever its kind and type.
-internal inline fn convert_column(
+inline fn convert_column(
   kind: Kind,
   picks: PackedPicks,
   number_type: NumberType,
@@ -256,7 +255,7 @@ inline fn store_bytes<n>(edit bytes: [u8], at: Size, row: [u8; n]) {
 
 // Exchanges the second and third of each three records in `first..end`, in the widest pieces that
 // fit.
-internal simd fn exchange_corners(edit bytes: [u8], stride: Size, first: Size, end: Size) {
+simd fn exchange_corners(edit bytes: [u8], stride: Size, first: Size, end: Size) {
   proved require are_whole_triangles(stride, first, end, bytes.size)
 
   claim are_exchanged(stride, old bytes, bytes, first, end, stride)

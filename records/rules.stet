@@ -1,5 +1,5 @@
-// What converting records means, in terms that share no code with it. The laws in
-// laws/records.stet tie it to what packed arrays do.
+// What converting records means, in terms that share no code with it. One number is negated as
+// arrays/rules.stet says, and laws/records.stet ties the rest to what packed arrays do.
 
 part of conversions
 
@@ -50,6 +50,19 @@ internal spec fn is_start_negatable(
   }
 }
 
+// Each number that the picks negate has an opposite, in the item that begins at byte `start`.
+internal spec fn is_item_negatable(
+  kind: Kind,
+  picks: [Pick],
+  number_type: NumberType,
+  bytes: [u8],
+  start: Int,
+) -> Bool {
+  picks.size == lane_count and every lane in 0..kind.width {
+    not (picks[lane].is_negated and has_no_opposite(number_type, bytes, start, picks[lane].source))
+  }
+}
+
 // Marked records move as the corners in a triangle list do. Others stay where they are.
 internal spec fn moved_from(conversion: Conversion, layout: RecordLayout, at: Int) -> Int {
   opaque
@@ -76,6 +89,38 @@ internal spec fn is_byte_converted(
   is_byte_picked(conversion.shuffle(field.kind).picks, field.number_type, before, at - k, k, byte)
 }
 
+// Whether `byte` is what byte k of the item at `start` becomes.
+internal spec fn is_byte_picked(
+  picks: [Pick],
+  number_type: NumberType,
+  before: [u8],
+  start: Int,
+  k: Int,
+  byte: u8,
+) -> Bool {
+  source = start + source_byte(picks, number_type, k)
+  below = byte_below(number_type, before, source, k)
+  0 <= source < before.size
+    and byte == flipped(before[source], sign_flip(picks, number_type, k), below)
+}
+
+// Which byte of an item ends up as its byte k, and which of its bits are flipped on the way.
+internal spec fn source_byte(picks: [Pick], number_type: NumberType, k: Int) -> Int {
+  opaque
+
+  claim if number_type is :i16 and k >= 0 { result % 2 == k % 2 }
+
+  pick = picks.get(k / number_type.size) else Pick { source: 0 }
+  number_type.size * pick.source + k % number_type.size
+}
+
+internal spec fn sign_flip(picks: [Pick], number_type: NumberType, k: Int) -> u8 {
+  opaque
+
+  pick = picks.get(k / number_type.size) else Pick { source: 0 }
+  if pick.is_negated { negating_flip(number_type, k % number_type.size) } else { 0 }
+}
+
 // Returns the position of the field that has this byte of a record, or else the number of fields.
 internal spec fn field_at(layout: RecordLayout, offset: Int) -> Int {
   opaque
@@ -86,4 +131,23 @@ internal spec fn field_at(layout: RecordLayout, offset: Int) -> Int {
   }
 
   layout.fields.find_where(field => field.offset <= offset < end_of(field)) else layout.fields.size
+}
+
+// Which record a buffer's byte is in, and where in that record.
+internal spec fn record_of(stride: Int, at: Int) -> Int {
+  opaque
+
+  require stride >= 1, at >= 0
+  claim result >= 0
+
+  at / stride
+}
+
+internal spec fn offset_of(stride: Int, at: Int) -> Int {
+  opaque
+
+  require stride >= 1, at >= 0
+  claim 0 <= result < stride and result <= at
+
+  at % stride
 }
