@@ -3,14 +3,14 @@
 
 pub module
 
-part laws/search_lemmas, searches/calls, searches/rules
+part searches/calls, searches/rules
 
 import ./conventions
 import ./conversions { Motion, Variant, is_variant_of, slot_contents, slot_count }
 import ./frames
 import ./layouts
 import ./number_types
-import ./shuffles { PackedPicks, Picks, is_shuffled, stays_inside, unpacked }
+import ./shuffles { PackedPicks, Picks, stays_inside, unpacked }
 
 pub type Direction = frames.Direction
 pub type Handedness = frames.Handedness

@@ -148,7 +148,7 @@ internal fn Conversion.pick(self, kind: Kind, lane: Lane) -> Pick {
   }
 }
 
-fn Conversion.position_pick(self, axis: Axis) -> Pick {
+internal fn Conversion.position_pick(self, axis: Axis) -> Pick {
   (source, target) = if @to.frame.right.axis == axis {
     (@from.frame.right, @to.frame.right)
   } else if @to.frame.up.axis == axis {
@@ -191,11 +191,11 @@ table x_lane(order: QuaternionOrder) -> Lane {
   :wxyz => 1
 }
 
-type Side = Int where 3 <= it <= 4
+internal type Side = Int where 3 <= it <= 4
 
 // If P converts positions, a matrix M for column vectors becomes P M P⁻¹, which converts both its
 // rows and its columns as P does.
-fn Conversion.matrix_pick(self, lane: Lane, rows: Side, columns: Side) -> Pick {
+internal fn Conversion.matrix_pick(self, lane: Lane, rows: Side, columns: Side) -> Pick {
   require lane < rows * columns
 
   (row, column) = match @to.matrix_layout {
@@ -212,7 +212,7 @@ fn Conversion.matrix_pick(self, lane: Lane, rows: Side, columns: Side) -> Pick {
 }
 
 // The fourth row and column of a matrix belong to no axis.
-fn Conversion.homogeneous_pick(self, index: Lane) -> Pick {
+internal fn Conversion.homogeneous_pick(self, index: Lane) -> Pick {
   if index < 3 { @position_pick(index) } else { Pick { source: index } }
 }
 

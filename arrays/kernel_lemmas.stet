@@ -85,13 +85,6 @@ proof fn tail_is_whole(kind: Kind, picks: [Pick], start: Int, end: Int) {
   claim every lane in 0..end - start { picks[lane].source < end - start }
 }
 
-proof fn first_window(kind: Kind, picks: [Pick], size: Int) {
-  require is_repeating(kind, picks), 0 <= size <= lane_count, size % kind.width == 0
-
-  claim size <= stride(kind)
-  claim every lane in 0..size { picks[lane].source < size }
-}
-
 proof fn window_is_next<S: Storage>(
   kind: Kind,
   picks: [Pick],

@@ -81,7 +81,8 @@ fn convert_array<S: Storage, P: Picks>(kind: Kind, picks: P, edit buffer: [S.Ele
 
   if not changes_anything(picks) { return }
   if S.count(buffer) < lane_count {
-    proof first_window(kind, unpacked(picks), S.count(buffer))
+    proof whole_items(kind, 0, S.count(buffer))
+    proof tail_is_whole(kind, unpacked(picks), 0, S.count(buffer))
     finish<S, P>(picks, edit buffer, 0)
   } else if S.size == 8 {
     gather_by_kind<S, P>(kind, picks, edit buffer)

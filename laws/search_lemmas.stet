@@ -1,6 +1,6 @@
 // Steps toward the laws in searches.stet.
 
-part of axes
+part of proved
 
 // Converting an array converts each of its items.
 proof fn item_is_converted(shuffle: Shuffle, before: [F64], after: [F64], item: Int) {
@@ -14,11 +14,7 @@ proof fn item_is_converted(shuffle: Shuffle, before: [F64], after: [F64], item: 
   claim identical(converted_item(shuffle.picks, before[start..end]), after[start..end])
 }
 
-internal proof fn an_exact_example_is_explained(
-  conversion: Conversion,
-  example: Example,
-  tolerance: F64,
-) {
+proof fn an_exact_example_is_explained(conversion: Conversion, example: Example, tolerance: F64) {
   spec shuffle = conversion.shuffle(example.kind)
 
   require is_shuffled(example.kind, shuffle.picks, example.before, example.after)
@@ -35,7 +31,7 @@ internal proof fn an_exact_example_is_explained(
   }
 }
 
-internal proof fn explained_numbers_are_near(
+proof fn explained_numbers_are_near(
   conversion: Conversion,
   example: Example,
   converted: [F64],
@@ -57,7 +53,7 @@ internal proof fn explained_numbers_are_near(
   }
 }
 
-internal proof fn explained_triangles_are_the_same(
+proof fn explained_triangles_are_the_same(
   conversion: Conversion,
   example: Example,
   converted: [F64],
@@ -97,22 +93,13 @@ proof fn no_gap_means_equal(a: [F64], b: [F64]) {
   claim if is_near(a, b, 0.0) { a[0] == b[0] and a[1] == b[1] and a[2] == b[2] }
 }
 
-internal proof fn more_is_explained(
-  conversion: Conversion,
-  examples: [Example],
-  low: F64,
-  high: F64,
-) {
+proof fn more_is_explained(conversion: Conversion, examples: [Example], low: F64, high: F64) {
   require low <= high
 
   claim if explains_all(conversion, examples, low) { explains_all(conversion, examples, high) }
 }
 
-internal proof fn corners_ignore_the_tolerance(
-  conversion: Conversion,
-  examples: [Example],
-  tolerance: F64,
-) {
+proof fn corners_ignore_the_tolerance(conversion: Conversion, examples: [Example], tolerance: F64) {
   require every example in examples { example.kind == :triangle_corners }
 
   claim explains_all(conversion, examples, tolerance) == explains_all(conversion, examples, 0.0)

@@ -45,6 +45,16 @@ pub fn what_is_found_reproduces_the_example(
   converted
 }
 
+// Whether two triangle lists have equal corners in the same order at one place, from any start.
+spec fn is_same_triangle(ours: [F64], theirs: [F64], triangle: Int) -> Bool {
+  require 0 <= triangle < ours.size / 3, ours.size == theirs.size
+
+  at = 3 * triangle
+  (a, b, c) = (theirs[at], theirs[at + 1], theirs[at + 2])
+  corners = (ours[at], ours[at + 1], ours[at + 2])
+  corners == (a, b, c) or corners == (b, c, a) or corners == (c, a, b)
+}
+
 // A search never passes off one vertex as another, however close their indexes are.
 pub fn what_is_found_reproduces_each_triangle(
   conversion: Conversion,

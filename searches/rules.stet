@@ -6,7 +6,7 @@ spec fn is_good_search(examples: [Example], tolerance: F64) -> Bool {
   tolerance >= 0.0 and every example in examples { is_good_example(example) }
 }
 
-spec fn is_good_example(example: Example) -> Bool {
+internal spec fn is_good_example(example: Example) -> Bool {
   example.before.size == example.after.size
     and example.before.size % example.kind.width == 0
     and are_finite(example.before)
@@ -37,7 +37,7 @@ spec fn explains(picks: [Pick], example: Example, tolerance: F64) -> Bool {
   }
 }
 
-spec fn explains_item(picks: [Pick], example: Example, item: Int, tolerance: F64) -> Bool {
+internal spec fn explains_item(picks: [Pick], example: Example, item: Int, tolerance: F64) -> Bool {
   start = example.kind.width * item
   end = start + example.kind.width
   0 <= start
@@ -52,7 +52,7 @@ spec fn explains_item(picks: [Pick], example: Example, item: Int, tolerance: F64
 }
 
 // A pick from outside the item gives a NaN, which is near nothing.
-spec fn converted_item(picks: [Pick], item: [F64]) -> [F64] {
+internal spec fn converted_item(picks: [Pick], item: [F64]) -> [F64] {
   picks.first_items(item.size).map(pick => {
     number = item.get(pick.source) else F64.nan()
     if pick.is_negated { -number } else { number }
@@ -60,7 +60,7 @@ spec fn converted_item(picks: [Pick], item: [F64]) -> [F64] {
 }
 
 // q and -q are one rotation, and a triangle can start at any of its corners. Indexes are exact.
-spec fn is_same_item(kind: Kind, ours: [F64], theirs: [F64], tolerance: F64) -> Bool {
+internal spec fn is_same_item(kind: Kind, ours: [F64], theirs: [F64], tolerance: F64) -> Bool {
   corner_size = theirs.size / 3
   gap = if kind == :triangle_corners { 0.0 } else { tolerance }
   is_near(ours, theirs, gap) or match kind {
@@ -71,23 +71,13 @@ spec fn is_same_item(kind: Kind, ours: [F64], theirs: [F64], tolerance: F64) -> 
   }
 }
 
-// Whether two triangle lists have equal corners in the same order at one place, from any start.
-internal spec fn is_same_triangle(ours: [F64], theirs: [F64], triangle: Int) -> Bool {
-  require 0 <= triangle < ours.size / 3, ours.size == theirs.size
-
-  at = 3 * triangle
-  (a, b, c) = (theirs[at], theirs[at + 1], theirs[at + 2])
-  corners = (ours[at], ours[at + 1], ours[at + 2])
-  corners == (a, b, c) or corners == (b, c, a) or corners == (c, a, b)
-}
-
-spec fn is_near(a: [F64], b: [F64], tolerance: F64) -> Bool {
+internal spec fn is_near(a: [F64], b: [F64], tolerance: F64) -> Bool {
   a.size == b.size and every i in 0..a.size { (a[i] - b[i]).abs() <= tolerance }
 }
 
 spec fn negated(numbers: [F64]) -> [F64] { numbers.map(x => -x) }
 
-spec fn started_at(numbers: [F64], start: Int) -> [F64] {
+internal spec fn started_at(numbers: [F64], start: Int) -> [F64] {
   require 0 <= start <= numbers.size
 
   numbers[start..] + numbers[..start]
