@@ -12,7 +12,7 @@ import ./shuffles {
   CannotNegate, IncompleteItem, Kind, Lane, NeedsFloats, PackedPicks, Pick, Shuffle,
   are_bytes_shuffled, are_negatable, byte_below, check_whole_items, convert_numbers,
   first_item_decides, flipped, has_no_opposite, is_copied, is_minimum, is_repeating, is_shuffled,
-  lane_count, negating_flip, prefetch_bytes, signed_type, stays_inside, unpacked,
+  is_storable, lane_count, negating_flip, prefetch_bytes, signed_type, stays_inside, unpacked,
 }
 
 pub data Conversion { from: Convention, to: Convention }
@@ -82,7 +82,7 @@ pub inline fn Conversion.apply_bytes(self, kind: Kind, number_type: NumberType, 
   claim terminates
   claim never allocates
   claim succeeds
-    == ((number_type is :f16 | :f32 | :f64 | :i8 | :i16 or kind == :triangle_corners)
+    == (is_storable(kind, number_type)
       and bytes.size % (kind.width * number_type.size) == 0
       and are_negatable(kind, @shuffle(kind).picks, number_type, old bytes))
   claim if fails { bytes == old bytes }

@@ -1,7 +1,7 @@
 // Describes the records of an interleaved buffer, such as a mesh's vertices.
 
 import ./number_types { NumberType }
-import ./shuffles { Kind }
+import ./shuffles { Kind, is_storable }
 
 // One item of a record. The offset is in bytes from the record's start, and needn't be aligned.
 pub data Field { offset: Int, kind: Kind, number_type: NumberType }
@@ -18,6 +18,7 @@ pub type BadLayout =
   | bad_stride
   | starts_before_record(Int)
   | ends_after_record(Int)
+  // The field holds unsigned integers. Despite this name, signed ones will do as well as floats.
   | needs_floats(Int)
   | triangle_in_corner(Int)
   | fields_overlap(Int, Int)
@@ -55,7 +56,7 @@ internal spec fn is_good_layout(stride: Int, fields: [Field], is_triangles: Bool
 spec fn is_good_field(field: Field, stride: Int, is_triangles: Bool) -> Bool {
   0 <= field.offset
     and end_of(field) <= stride
-    and (field.number_type is :f16 | :f32 | :f64 | :i8 | :i16 or field.kind == :triangle_corners)
+    and is_storable(field.kind, field.number_type)
     and not (is_triangles and field.kind is :triangle_corners | :triangle_positions)
 }
 

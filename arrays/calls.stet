@@ -33,7 +33,7 @@ pub inline fn Shuffle.apply_bytes(self, number_type: NumberType, edit bytes: [u8
   claim terminates
   claim never allocates
   claim succeeds
-    == ((number_type is :f16 | :f32 | :f64 | :i8 | :i16 or @kind == :triangle_corners)
+    == (is_storable(@kind, number_type)
       and bytes.size % (@kind.width * number_type.size) == 0
       and are_negatable(@kind, @picks, number_type, old bytes))
   claim if fails { bytes == old bytes }
@@ -77,7 +77,7 @@ internal inline fn convert_bytes<P: Picks>(
   proved require is_repeating(kind, unpacked(picks))
 
   claim succeeds
-    == ((number_type is :f16 | :f32 | :f64 | :i8 | :i16 or kind == :triangle_corners)
+    == (is_storable(kind, number_type)
       and bytes.size % (kind.width * number_type.size) == 0
       and are_negatable(kind, unpacked(picks), number_type, old bytes))
   claim if fails { bytes == old bytes }

@@ -17,7 +17,8 @@ internal fn check_whole_items(size: Size, item_size: Size) fails IncompleteItem 
   if size % item_size != 0 { fail IncompleteItem { size, item_size } }
 }
 
-// Unsigned integers have no sign to flip, so they can only be triangle corners.
+// Unsigned integers have no sign to flip, so they can only be triangle corners. Despite this name,
+// signed integers will do as well as floats.
 pub data NeedsFloats { kind: Kind }
 
 NeedsFloats is Shown {

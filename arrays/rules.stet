@@ -12,6 +12,11 @@ internal spec fn is_shuffled<T: Float>(kind: Kind, picks: [Pick], before: [T], a
   }
 }
 
+// Floats and signed integers can hold any kind, and unsigned ones only triangle corners.
+internal spec fn is_storable(kind: Kind, number_type: NumberType) -> Bool {
+  number_type is :f16 | :f32 | :f64 | :i8 | :i16 or kind == :triangle_corners
+}
+
 // What converting bytes means: each number has the bytes of the one that its pick names in the same
 // item. If the pick negates it, a float has the top bit of its last byte flipped, and an integer
 // has all of its bits flipped and 1 added.

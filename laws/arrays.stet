@@ -30,8 +30,8 @@ pub fn bytes_come_back(
   number_type: NumberType,
   edit bytes: [u8],
 ) {
-  require number_type is not :u16 | :u32 or kind == :triangle_corners
   require bytes.size % (kind.width * number_type.size) == 0
+  proved require is_storable(kind, number_type)
 
   // The way back is never refused.
   claim succeeds == are_negatable(kind, conversion.shuffle(kind).picks, number_type, old bytes)
@@ -90,8 +90,8 @@ pub fn a_chain_of_bytes_equals_its_steps(
   number_type: NumberType,
   bytes: [u8],
 ) -> (List<u8>, List<u8>)? {
-  require first.to == second.from, number_type is not :u16 | :u32 or kind == :triangle_corners
-  require bytes.size % (kind.width * number_type.size) == 0
+  require first.to == second.from, bytes.size % (kind.width * number_type.size) == 0
+  proved require is_storable(kind, number_type)
 
   claim succeeds and if result is some(both) { both.0 == both.1 } else { number_type is :i8 | :i16 }
 

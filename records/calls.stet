@@ -24,7 +24,7 @@ pub fn Conversion.apply_records(self, layout: RecordLayout, edit bytes: [u8])
   spec before = bytes
   count = layout.count_records(bytes.size)
   block = 3 * max(min_block_triangles, block_bytes / 3 / layout.stride)
-  if layout.fields.any(field => field.number_type.is_signed_integer()) {
+  if layout.fields.any(field => field.number_type.is_signed_integer) {
     @check_negatable(layout, bytes, count, block)
   }
 

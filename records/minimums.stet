@@ -56,7 +56,7 @@ inline fn first_unnegatable(
     == is_column_negatable(kind, unpacked(picks), number_type, column, bytes)
 
   var first = bytes.size
-  if not number_type.is_signed_integer() { return first }
+  if not number_type.is_signed_integer { return first }
   for lane in 0..kind.width {
     invariant first <= bytes.size
     invariant (first == bytes.size) == every at in 0..bytes.size {
