@@ -9,10 +9,10 @@ import ./frames { Axis, Direction, Frame }
 import ./layouts { IncompleteRecord, IncompleteTriangle, RecordLayout, end_of }
 import ./number_types { NumberType }
 import ./shuffles {
-  CannotNegate, IncompleteItem, Kind, Lane, NeedsFloats, PackedPicks, Pick, Shuffle,
-  are_bytes_shuffled, are_negatable, byte_below, check_whole_items, convert_numbers,
-  first_item_decides, flipped, has_no_opposite, is_copied, is_minimum, is_repeating, is_shuffled,
-  is_storable, lane_count, negating_flip, prefetch_bytes, signed_type, stays_inside, unpacked,
+  CannotNegate, IncompleteItem, Kind, Lane, NeedsFloats, PackedPicks, Pick, Shuffle, Signed16,
+  Signed8, SignedInteger, are_bytes_shuffled, are_negatable, byte_below, check_whole_items,
+  convert_numbers, first_item_decides, flipped, is_minimum, is_copied, is_repeating, is_shuffled,
+  is_storable, lane_count, negating_flip, prefetch_bytes, reads_minimum, stays_inside, unpacked,
 }
 
 pub data Conversion { from: Convention, to: Convention }

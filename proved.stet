@@ -20,5 +20,5 @@ import ./layouts { Field, RecordLayout, end_of }
 import ./number_types { NumberType }
 import ./shuffles {
   CannotNegate, Kind, Lane, Pick, Shuffle, are_bytes_shuffled, are_negatable, byte_below, flipped,
-  has_no_opposite, is_copied, is_shuffled, is_storable, negating_flip,
+  is_minimum, is_copied, is_shuffled, is_storable, negating_flip,
 }

@@ -87,8 +87,8 @@ internal inline fn convert_bytes<P: Picks>(
 
   if not number_type.can_hold(kind) { fail NeedsFloats { kind } }
   check_whole_items(bytes.size, kind.width * number_type.size)
-  if number_type is :i8 { check_negatable<1, P>(kind, picks, bytes) }
-  if number_type is :i16 { check_negatable<2, P>(kind, picks, bytes) }
+  if number_type is :i8 { check_negatable<Signed8, P>(kind, picks, bytes) }
+  if number_type is :i16 { check_negatable<Signed16, P>(kind, picks, bytes) }
   convert_numbers(kind, picks, number_type, edit bytes)
 }
 

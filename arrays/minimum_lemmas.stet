@@ -10,7 +10,7 @@ proof fn minimum_is_negated(
   at: Int,
 ) {
   require is_repeating(kind, picks), bytes.size % (kind.width * number_type.size) == 0
-  require 0 <= at < bytes.size / number_type.size, has_no_opposite(number_type, bytes, 0, at)
+  require 0 <= at < bytes.size / number_type.size, is_minimum(number_type, bytes, 0, at)
 
   spec wanted = Pick { source: at % kind.width, is_negated: true }
 

@@ -1,23 +1,29 @@
 // Looks for integers that a shuffle can't negate, before anything is changed. A type's *minimum*,
-// -128 or -32768, is the only one whose opposite doesn't fit. `size` is an integer's size in bytes.
+// -128 or -32768, is the only one whose opposite doesn't fit. One that only moves does no harm, so
+// a buffer is refused just for a *negated minimum*.
 
 part of shuffles
 
-internal spec fn signed_type(size: Int) -> NumberType {
-  if size == 1 { :i8 } else { :i16 }
-}
+// The two types that have a minimum. Each gets its own copy of the loops that look for one.
+internal trait SignedInteger { const number_type: NumberType }
 
-internal inline fn is_minimum<size>(bytes: [u8], at: Int) -> Bool {
-  claim result == has_no_opposite(signed_type(size), bytes, at, 0)
+pub Signed8 is SignedInteger { number_type = :i8 }
+pub Signed16 is SignedInteger { number_type = :i16 }
 
-  if size == 1 { bytes[at] == 0x80 } else { bytes.load_le16(at) == 0x8000 }
+// This is the loops' own test for what the rules call `is_minimum`.
+internal inline fn reads_minimum<I: SignedInteger>(bytes: [u8], at: Int) -> Bool {
+  claim result == is_minimum(I.number_type, bytes, at, 0)
+
+  if I.number_type is :i8 { bytes[at] == 0x80 } else { bytes.load_le16(at) == 0x8000 }
 }
 
 // Minimums are rare, so this searches for one by vectors, and only then asks which lane it's in.
-fn check_negatable<size, P: Picks>(kind: Kind, picks: P, bytes: [u8]) fails CannotNegate {
-  proved require is_repeating(kind, unpacked(picks)), bytes.size % (kind.width * size) == 0
+fn check_negatable<I: SignedInteger, P: Picks>(kind: Kind, picks: P, bytes: [u8])
+    fails CannotNegate {
+  proved require is_repeating(kind, unpacked(picks)),
+    bytes.size % (kind.width * I.number_type.size) == 0
 
-  claim succeeds == are_negatable(kind, unpacked(picks), signed_type(size), bytes)
+  claim succeeds == are_negatable(kind, unpacked(picks), I.number_type, bytes)
 
   var is_negated = [false; lane_count]
   for lane in 0..kind.width {
@@ -30,43 +36,45 @@ fn check_negatable<size, P: Picks>(kind: Kind, picks: P, bytes: [u8]) fails Cann
   }
 
   if not is_negated.has(true) { return }
+  size = I.number_type.size
   count = bytes.size / size
-  var at = next_minimum<size>(bytes, 0)
+  var at = next_minimum<I>(bytes, 0)
   while at < count {
-    invariant at >= count or has_no_opposite(signed_type(size), bytes, 0, at)
+    invariant at >= count or is_minimum(I.number_type, bytes, 0, at)
     invariant every i in 0..min(at, count) {
-      not (is_negated[i % kind.width] and has_no_opposite(signed_type(size), bytes, 0, i))
+      not (is_negated[i % kind.width] and is_minimum(I.number_type, bytes, 0, i))
     }
 
     proof if is_negated[at % kind.width] {
-      minimum_is_negated(kind, unpacked(picks), signed_type(size), bytes, at)
+      minimum_is_negated(kind, unpacked(picks), I.number_type, bytes, at)
     }
 
     if is_negated[at % kind.width] { fail CannotNegate { offset: size * at } }
-    at = next_minimum<size>(bytes, at + 1)
+    at = next_minimum<I>(bytes, at + 1)
   }
 }
 
 // Returns the position of the first minimum from `start` on, or else how many integers there are.
-simd fn next_minimum<size>(bytes: [u8], start: Size) -> Size {
-  proved require start <= bytes.size / size
+simd fn next_minimum<I: SignedInteger>(bytes: [u8], start: Size) -> Size {
+  proved require start <= bytes.size / I.number_type.size
 
-  claim start <= result <= bytes.size / size
-  claim result == bytes.size / size or has_no_opposite(signed_type(size), bytes, 0, result)
-  claim every i in start..result { not has_no_opposite(signed_type(size), bytes, 0, i) }
+  claim start <= result <= bytes.size / I.number_type.size
+  claim result == bytes.size / I.number_type.size or is_minimum(I.number_type, bytes, 0, result)
+  claim every i in start..result { not is_minimum(I.number_type, bytes, 0, i) }
 
+  size = I.number_type.size
   var at = start
   while size * (at + 32) <= bytes.size {
     bytes.prefetch(size * at + prefetch_bytes)
     var found: u32 = 0
     for k in 0..32 {
-      found |= if is_minimum<size>(bytes, size * (at + k)) { u32(1) << k } else { 0 }
+      found |= if reads_minimum<I>(bytes, size * (at + k)) { u32(1) << k } else { 0 }
     }
 
     if found != 0 { return at + found.trailing_zeros() }
     at += 32
   }
 
-  while at < bytes.size / size and not is_minimum<size>(bytes, size * at) { at += 1 }
+  while at < bytes.size / size and not reads_minimum<I>(bytes, size * at) { at += 1 }
   at
 }

@@ -73,7 +73,7 @@ internal spec fn byte_below(number_type: NumberType, bytes: [u8], at: Int, k: In
   if number_type is :i16 and k % 2 == 1 { bytes.get(at - 1) else 0 } else { 0 }
 }
 
-// Each number that the picks negate in a packed buffer has an opposite.
+// None of the numbers that the picks negate in a packed buffer is a minimum.
 internal spec fn are_negatable(
   kind: Kind,
   picks: [Pick],
@@ -83,18 +83,13 @@ internal spec fn are_negatable(
   picks.size == lane_count and every at in 0..bytes.size / number_type.size {
     lane = at % kind.width
     not (picks[lane].is_negated
-      and has_no_opposite(number_type, bytes, 0, at - lane + picks[lane].source))
+      and is_minimum(number_type, bytes, 0, at - lane + picks[lane].source))
   }
 }
 
-// Whether this is a signed type's minimum: the number at `index`, of those that begin at byte
-// `start`.
-internal spec fn has_no_opposite(
-  number_type: NumberType,
-  bytes: [u8],
-  start: Int,
-  index: Int,
-) -> Bool {
+// Whether a number is -128 in 8 bits or -32768 in 16, whose opposite doesn't fit. It's the one at
+// `index`, of those that begin at byte `start`.
+internal spec fn is_minimum(number_type: NumberType, bytes: [u8], start: Int, index: Int) -> Bool {
   match number_type {
     :i8 => bytes.get(start + index) == 0x80
     :i16 => bytes.get(start + 2 * index) == 0 and bytes.get(start + 2 * index + 1) == 0x80

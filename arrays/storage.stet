@@ -91,7 +91,7 @@ Bits64 is Storage {
 
 // These two hold the bits of integers in two's complement. A buffer in which `negate` would
 // overflow is refused before it's converted.
-type Signed8 {}
+internal type Signed8 {}
 
 Signed8 is Storage {
   Element = u8
@@ -107,7 +107,7 @@ Signed8 is Storage {
   inline fn negate(number: u8) -> u8 { 0 -% number }
 }
 
-type Signed16 {}
+internal type Signed16 {}
 
 Signed16 is Storage {
   Element = u8

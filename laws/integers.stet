@@ -37,7 +37,8 @@ pub fn integers_convert_as_floats_do(
   conversion.apply_f64(kind, edit floats)
   prove every at in 0..floats.size {
     floats[at].to_int() == exact_answer(conversion, kind, number_type, bytes, at)
-      and (floats[at].to_int() == too_large) == is_stuck(conversion, kind, number_type, bytes, at)
+      and (floats[at].to_int() == too_large)
+        == is_negated_minimum(conversion, kind, number_type, bytes, at)
   } by {
     source = source_of(conversion, kind, at)
     float_has_the_opposite((old floats)[source], integer_at(number_type, bytes, source))
@@ -87,7 +88,7 @@ proof fn copy_has_the_value(
 ) {
   require number_type is :i8 | :i16,
     is_copied(number_type, before, source, after, target, is_negated)
-  require not (is_negated and has_no_opposite(number_type, before, 0, source))
+  require not (is_negated and is_minimum(number_type, before, 0, source))
 
   spec value = integer_at(number_type, before, source)
 

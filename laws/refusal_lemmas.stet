@@ -20,8 +20,8 @@ proof fn minimum_is_copied(
   spec middle = source_of(second, kind, at)
 
   claim 0 <= middle < before.size / number_type.size
-  claim has_no_opposite(number_type, halfway, 0, middle)
-    == has_no_opposite(number_type, before, 0, source_of(first, kind, middle))
+  claim is_minimum(number_type, halfway, 0, middle)
+    == is_minimum(number_type, before, 0, source_of(first, kind, middle))
 
   prove 0 <= middle < before.size / number_type.size
   copy_keeps_minimum(
@@ -44,11 +44,11 @@ proof fn copy_keeps_minimum(
 ) {
   require is_copied(number_type, before, source, after, target, is_negated)
 
-  claim has_no_opposite(number_type, after, 0, target)
-    == has_no_opposite(number_type, before, 0, source)
+  claim is_minimum(number_type, after, 0, target) == is_minimum(number_type, before, 0, source)
 }
 
-spec fn is_stuck(
+// Whether the number that ends up at `at` is a minimum, and is negated on the way.
+spec fn is_negated_minimum(
   conversion: Conversion,
   kind: Kind,
   number_type: NumberType,
@@ -58,7 +58,7 @@ spec fn is_stuck(
   require at >= 0
 
   negates(conversion, kind, at)
-    and has_no_opposite(number_type, bytes, 0, source_of(conversion, kind, at))
+    and is_minimum(number_type, bytes, 0, source_of(conversion, kind, at))
 }
 
 proof fn bytes_can_go_back(
@@ -77,7 +77,7 @@ proof fn bytes_can_go_back(
   claim are_negatable(kind, back.shuffle(kind).picks, number_type, there)
 
   prove every at in 0..before.size / number_type.size {
-    not is_stuck(back, kind, number_type, there, at)
+    not is_negated_minimum(back, kind, number_type, there, at)
   } by {
     there_and_back_restores_each_lane(conversion, kind, at % kind.width)
     minimum_is_copied(conversion, back, kind, number_type, before, there, at)
@@ -102,7 +102,7 @@ proof fn bytes_can_chain(
   claim are_negatable(kind, whole.shuffle(kind).picks, number_type, before)
 
   prove every at in 0..before.size / number_type.size {
-    not is_stuck(whole, kind, number_type, before, at)
+    not is_negated_minimum(whole, kind, number_type, before, at)
   } by {
     sources_chain(first, second, kind, at)
     minimum_is_copied(first, second, kind, number_type, before, halfway, at)
@@ -169,8 +169,8 @@ proof fn minimum_moves_with_its_item(
   spec other = moved_from(conversion, layout, start)
   spec picks = conversion.shuffle(field.kind).picks
 
-  claim has_no_opposite(field.number_type, after, start, lane)
-    == has_no_opposite(field.number_type, before, other, picks[lane].source)
+  claim is_minimum(field.number_type, after, start, lane)
+    == is_minimum(field.number_type, before, other, picks[lane].source)
 
   item_moves_with_its_record(conversion, layout, field, before.size, start)
   prove every k in 0..end_of(field) - field.offset {
@@ -196,8 +196,8 @@ proof fn picked_bytes_keep_minimum(
   require is_byte_picked(picks, number_type, before, other, low, after[start + low])
   require is_byte_picked(picks, number_type, before, other, high, after[start + high])
 
-  claim has_no_opposite(number_type, after, start, lane)
-    == has_no_opposite(number_type, before, other, picks[lane].source)
+  claim is_minimum(number_type, after, start, lane)
+    == is_minimum(number_type, before, other, picks[lane].source)
 }
 
 proof fn records_can_go_back(
@@ -222,8 +222,7 @@ proof fn records_can_go_back(
       item_moves_with_its_record(conversion, layout, field, before.size, at)
       back = conversion.inverse().shuffle(field.kind).picks
       prove every lane in 0..field.kind.width {
-        not (back[lane].is_negated
-          and has_no_opposite(field.number_type, there, at, back[lane].source))
+        not (back[lane].is_negated and is_minimum(field.number_type, there, at, back[lane].source))
       } by {
         there_and_back_restores_each_lane(conversion, field.kind, lane)
         minimum_moves_with_its_item(conversion, layout, field, before, there, at, back[lane].source)
@@ -261,7 +260,7 @@ proof fn records_can_chain(
       picks = whole.shuffle(field.kind).picks
       prove every lane in 0..field.kind.width {
         not (picks[lane].is_negated
-          and has_no_opposite(field.number_type, before, at, picks[lane].source))
+          and is_minimum(field.number_type, before, at, picks[lane].source))
       } by {
         chained_picks(first, second, field.kind, lane)
         middle = second.shuffle(field.kind).picks[lane].source
@@ -319,8 +318,7 @@ proof fn triangle_is_negatable(
   claim are_negatable(:triangle_positions, flat, field.number_type, gathered)
 
   prove every lane in 0..9 {
-    not (flat[lane].is_negated
-      and has_no_opposite(field.number_type, gathered, 0, flat[lane].source))
+    not (flat[lane].is_negated and is_minimum(field.number_type, gathered, 0, flat[lane].source))
   } by {
     corner = flat[lane].source / 3
     pick = conversion.shuffle(:positions).picks[lane % 3]

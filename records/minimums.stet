@@ -31,7 +31,7 @@ fn Conversion.check_negatable(self, layout: RecordLayout, bytes: [u8], count: Si
 
       column = Column { stride: layout.stride, offset: field.offset, first, end }
       picks = @packed(field.kind)
-      found = first_unnegatable(field.kind, picks, field.number_type, bytes, column)
+      found = first_negated_minimum(field.kind, picks, field.number_type, bytes, column)
       offset = min(offset, found)
     }
 
@@ -40,8 +40,9 @@ fn Conversion.check_negatable(self, layout: RecordLayout, bytes: [u8], count: Si
   }
 }
 
-// Returns where the column's first minimum that has to be negated is, or else the buffer's size.
-inline fn first_unnegatable(
+// Returns where the column's first minimum that has to be negated is, or else the buffer's
+// I.number_type.size.
+inline fn first_negated_minimum(
   kind: Kind,
   picks: PackedPicks,
   number_type: NumberType,
@@ -63,16 +64,16 @@ inline fn first_unnegatable(
       every k in 0..lane {
         not (column.has_item_at(at)
           and picks.is_negated(k)
-          and has_no_opposite(number_type, bytes, at, picks.source(k)))
+          and is_minimum(number_type, bytes, at, picks.source(k)))
       }
     }
 
     if not picks.is_negated(lane) { continue }
     source = picks.source(lane)
     found = if number_type is :i8 {
-      first_minimum<1>(bytes, column, source)
+      first_minimum<Signed8>(bytes, column, source)
     } else {
-      first_minimum<2>(bytes, column, source)
+      first_minimum<Signed16>(bytes, column, source)
     }
 
     first = min(first, found)
@@ -81,16 +82,18 @@ inline fn first_unnegatable(
   first
 }
 
-// Returns where the first minimum is in one lane of a column's items, or else the buffer's size.
-inline fn first_minimum<size>(bytes: [u8], column: Column, lane: Lane) -> Size {
-  require column.place(column.end - 1) + size * (lane + 1) <= bytes.size
+// Returns where the first minimum is in one lane of a column's items, or else the buffer's
+// I.number_type.size.
+inline fn first_minimum<I: SignedInteger>(bytes: [u8], column: Column, lane: Lane) -> Size {
+  require column.place(column.end - 1) + I.number_type.size * (lane + 1) <= bytes.size
   proved require column.offset < column.stride
 
   claim result <= bytes.size
   claim (result == bytes.size) == every at in 0..bytes.size {
-    not (column.has_item_at(at) and has_no_opposite(signed_type(size), bytes, at, lane))
+    not (column.has_item_at(at) and is_minimum(I.number_type, bytes, at, lane))
   }
 
+  size = I.number_type.size
   spec var record: Int = column.first
   var at: Int = column.place(column.first) + size * lane
   (step, last) = (column.stride, column.place(column.end - 1) + size * lane)
@@ -101,17 +104,17 @@ inline fn first_minimum<size>(bytes: [u8], column: Column, lane: Lane) -> Size {
     invariant every i in 0..bytes.size {
       not (column.has_item_at(i)
         and record_of(step, i) < record
-        and has_no_opposite(signed_type(size), bytes, i, lane))
+        and is_minimum(I.number_type, bytes, i, lane))
     }
 
     proof locate(step, record, bytes.size)
     prove column.has_item_at(at - size * lane)
     bytes.prefetch(at + prefetch_bytes)
-    if is_minimum<size>(bytes, at) { return at }
+    if reads_minimum<I>(bytes, at) { return at }
     at += step
     spec record += 1
   }
 
   proof locate(step, record, bytes.size)
-  if is_minimum<size>(bytes, at) { at } else { bytes.size }
+  if reads_minimum<I>(bytes, at) { at } else { bytes.size }
 }

@@ -15,7 +15,7 @@ internal spec fn are_records_converted(
   }
 }
 
-// Each integer that a conversion negates has an opposite, in each field of each record.
+// None of the numbers that a conversion negates is a minimum, in any field of any record.
 internal spec fn are_records_negatable(
   conversion: Conversion,
   layout: RecordLayout,
@@ -50,7 +50,7 @@ internal spec fn is_start_negatable(
   }
 }
 
-// Each number that the picks negate has an opposite, in the item that begins at byte `start`.
+// The picks negate no minimum in the item that begins at byte `start`.
 internal spec fn is_item_negatable(
   kind: Kind,
   picks: [Pick],
@@ -59,7 +59,7 @@ internal spec fn is_item_negatable(
   start: Int,
 ) -> Bool {
   picks.size == lane_count and every lane in 0..kind.width {
-    not (picks[lane].is_negated and has_no_opposite(number_type, bytes, start, picks[lane].source))
+    not (picks[lane].is_negated and is_minimum(number_type, bytes, start, picks[lane].source))
   }
 }
 
