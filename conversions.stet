@@ -1,7 +1,7 @@
 // Derives the shuffle that takes each kind of array from one convention to another.
 
 part lookup/table_lemmas, lookup/tables
-part records/calls, records/columns, records/minimums, records/rules
+part records/byte_controls, records/calls, records/columns, records/minimums, records/rules
 part records/call_lemmas, records/column_lemmas, records/minimum_lemmas
 
 import ./conventions { Convention, QuaternionOrder }
@@ -11,8 +11,8 @@ import ./number_types { NumberType }
 import ./shuffles {
   CannotNegate, IncompleteItem, Kind, Lane, NeedsFloats, PackedPicks, Pick, Shuffle, Signed16,
   Signed8, SignedInteger, are_bytes_shuffled, are_negatable, byte_below, check_whole_items,
-  convert_numbers, first_item_decides, flipped, is_minimum, is_copied, is_repeating, is_shuffled,
-  is_storable, lane_count, negating_flip, prefetch_bytes, reads_minimum, stays_inside, unpacked,
+  convert_numbers, first_item_decides, is_copied, is_minimum, is_repeating, is_shuffled,
+  is_storable, lane_count, negated_byte, prefetch_bytes, reads_minimum, stays_inside, unpacked,
 }
 
 pub data Conversion { from: Convention, to: Convention }

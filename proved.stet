@@ -12,13 +12,13 @@ import ./axes {
 import ./conventions { Convention, MatrixLayout }
 import ./conversions {
   Conversion, Side, are_records_converted, are_records_negatable, field_at, is_byte_converted,
-  is_byte_picked, is_item_negatable, item_is_its_bytes, locate, moved_from, moves_are_exchanges,
-  offset_of, record_of, sign_flip, source_byte, source_is_in_field,
+  is_byte_negated, is_byte_picked, is_item_negatable, item_is_its_bytes, locate, moved_from,
+  moves_are_exchanges, offset_of, record_of, source_byte, source_is_in_field,
 }
 import ./frames { Direction, Frame }
 import ./layouts { Field, RecordLayout, end_of }
 import ./number_types { NumberType }
 import ./shuffles {
-  CannotNegate, Kind, Lane, Pick, Shuffle, are_bytes_shuffled, are_negatable, byte_below, flipped,
-  is_minimum, is_copied, is_shuffled, is_storable, negating_flip,
+  CannotNegate, Kind, Lane, Pick, Shuffle, are_bytes_shuffled, are_negatable, byte_below, is_copied,
+  is_minimum, is_shuffled, is_storable, negated_byte,
 }

@@ -18,8 +18,7 @@ internal spec fn is_storable(kind: Kind, number_type: NumberType) -> Bool {
 }
 
 // What converting bytes means: each number has the bytes of the one that its pick names in the same
-// item. If the pick negates it, a float has the top bit of its last byte flipped, and an integer
-// has all of its bits flipped and 1 added.
+// item, or of its opposite if the pick negates it.
 internal spec fn are_bytes_shuffled(
   kind: Kind,
   picks: [Pick],
@@ -51,24 +50,26 @@ internal spec fn is_copied(
 ) -> Bool {
   size = number_type.size
   every k in 0..size {
-    flip = if is_negated { negating_flip(number_type, k) } else { 0 }
     below = byte_below(number_type, before, size * source + k, k)
     before.get(size * source + k) is some(byte)
-      and after.get(size * target + k) == flipped(byte, flip, below)
+      and after.get(size * target + k)
+        == if is_negated { negated_byte(number_type, k, byte, below) } else { byte }
   }
 }
 
-// Which bits of a number's byte k are flipped to negate it.
-internal spec fn negating_flip(number_type: NumberType, k: Int) -> u8 {
-  if number_type is :i8 | :i16 { 0xff } else if k == number_type.size - 1 { 0x80 } else { 0 }
-}
+// What a number's byte k becomes when the number is negated. A float has the top bit of its last
+// byte flipped. An integer has all of its bits flipped and 1 added, which only carries into a byte
+// if the one below it was 0.
+internal spec fn negated_byte(number_type: NumberType, k: Int, byte: u8, below: u8) -> u8 {
+  if number_type is :i8 | :i16 {
+    return ~byte +% if below == 0 { 1 } else { 0 }
+  }
 
-// The 1 that's added to an integer only reaches a byte if the one below it was 0.
-internal spec fn flipped(byte: u8, flip: u8, below: u8) -> u8 {
-  (byte ^ flip) +% if flip == 0xff and below == 0 { 1 } else { 0 }
+  if k == number_type.size - 1 { byte ^ 0x80 } else { byte }
 }
 
 // If the byte at `at`, which is byte k of its item, is an integer's high byte, this is its low one.
+// Otherwise it's 0.
 internal spec fn byte_below(number_type: NumberType, bytes: [u8], at: Int, k: Int) -> u8 {
   if number_type is :i16 and k % 2 == 1 { bytes.get(at - 1) else 0 } else { 0 }
 }

@@ -13,8 +13,9 @@ proof fn item_bytes_chain(first: Conversion, second: Conversion, field: Field, k
   spec middle = source_byte(later, number_type, k)
 
   claim source_byte(whole, number_type, k) == source_byte(earlier, number_type, middle)
-  claim sign_flip(whole, number_type, k)
-    == sign_flip(earlier, number_type, middle) ^ sign_flip(later, number_type, k)
+  claim is_byte_negated(whole, number_type, k)
+    == (is_byte_negated(earlier, number_type, middle) != is_byte_negated(later, number_type, k))
+  claim middle % number_type.size == k % number_type.size
 
   spec lane = k / number_type.size
   prove 0 <= lane < field.kind.width by { cases number_type }
@@ -71,33 +72,23 @@ proof fn record_bytes_chain(
     }
 
     source = moved_from(first, layout, middle) - picked + source_byte(earlier, number_type, picked)
-    flips_chain(
+    negations_cancel(
       number_type,
+      k % number_type.size,
       before[source],
-      sign_flip(earlier, number_type, picked),
       byte_below(number_type, before, source, picked),
-      sign_flip(later, number_type, k),
       byte_below(number_type, halfway, middle, k),
     )
   }
 }
 
-proof fn flips_chain(
-  number_type: NumberType,
-  byte: u8,
-  first: u8,
-  below: u8,
-  second: u8,
-  then_below: u8,
-) {
-  spec flip = negating_flip(number_type, number_type.size - 1)
+proof fn negations_cancel(number_type: NumberType, k: Int, byte: u8, below: u8, then_below: u8) {
+  require (below == 0) == (then_below == 0)
 
-  require first == 0 or first == flip,
-    second == 0 or second == flip,
-    (below == 0) == (then_below == 0)
+  spec negated = negated_byte(number_type, k, byte, below)
 
-  claim flipped(flipped(byte, first, below), second, then_below)
-    == flipped(byte, first ^ second, below)
+  claim negated_byte(number_type, k, negated, then_below) == byte
+  claim negated_byte(number_type, k, byte, then_below) == negated
 }
 
 proof fn low_byte_is_beside(
@@ -162,7 +153,7 @@ proof fn item_bytes_stay(convention: Convention, field: Field, k: Int) {
   spec picks = Conversion { from: convention, to: convention }.shuffle(field.kind).picks
 
   claim source_byte(picks, field.number_type, k) == k
-    and sign_flip(picks, field.number_type, k) == 0
+    and not is_byte_negated(picks, field.number_type, k)
 
   staying_moves_nothing(convention, field.kind, k / field.number_type.size)
 }
@@ -235,7 +226,8 @@ proof fn corner_is_a_position(
   claim 0 <= source_byte(position, number_type, k) < size
   claim source_byte(flat, number_type, times(corner, size) + k)
     == times(source, size) + source_byte(position, number_type, k)
-  claim sign_flip(flat, number_type, times(corner, size) + k) == sign_flip(position, number_type, k)
+  claim is_byte_negated(flat, number_type, times(corner, size) + k)
+    == is_byte_negated(position, number_type, k)
 
   lane = k / number_type.size
 

@@ -74,18 +74,17 @@ inline fn convert_by_vectors<n>(
   if end > column.first {
     items = Column { ..column, end }
     match number_type {
-      :i8 => slide_down<n, 1>(kind, picks, number_type, edit bytes, items)
-      :i16 => slide_down<n, 2>(kind, picks, number_type, edit bytes, items)
-      else => slide_down<n, 0>(kind, picks, number_type, edit bytes, items)
+      :i8 => slide_down<n, Signed8>(kind, picks, number_type, edit bytes, items)
+      :i16 => slide_down<n, Signed16>(kind, picks, number_type, edit bytes, items)
+      else => slide_down<n, SignBit>(kind, picks, number_type, edit bytes, items)
     }
   }
 
   end
 }
 
-// Moves a vector of n bytes from item to item. `integer_size` is the size of a signed integer, or
-// 0 for the other types, whose loop then has no arithmetic in it.
-simd fn slide_down<n, integer_size>(
+// Moves a vector of n bytes from item to item.
+simd fn slide_down<n, N: Negation>(
   kind: Kind,
   picks: PackedPicks,
   number_type: NumberType,
@@ -95,7 +94,7 @@ simd fn slide_down<n, integer_size>(
   require column.place(column.end - 1) + n <= bytes.size
   proved require is_repeating(kind, unpacked(picks)), kind.width * number_type.size <= n
   proved require column.fits(kind.width * number_type.size, bytes.size)
-  proved require integer_size == integer_size_of(number_type)
+  proved require is_negation_of<N>(number_type)
 
   claim is_column_done(kind, unpacked(picks), number_type, column, old bytes, bytes, column.end)
 
@@ -107,7 +106,7 @@ simd fn slide_down<n, integer_size>(
 
   // This is a whole number of records, so that only the lines that hold items are fetched.
   ahead = 4 * (last - at)
-  control = ByteControl<n, integer_size>.of(kind, picks, number_type)
+  control = ByteControl<n, N>.of(kind, picks, number_type)
   var row = load_bytes<n>(bytes, at)
   while at <= last - step {
     invariant column.first <= record < column.end
@@ -132,104 +131,6 @@ simd fn slide_down<n, integer_size>(
   bytes.prefetch(at + ahead)
   store_bytes<n>(edit bytes, at, control.permute(row))
   proof item_is_next(kind, unpacked(picks), number_type, column, before, after_loop, bytes, record)
-}
-
-// Output byte k is byte sources[k], with the bits of flips[k] flipped. An integer that's
-// negated has all of its bits flipped, and then 1 is added to it.
-type ByteControl<n, integer_size> { sources: [u8; n], flips: [u8; n] }
-
-// Returns the shuffle for a vector that starts with one item, and keeps the bytes after it.
-inline fn ByteControl.of(
-  kind: Kind,
-  picks: PackedPicks,
-  number_type: NumberType,
-) -> ByteControl<n, integer_size> {
-  spec item_size = kind.width * number_type.size
-
-  proved require item_size <= n, stays_inside(picks, kind.width)
-  proved require integer_size == integer_size_of(number_type)
-
-  claim every k in 0..item_size {
-    result.sources[k] == source_byte(unpacked(picks), number_type, k)
-      and result.flips[k] == sign_flip(unpacked(picks), number_type, k)
-  }
-
-  claim every k in item_size..n { result.sources[k] == k and result.flips[k] == 0 }
-  claim every k in 0..n {
-    result.flips[k] == 0 or result.flips[k] == if integer_size > 0 { 0xff } else { 0x80 }
-  }
-
-  claim every k in 0..n {
-    if integer_size == 2 and k % 2 == 1 { result.sources[k] == result.sources[k - 1] + 1 }
-  }
-
-  shift = byte_shift(number_type)
-  (size, top) = (u8(kind.width * number_type.size), u8(number_type.size - 1))
-  packed = copy picks.lanes
-  var lanes = [u8(0); n], sources = [u8(0); n], flips = [u8(0); n]
-  for k in 0..n { lanes[k] = u8(k) >> shift }
-  for k in 0..n { lanes[k] = u8.wrap(packed[Int(lanes[k] & (lane_count - 1))]) }
-  for k in 0..n {
-    source = ((lanes[k] & (lane_count - 1)) <<% shift) | (u8(k) & top)
-    sources[k] = if u8(k) < size { source } else { u8(k) }
-  }
-
-  for k in 0..n {
-    flips[k] = if integer_size > 0 {
-      if (u8(k) < size) & (lanes[k] >= 0x80) { 0xff } else { 0 }
-    } else {
-      if (u8(k) < size) & ((u8(k) & top) == top) { lanes[k] & 0x80 } else { 0 }
-    }
-  }
-
-  ByteControl { sources, flips }
-}
-
-spec fn integer_size_of(number_type: NumberType) -> Int {
-  if number_type is :i8 | :i16 { number_type.size } else { 0 }
-}
-
-type ByteShift = Int where 0 <= it <= 3
-
-// A vector can't divide by a number's size, but it can shift.
-table byte_shift(number_type: NumberType) -> ByteShift {
-  :i8                  => 0
-  :f16 or :u16 or :i16 => 1
-  :f32 or :u32         => 2
-  :f64                 => 3
-}
-
-inline fn ByteControl.permute(self, row: [u8; n]) -> [u8; n] {
-  proved require every k in 0..n { @sources[k] < n }
-  proved require every k in 0..n {
-    @flips[k] == 0 or @flips[k] == if integer_size > 0 { 0xff } else { 0x80 }
-  }
-
-  claim every k in 0..n {
-    below = if integer_size == 2 and k % 2 == 1 { row[@sources[k - 1]] } else { 0 }
-    result[k] == flipped(row[@sources[k]], @flips[k], below)
-  }
-
-  var out = copy row
-  for k in 0..n { out[k] = row[Int(@sources[k] & (n - 1))] }
-  if integer_size == 0 {
-    for k in 0..n { out[k] ^= @flips[k] }
-    return out
-  }
-
-  // The 1 that's added only carries into a high byte if the low one was 0.
-  var lows = [u8(0); n]
-  if integer_size == 2 {
-    for k in 0..n {
-      lows[k] = if k % 2 == 1 { out[k - 1] } else { 0 }
-    }
-  }
-
-  for k in 0..n {
-    out[k] = (out[k] ^ @flips[k]) +% if lows[k] == 0 { @flips[k] & 1 } else { 0 }
-  }
-
-  out
 }
 
 inline fn load_bytes<n>(bytes: [u8], at: Size) -> [u8; n] {

@@ -101,10 +101,15 @@ internal spec fn is_byte_picked(
   source = start + source_byte(picks, number_type, k)
   below = byte_below(number_type, before, source, k)
   0 <= source < before.size
-    and byte == flipped(before[source], sign_flip(picks, number_type, k), below)
+    and byte
+      == if is_byte_negated(picks, number_type, k) {
+        negated_byte(number_type, k % number_type.size, before[source], below)
+      } else {
+        before[source]
+      }
 }
 
-// Which byte of an item ends up as its byte k, and which of its bits are flipped on the way.
+// Which byte of an item ends up as its byte k.
 internal spec fn source_byte(picks: [Pick], number_type: NumberType, k: Int) -> Int {
   opaque
 
@@ -114,11 +119,10 @@ internal spec fn source_byte(picks: [Pick], number_type: NumberType, k: Int) -> 
   number_type.size * pick.source + k % number_type.size
 }
 
-internal spec fn sign_flip(picks: [Pick], number_type: NumberType, k: Int) -> u8 {
+// Whether an item's byte k belongs to a number that's negated.
+internal spec fn is_byte_negated(picks: [Pick], number_type: NumberType, k: Int) -> Bool {
   opaque
-
-  pick = picks.get(k / number_type.size) else Pick { source: 0 }
-  if pick.is_negated { negating_flip(number_type, k % number_type.size) } else { 0 }
+  picks.get(k / number_type.size) is some(pick) and pick.is_negated
 }
 
 // Returns the position of the field that has this byte of a record, or else the number of fields.
