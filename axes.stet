@@ -3,10 +3,12 @@
 
 pub module
 
-part searches/calls, searches/rules
+part searches/alike_slots, searches/calls, searches/rules
 
 import ./conventions
-import ./conversions { Motion, Variant, is_variant_of, slot_contents, slot_count }
+import ./conversions {
+  Motion, Slot, Variant, is_variant_of, packed_shuffle, slot, slot_contents, slot_count, variants,
+}
 import ./frames
 import ./layouts
 import ./number_types

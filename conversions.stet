@@ -1,6 +1,6 @@
 // Derives the shuffle that takes each kind of array from one convention to another.
 
-part lookup/table_lemmas, lookup/tables
+part lookup/motions, lookup/table_lemmas, lookup/tables, lookup/variants
 part records/byte_controls, records/calls, records/columns, records/minimums, records/rules
 part records/call_lemmas, records/column_lemmas, records/minimum_lemmas
 

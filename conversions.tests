@@ -70,18 +70,3 @@ test "the table holds the shuffle that's derived" (conversion: Conversion) {
     expect conversion.packed(kind) == conversion.shuffle(kind).packed()
   }
 }
-
-// A search goes over a kind's items once for each first slot, so any more of them would slow it.
-test "a kind has one first slot for each different shuffle" {
-  kind = each(Kind.all)
-  (first, count) = variants(kind)
-  var slots = Set<Int>(), different = Set<PackedPicks>()
-  for variant in first..first + count {
-    for motion in 0..motion_count {
-      slots.add(first_alike(motion, variant))
-      different.add(packed_shuffle(motion, variant))
-    }
-  }
-
-  expect slots.size == different.size and slots.size <= 192
-}

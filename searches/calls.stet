@@ -135,9 +135,9 @@ type Search {
 }
   claim is_good_search(@examples, @tolerance)
   claim every example in @examples { @kinds.has(example.kind) }
-  claim every slot in 0..slot_count {
-    (kind, picks) = slot_contents(slot)
-    if @verdicts[slot] is some(verdict) {
+  claim every at in 0..slot_count {
+    (kind, picks) = slot_contents(at)
+    if @verdicts[at] is some(verdict) {
       verdict == explains_kind(kind, unpacked(picks), @examples, @tolerance)
     }
   }
@@ -263,8 +263,8 @@ fn Search.kind_might_fit(edit self, kind: Kind, motion: Motion) -> Bool {
     unpacked(conversion.packed(kind)) == conversion.shuffle(kind).picks
   }
 
-  (first, count) = conversions.variants(kind)
-  for variant in first..first + count {
+  (first, end) = variants(kind)
+  for variant in first..end {
     if @kind_fits(kind, motion, variant) { return true }
   }
 
@@ -274,18 +274,14 @@ fn Search.kind_might_fit(edit self, kind: Kind, motion: Motion) -> Bool {
 fn Search.kind_fits(edit self, kind: Kind, motion: Motion, variant: Variant) -> Bool {
   proved require is_variant_of(kind, variant)
 
-  claim result == explains_kind(
-    kind,
-    unpacked(conversions.packed_shuffle(motion, variant)),
-    @examples,
-    @tolerance,
-  )
+  claim result
+    == explains_kind(kind, unpacked(packed_shuffle(motion, variant)), @examples, @tolerance)
 
-  slot = conversions.first_alike(motion, variant)
-  if @verdicts[slot] is some(verdict) { return verdict }
-  picks = conversions.packed_shuffle(motion, variant)
+  at = first_alike(motion, variant)
+  if @verdicts[at] is some(verdict) { return verdict }
+  picks = packed_shuffle(motion, variant)
   verdict = @examples.all(example => example.kind != kind or example.fits(picks, @tolerance))
-  @verdicts[slot] = verdict
+  @verdicts[at] = verdict
   verdict
 }
 
