@@ -3,7 +3,7 @@
 
 pub module
 
-part searches/alike_slots, searches/calls, searches/rules
+part searches/alike_slots, searches/calls, searches/candidates, searches/comparisons, searches/rules
 
 import ./conventions
 import ./conversions {

@@ -1,4 +1,5 @@
-// Converts a buffer of interleaved records, in place.
+// Converts a buffer of interleaved records, in place. The terms in `apply_records`'s claims are
+// defined in rules.stet.
 
 part of conversions
 
