@@ -188,11 +188,15 @@ inline fn Control.after(self, kept: Lane) -> Control {
       and result.pick(k).is_negated == @pick(k - kept).is_negated
   }
 
-  var lanes = [i32(0); lane_count]
-  for k in 0..lane_count { lanes[k] = i32(k) - i32(kept) }
-  for k in 0..lane_count { lanes[k] = @lanes[Int(lanes[k] & (lane_count - 1))] }
+  // Each loop stands for one step on a whole vector: a subtraction, a permute and a blend. They're
+  // apart because the compiler is surest to find a permute in a loop that does nothing else.
+  var old_lanes = [i32(0); lane_count], moved = [i32(0); lane_count], lanes = [i32(0); lane_count]
+  for k in 0..lane_count { old_lanes[k] = i32(k) - i32(kept) }
+  for k in 0..lane_count { moved[k] = @lanes[Int(old_lanes[k] & (lane_count - 1))] }
+
+  // The source is in a pick's low bits, so adding to it leaves the sign alone.
   for k in 0..lane_count {
-    lanes[k] = if i32(k) < i32(kept) { i32(k) } else { lanes[k] + i32(kept) }
+    lanes[k] = if i32(k) < i32(kept) { i32(k) } else { moved[k] + i32(kept) }
   }
 
   Control { lanes }

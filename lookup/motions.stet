@@ -10,6 +10,9 @@ internal type Motion = Int where 0 <= it < motion_count
 const frame_numbers = 72
 const pair_count = frame_numbers * frame_numbers
 
+// Right and up leave one axis for forward, so only its sign is needed. Direction lists each axis's
+// plus and then its minus, which makes that sign its position modulo 2. If two frames shared a
+// number, the table's `where` would stop the build.
 inline fn frame_number(frame: Frame) -> Int {
   12 * Int(frame.right) + 2 * Int(frame.up) + Int(frame.forward) % 2
 }

@@ -68,19 +68,27 @@ inline fn ByteControl.of(
   shift = byte_shift(number_type)
   (size, top) = (u8(kind.width * number_type.size), u8(number_type.size - 1))
   packed = copy picks.lanes
-  var lanes = [u8(0); n], sources = [u8(0); n], flips = [u8(0); n]
+
+  // These find the lane of the number that each byte is in, then that lane's packed pick, and from
+  // that the byte's source and flip. This runs for each field of each block, so each loop is kept
+  // to one step on a whole vector. If the first three are merged, the picks are loaded one at a
+  // time.
+  var lanes = [u8(0); n], byte_picks = [u8(0); n], sources = [u8(0); n], flips = [u8(0); n]
   for k in 0..n { lanes[k] = u8(k) >> shift }
-  for k in 0..n { lanes[k] = u8.wrap(packed[Int(lanes[k] & (lane_count - 1))]) }
   for k in 0..n {
-    source = ((lanes[k] & (lane_count - 1)) <<% shift) | (u8(k) & top)
+    byte_picks[k] = u8.wrap(packed[Int(lanes[k] & (lane_count - 1))])
+  }
+
+  for k in 0..n {
+    source = ((byte_picks[k] & (lane_count - 1)) <<% shift) | (u8(k) & top)
     sources[k] = if u8(k) < size { source } else { u8(k) }
   }
 
   for k in 0..n {
     flips[k] = if N.adds_one {
-      if (u8(k) < size) & (lanes[k] >= 0x80) { 0xff } else { 0 }
+      if (u8(k) < size) & (byte_picks[k] >= 0x80) { 0xff } else { 0 }
     } else {
-      if (u8(k) < size) & ((u8(k) & top) == top) { lanes[k] & 0x80 } else { 0 }
+      if (u8(k) < size) & ((u8(k) & top) == top) { byte_picks[k] & 0x80 } else { 0 }
     }
   }
 
@@ -122,7 +130,8 @@ inline fn ByteControl.permute(self, row: [u8; n]) -> [u8; n] {
     return out
   }
 
-  // The 1 that's added only carries into a high byte if the low one was 0.
+  // The 1 that's added only carries into a high byte if the low one was 0. A flip is 0 or 0xff, so
+  // its lowest bit is that 1.
   var lows = [u8(0); n]
   if N.carries {
     for k in 0..n {

@@ -83,6 +83,11 @@ inline fn convert_by_vectors<n>(
   end
 }
 
+// A column spans one block, of about `block_bytes`, so this many of them come to about the
+// `prefetch_bytes` that the other loops look ahead. Rounding that to whole records would take a
+// division for each column.
+const prefetch_blocks = 4
+
 // Moves a vector of n bytes from item to item.
 simd fn slide_down<n, N: Negation>(
   kind: Kind,
@@ -105,7 +110,7 @@ simd fn slide_down<n, N: Negation>(
   (step, last) = (column.stride, column.place(column.end - 1))
 
   // This is a whole number of records, so that only the lines that hold items are fetched.
-  ahead = 4 * (last - at)
+  ahead = prefetch_blocks * (last - at)
   control = ByteControl<n, N>.of(kind, picks, number_type)
   var row = load_bytes<n>(bytes, at)
   while at <= last - step {
