@@ -13,7 +13,8 @@ pub table NumberType | size: Int | is_float: Bool | is_signed_integer: Bool {
   i16                | 2         | false          | true
 }
 
-// Whether a kind can be stored in this type.
+// Whether a kind can be stored in this type. Each call on bytes asks, and one comparison is quicker
+// than reading two columns.
 internal inline fn NumberType.can_hold(self, kind: Kind) -> Bool {
-  @is_float or @is_signed_integer or kind == :triangle_corners
+  self is not :u16 | :u32 or kind == :triangle_corners
 }

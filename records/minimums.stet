@@ -40,8 +40,7 @@ fn Conversion.check_negatable(self, layout: RecordLayout, bytes: [u8], count: Si
   }
 }
 
-// Returns where the column's first minimum that has to be negated is, or else the buffer's
-// I.number_type.size.
+// Returns where the column's first minimum that has to be negated is, or else the buffer's size.
 inline fn first_negated_minimum(
   kind: Kind,
   picks: PackedPicks,
@@ -82,8 +81,7 @@ inline fn first_negated_minimum(
   first
 }
 
-// Returns where the first minimum is in one lane of a column's items, or else the buffer's
-// I.number_type.size.
+// Returns where the first minimum is in one lane of a column's items, or else the buffer's size.
 inline fn first_minimum<I: SignedInteger>(bytes: [u8], column: Column, lane: Lane) -> Size {
   require column.place(column.end - 1) + I.number_type.size * (lane + 1) <= bytes.size
   proved require column.offset < column.stride
