@@ -3,6 +3,8 @@
 
 import axes { CannotNegate, Convention, Conversion, Kind, NumberType, blender, ros, unity }
 import random
+import /tests/helpers { largest, random_bytes, stored }
+import /tests/models { plain_apply, plain_apply_bytes }
 
 // An odd number, so that there's a tail after the last whole vector.
 const many_items = 20_001
@@ -20,13 +22,7 @@ fn have_bits(doubles: [F64], singles: [F32], expected: [F64]) -> Bool {
 
 fn check_floats(conversion: Conversion, kind: Kind, original: [F64]) {
   (there, back) = (conversion.shuffle(kind), conversion.inverse().shuffle(kind))
-  width = kind.width
-  expected = List.filled_by(original.size, i => {
-    pick = there.picks[i % width]
-    number = original[i - i % width + pick.source]
-    if pick.is_negated { -number } else { number }
-  })
-
+  expected = plain_apply(there, original, x => -x)
   var doubles = copy original, singles = original.map(x => F32(x))
   there.apply_f64(edit doubles)
   there.apply_f32(edit singles)
@@ -44,15 +40,10 @@ fn check_bytes(conversion: Conversion, kind: Kind, items: Size, number_type: Num
   (there, back) = (conversion.shuffle(kind), conversion.inverse().shuffle(kind))
   size = number_type.size
   var rng = random.new(size)
-  original = List.filled_by(items * kind.width * size, _ => u8(rng.below(256)))
+  original = random_bytes(edit rng, items * kind.width * size)
   var bytes = copy original
   there.apply_bytes(number_type, edit bytes)
-  for at, byte in bytes {
-    lane = at / size % kind.width
-    pick = there.picks[lane]
-    sign: u8 = if pick.is_negated and at % size == size - 1 { 0x80 } else { 0 }
-    verify(byte == original[at + (pick.source - lane) * size] ^ sign, "bytes")
-  }
+  verify(bytes == plain_apply_bytes(there, size, original), "bytes")
 
   // These lie at some odd place in a larger buffer, whose other bytes mustn't change.
   (front, rear) = (List.filled(items % 8, u8(0x55)), List.filled(128, u8(0x55)))
@@ -63,35 +54,25 @@ fn check_bytes(conversion: Conversion, kind: Kind, items: Size, number_type: Num
   verify(bytes == original, "{back} on {number_type.name} bytes")
 }
 
-fn stored(number_type: NumberType, numbers: [Int]) -> List<u8> {
-  size = number_type.size
-  List.filled_by(size * numbers.size, at => u8.wrap(numbers[at / size] >> (8 * (at % size))))
-}
-
 // The minimum has no opposite. It's put in one place, which varies with the number of items.
 fn check_integers(conversion: Conversion, kind: Kind, items: Size, number_type: NumberType) {
   (there, width) = (conversion.shuffle(kind), kind.width)
-  largest = if number_type == :i8 { 127 } else { 32767 }
+  limit = largest(number_type)
   var rng = random.new(items)
-  var numbers = List.filled_by(items * width, _ => rng.below(2 * largest + 1) - largest)
+  var numbers = List.filled_by(items * width, _ => rng.below(2 * limit + 1) - limit)
   if items > 0 {
     (at, pick) = (rng.below(items) * width, there.picks[rng.below(width)])
-    numbers[at + pick.source] = -largest - 1
+    numbers[at + pick.source] = -limit - 1
     if pick.is_negated {
       var refused = stored(number_type, numbers), offset = -1
       there.apply_bytes(number_type, edit refused) catch CannotNegate(e) { offset = e.offset }
       verify(offset == (at + pick.source) * number_type.size, "{there} on a minimum")
       verify(refused == stored(number_type, numbers), "a buffer that's refused")
-      numbers[at + pick.source] = -largest
+      numbers[at + pick.source] = -limit
     }
   }
 
-  expected = List.filled_by(numbers.size, i => {
-    pick = there.picks[i % width]
-    number = numbers[i - i % width + pick.source]
-    if pick.is_negated { -number } else { number }
-  })
-
+  expected = plain_apply(there, numbers, n => -n)
   var bytes = stored(number_type, numbers)
   there.apply_bytes(number_type, edit bytes)
   verify(bytes == stored(number_type, expected), "{there} on {number_type.name}")
@@ -100,9 +81,9 @@ fn check_integers(conversion: Conversion, kind: Kind, items: Size, number_type: 
 }
 
 fn check_corners(conversion: Conversion, triangles: Size) {
-  picks = conversion.shuffle(:triangle_corners).picks
-  expected = List.filled_by(3 * triangles, at => at - at % 3 + picks[at % 3].source)
-  var short = List.filled_by(3 * triangles, at => u16(at)), long = short.map(index => u32(index))
+  indexes = List.filled_by(3 * triangles, at => at)
+  expected = plain_apply(conversion.shuffle(:triangle_corners), indexes, n => -n)
+  var short = indexes.map(index => u16(index)), long = short.map(index => u32(index))
   conversion.apply_corners(edit short)
   conversion.apply_corners(edit long)
   verify(short.map(index => Int(index)) == expected, "16-bit corners")

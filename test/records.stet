@@ -6,14 +6,10 @@ import axes {
   unreal,
 }
 import random
-
-fn random_bytes(size: Size) -> List<u8> {
-  var rng = random.new(size)
-  List.filled_by(size, _ => u8(rng.below(256)))
-}
+import /tests/helpers { float_vertex_layout, quantized_vertex_layout, random_bytes }
 
 // Converts each field by itself, as a packed array of one item.
-fn plain_apply(conversion: Conversion, layout: RecordLayout, edit bytes: [u8]) {
+fn apply_field_by_field(conversion: Conversion, layout: RecordLayout, edit bytes: [u8]) {
   stride = layout.stride
   for start in 0..bytes.size by stride {
     for field in layout.fields {
@@ -67,11 +63,12 @@ fn check_minimum(conversion: Conversion, field: Field, stride: Int, count: Size)
 
 // The records lie at an odd place in a larger buffer, whose other bytes mustn't change.
 fn check(conversion: Conversion, layout: RecordLayout, size: Size) {
-  var original = random_bytes(size + 67)
+  var rng = random.new(size + 67)
+  var original = random_bytes(edit rng, size + 67)
   raise_minimums(layout, edit original[3..3 + size])
   var bytes = copy original, expected = copy original
   conversion.apply_records(layout, edit bytes[3..3 + size])
-  plain_apply(conversion, layout, edit expected[3..3 + size])
+  apply_field_by_field(conversion, layout, edit expected[3..3 + size])
   if bytes != expected { panic("wrong answer for {size} bytes of {layout.fields}") }
   conversion.inverse().apply_records(layout, edit bytes[3..3 + size])
   if bytes != original { panic("no way back for {size} bytes of {layout.fields}") }
@@ -105,10 +102,7 @@ fn main() {
     }
   }
 
-  vertex = [Field(0, :positions, :f32), Field(12, :positions, :f32), Field(24, :tangents, :f32)]
-  check(Conversion(ros, unity), RecordLayout(48, vertex), 5_000_000 * 48 - 8)
-  check(Conversion(ros, unity), RecordLayout(48, vertex, is_triangles: true), 5_000_001 * 48)
-
-  quantized = [Field(0, :positions, :i16), Field(8, :positions, :i8), Field(12, :tangents, :i8)]
-  check(Conversion(gltf, unreal), RecordLayout(20, quantized), 5_000_000 * 20 - 4)
+  check(Conversion(ros, unity), float_vertex_layout(), 5_000_000 * 48 - 8)
+  check(Conversion(ros, unity), float_vertex_layout(is_triangles: true), 5_000_001 * 48)
+  check(Conversion(gltf, unreal), quantized_vertex_layout(), 5_000_000 * 20 - 4)
 }

@@ -2,14 +2,12 @@
 
 import axes { Convention, Conversion, Example, Kind, gltf, unity }
 import random { Rng }
+import /tests/helpers { example }
 
 const time_limit = 10s
 
-fn example(kind: Kind, take before: List<F64>) -> Example {
-  var after = copy before
-  Conversion(gltf, unity).apply_f64(kind, edit after)
-  Example { kind, before, after }
-}
+// This makes all the examples.
+const real: Conversion = Conversion(gltf, unity)
 
 fn timed<T, E>(name: Str, search: fn() -> List<T> fails E) -> List<T> fails E {
   start = Clock.monotonic()
@@ -35,7 +33,11 @@ fn check_both_orders(name: Str, first: [Example], second: [Example], count: Size
 }
 
 fn corners(triangles: Size, vertices: Size) -> Example {
-  example(:triangle_corners, List.filled_by(3 * triangles, i => F64((i / 3 + i % 3) % vertices)))
+  example(
+    real,
+    :triangle_corners,
+    List.filled_by(3 * triangles, i => F64((i / 3 + i % 3) % vertices)),
+  )
 }
 
 fn translation(x: F64, y: F64, z: F64) -> List<F64> {
@@ -44,23 +46,28 @@ fn translation(x: F64, y: F64, z: F64) -> List<F64> {
 
 fn check_a_mesh() {
   indexes = [corners(200_000, vertices: 100_000)]
-  positions = [example(:positions, List.filled_by(300_000, i => F64(i + 1)))]
+  positions = [example(real, :positions, List.filled_by(300_000, i => F64(i + 1)))]
   check_both_orders("corners", indexes, positions, 6144)
   _ = between_all("corners alone", indexes, 294_912)
 }
 
 fn check_unmoved_nodes() {
-  (identity, point) = (translation(0.0, 0.0, 0.0), [example(:positions, [1.0, 2.0, 3.0])])
-  check_both_orders("matrices", [example(:matrices_4x4, identity.repeat(10_000))], point, 12_288)
+  (identity, point) = (translation(0.0, 0.0, 0.0), [example(real, :positions, [1.0, 2.0, 3.0])])
+  check_both_orders(
+    "matrices",
+    [example(real, :matrices_4x4, identity.repeat(10_000))],
+    point,
+    12_288,
+  )
 
-  singles = List.filled(10_000, example(:matrices_4x4, identity))
+  singles = List.filled(10_000, example(real, :matrices_4x4, identity))
   check_both_orders("single matrices", singles, point, 12_288)
-  check_both_orders("scales", [example(:scales, List.filled(30_000, 1.0))], point, 12_288)
+  check_both_orders("scales", [example(real, :scales, List.filled(30_000, 1.0))], point, 12_288)
 
-  quaternions = example(:quaternions, [0.0, 0.0, 0.0, 1.0].repeat(10_000))
+  quaternions = example(real, :quaternions, [0.0, 0.0, 0.0, 1.0].repeat(10_000))
   check_both_orders("quaternions", [quaternions], point, 6144)
 
-  var nodes = example(:matrices_4x4, identity.repeat(10_000) + translation(1.0, 2.0, 3.0))
+  var nodes = example(real, :matrices_4x4, identity.repeat(10_000) + translation(1.0, 2.0, 3.0))
   _ = between_all("a late translation", [nodes], 6144)
   nodes.after[16 * 10_000] = 2.0
   _ = between_all("a late misfit", [nodes], 0)
@@ -79,14 +86,14 @@ const tolerance = 0.25
 // Returns an item that every conversion fits. No two are alike, so skipping repeats wouldn't help.
 fn tie(edit rng: Rng, kind: Kind) -> Example {
   if kind == :triangle_corners {
-    return example(kind, List.filled(3, F64(rng.below(1 << 32))))
+    return example(real, kind, List.filled(3, F64(rng.below(1 << 32))))
   }
 
-  example(kind, List.filled_by(kind.width, _ => tolerance * (rng.float() - 0.5)))
+  example(real, kind, List.filled_by(kind.width, _ => tolerance * (rng.float() - 0.5)))
 }
 
 fn joined(kind: Kind, items: [Example]) -> Example {
-  example(kind, items.filter(item => item.kind == kind).flat_map(item => item.before))
+  example(real, kind, items.filter(item => item.kind == kind).flat_map(item => item.before))
 }
 
 fn check_same_answers(name: Str, examples: [Example], as_from: [Example]) {
@@ -104,7 +111,7 @@ fn check_same_answers(name: Str, examples: [Example], as_from: [Example]) {
 // Hides one telling item of each of these kinds among ties. No search may be slow or miss one,
 // wherever they are, and whether each item is an example or each kind is.
 fn check_ties(edit rng: Rng, kinds: [Kind]) {
-  telling = kinds.map(kind => example(kind, List.filled_by(kind.width, i => F64(i + 1))))
+  telling = kinds.map(kind => example(real, kind, List.filled_by(kind.width, i => F64(i + 1))))
   ties = List.filled_by(30_000, _ => {
     kind = kinds[rng.below(kinds.size)]
     tie(edit rng, kind)

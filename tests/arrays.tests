@@ -5,16 +5,8 @@ import axes {
 }
 import codec
 import random
-import ./helpers { refusal }
-
-fn plain_apply<T: Plain>(shuffle: Shuffle, numbers: [T], negate: fn(T) -> T) -> List<T> {
-  width = shuffle.kind.width
-  List.filled_by(numbers.size, at => {
-    pick = shuffle.picks[at % width]
-    number = numbers[at - at % width + pick.source]
-    if pick.is_negated { negate(number) } else { number }
-  })
-}
+import ./helpers { random_bytes, refusal }
+import ./models { plain_apply, plain_apply_bytes }
 
 fn whole_items<T: Plain>(numbers: [T], kind: Kind) -> List<T> {
   copy numbers[..numbers.size - numbers.size % kind.width]
@@ -110,16 +102,6 @@ test "an array that ends partway through an item is refused, and left as it was"
   expect singles == List.filled_by(33, i => F32(i)) and doubles == List.filled_by(7, i => F64(i))
 }
 
-// A little-endian float has its sign in the top bit of its last byte.
-fn plain_apply_bytes(shuffle: Shuffle, size: Int, bytes: [u8]) -> List<u8> {
-  List.filled_by(bytes.size, at => {
-    lane = at / size % shuffle.kind.width
-    pick = shuffle.picks[lane]
-    byte = bytes[at + (pick.source - lane) * size]
-    if pick.is_negated and at % size == size - 1 { byte ^ 0x80 } else { byte }
-  })
-}
-
 test "bytes match the plain loop at any alignment, and come back as they were" (
   conversion: Conversion,
   seed: Int,
@@ -129,7 +111,7 @@ test "bytes match the plain loop at any alignment, and come back as they were" (
     for number_type in NumberType.all.filter(it => it.is_float or kind == :triangle_corners) {
       offset = rng.below(8)
       size = offset + rng.below(19) * kind.width * number_type.size
-      original = List.filled_by(size, _ => u8(rng.below(256)))
+      original = random_bytes(edit rng, size)
       var bytes = copy original
       conversion.apply_bytes(kind, number_type, edit bytes[offset..])
       expect bytes[offset..]

@@ -1,8 +1,7 @@
 // Follows README.md's advice on using more cores.
 
 import axes { CannotNegate, Conversion, gltf, unity }
-
-fn int8s(numbers: [Int]) -> List<u8> { numbers.map(n => u8.wrap(i8(n))) }
+import ./helpers { int8s }
 
 // A buffer with signed integers goes to one call, whole.
 fn convert_as_advised(edit bytes: [u8]) {

@@ -1,12 +1,6 @@
 import axes { Convention, Conversion, Example, Kind, blender, gltf, opengl, ros, unity, unreal }
 import random { Rng }
-import ./helpers { refusal }
-
-fn example(conversion: Conversion, kind: Kind, before: [F64]) -> Example {
-  var after = copy before
-  conversion.apply_f64(kind, edit after)
-  Example { kind, before: copy before, after }
-}
+import ./helpers { example, refusal }
 
 fn counting(kind: Kind) -> List<F64> { List.filled_by(kind.width, i => F64(i + 1)) }
 

@@ -3,31 +3,12 @@ import axes {
   RecordLayout, blender, gltf, unity, unreal,
 }
 import random { Rng }
-import ./helpers { refusal }
-
-// A position, a normal and a tangent, and then texture coordinates, which aren't a field.
-fn vertex_layout() -> RecordLayout {
-  RecordLayout(48, [
-    Field(0, :positions, :f32),
-    Field(12, :positions, :f32),
-    Field(24, :tangents, :f32),
-  ])
-}
+import ./helpers { converted_records, float_vertex_layout, random_bytes, refusal }
 
 // The tests compare bytes, which tell 0 from -0.
 fn singles(numbers: [F32]) -> List<u8> { numbers.flat_map(x => x.bits().le_bytes().list()) }
 fn doubles(numbers: [F64]) -> List<u8> { numbers.flat_map(x => x.bits().le_bytes().list()) }
 fn halves(bits: [u16]) -> List<u8> { bits.flat_map(n => n.le_bytes().list()) }
-
-fn random_bytes(edit rng: Rng, size: Size) -> List<u8> {
-  List.filled_by(size, _ => u8(rng.below(256)))
-}
-
-fn converted(conversion: Conversion, layout: RecordLayout, original: [u8]) -> List<u8> {
-  var bytes = copy original
-  conversion.apply_records(layout, edit bytes)
-  bytes
-}
 
 fn vertex() -> List<u8> {
   singles([1.0, 2.0, 3.0, 0.0, 0.6, 0.8, 1.0, 0.0, 0.0, 1.0, 0.25, 0.75])
@@ -38,24 +19,26 @@ fn unity_vertex() -> List<u8> {
 }
 
 test "a vertex's fields are converted, and its texture coordinates aren't" {
-  expect converted(Conversion(gltf, unity), vertex_layout(), vertex()) == unity_vertex()
-  expect converted(Conversion(gltf, blender), vertex_layout(), vertex())
+  expect converted_records(Conversion(gltf, unity), float_vertex_layout(), vertex())
+    == unity_vertex()
+  expect converted_records(Conversion(gltf, blender), float_vertex_layout(), vertex())
     == singles([1.0, -3.0, 2.0, 0.0, -0.8, 0.6, 1.0, -0.0, 0.0, 1.0, 0.25, 0.75])
 }
 
 test "the last record may stop after its fields" {
   size = each(0, 40, 48, 88, 91, 96)
-  expect converted(Conversion(gltf, unity), vertex_layout(), vertex().repeat(2)[..size])
-    == unity_vertex().repeat(2)[..size]
+  expect converted_records(
+    Conversion(gltf, unity),
+    float_vertex_layout(),
+    vertex().repeat(2)[..size],
+  ) == unity_vertex().repeat(2)[..size]
 }
 
 test "a buffer that cuts a field short is refused, and left as it was" {
   (size, to) = (each(39, 49, 87), each(unity, gltf))
   var bytes = copy vertex().repeat(2)[..size]
-  expect Conversion(gltf, to).apply_records(vertex_layout(), edit bytes) fails IncompleteRecord {
-    size,
-    stride: 48,
-  }
+  expect Conversion(gltf, to)
+    .apply_records(float_vertex_layout(), edit bytes) fails IncompleteRecord { size, stride: 48 }
 
   expect bytes == vertex().repeat(2)[..size]
 }
@@ -69,7 +52,8 @@ test "fields can have different types, any alignment and any order" {
     doubles([1.0, 2.0, 3.0]) + halves([0x7e01, 0x3800, 0x3400, 0x3a00]) + singles([2.0, 3.0, 4.0])
   after =
     doubles([1.0, -3.0, 2.0]) + halves([0x3a00, 0x7e01, 0xb400, 0x3800]) + singles([2.0, 4.0, 3.0])
-  expect converted(Conversion(gltf, blender), layout, front + before + rear) == front + after + rear
+  expect converted_records(Conversion(gltf, blender), layout, front + before + rear)
+    == front + after + rear
 }
 
 test "each record of an STL file has its triangle reversed" {
@@ -77,24 +61,26 @@ test "each record of an STL file has its triangle reversed" {
   before = singles([0.0, 0.0, 1.0, 1.0, 0.0, 5.0, 2.0, 0.0, 5.0, 1.0, 3.0, 5.0]) + halves([0x9abc])
   after =
     singles([-0.0, 0.0, 1.0, -1.0, 0.0, 5.0, -1.0, 3.0, 5.0, -2.0, 0.0, 5.0]) + halves([0x9abc])
-  expect converted(Conversion(gltf, unity), layout, before.repeat(2)) == after.repeat(2)
+  expect converted_records(Conversion(gltf, unity), layout, before.repeat(2)) == after.repeat(2)
 }
 
 test "a layout with no fields accepts any buffer, and changes nothing" {
   bytes = vertex()[..each(0, 1, 16, 47)]
-  expect converted(Conversion(gltf, unity), RecordLayout(each(1, 16), []), bytes) == bytes
+  expect converted_records(Conversion(gltf, unity), RecordLayout(each(1, 16), []), bytes) == bytes
 }
 
 test "a stride can be far larger than the buffer" {
-  layout = RecordLayout(Int.max_value(), vertex_layout().fields)
-  expect converted(Conversion(gltf, unity), layout, vertex()) == unity_vertex()
+  layout = RecordLayout(Int.max_value(), float_vertex_layout().fields)
+  expect converted_records(Conversion(gltf, unity), layout, vertex()) == unity_vertex()
 
   far = RecordLayout(Int.max_value(), [Field(Int.max_value() - 12, :positions, :f32)])
   marked = RecordLayout(Int.max_value(), far.fields, is_triangles: true)
-  expect converted(Conversion(gltf, unity), each(far, marked), []).is_empty()
-  expect converted(Conversion(gltf, unity), each(far, marked), vertex()) fails IncompleteRecord {
-    ..,
-  }
+  expect converted_records(Conversion(gltf, unity), each(far, marked), []).is_empty()
+  expect converted_records(
+    Conversion(gltf, unity),
+    each(far, marked),
+    vertex(),
+  ) fails IncompleteRecord { .. }
 }
 
 const red: u32 = 0xff00_00ff
@@ -117,9 +103,11 @@ test "a triangle's records change places, colors included, only if it's marked a
     colored([-4.0, 5.0, 6.0], green),
     colored([-7.0, 8.0, 9.0], blue),
   )
-  expect converted(Conversion(gltf, unity), colored_layout(true), colored_triangle()) == a + c + b
-  expect converted(Conversion(gltf, unity), colored_layout(false), colored_triangle()) == a + b + c
-  expect converted(Conversion(gltf, unreal), colored_layout(true), colored_triangle())
+  expect converted_records(Conversion(gltf, unity), colored_layout(true), colored_triangle())
+    == a + c + b
+  expect converted_records(Conversion(gltf, unity), colored_layout(false), colored_triangle())
+    == a + b + c
+  expect converted_records(Conversion(gltf, unreal), colored_layout(true), colored_triangle())
     == colored([3.0, -1.0, 2.0], red)
       + colored([6.0, -4.0, 5.0], green)
       + colored([9.0, -7.0, 8.0], blue)
@@ -154,14 +142,17 @@ test "a marked layout's refusal says whether a record or a triangle is cut short
 
 test "a marked layout with no fields still reverses its triangles" {
   layout = RecordLayout(1, [], is_triangles: true)
-  expect converted(Conversion(gltf, unity), layout, [1, 2, 3, 4, 5, 6]) == [1, 3, 2, 4, 6, 5]
-  expect converted(Conversion(gltf, unity), layout, [1, 2]) fails IncompleteTriangle { records: 2 }
+  expect converted_records(Conversion(gltf, unity), layout, [1, 2, 3, 4, 5, 6])
+    == [1, 3, 2, 4, 6, 5]
+  expect converted_records(Conversion(gltf, unity), layout, [1, 2]) fails IncompleteTriangle {
+    records: 2,
+  }
 }
 
 test "marked records make the same triangles as a packed flat mesh" (conversion: Conversion) {
   layout = RecordLayout(12, [Field(0, :positions, :f32)], is_triangles: true)
   var flat = List.filled_by(9 * 100, i => F32(i))
-  as_records = converted(conversion, layout, singles(flat))
+  as_records = converted_records(conversion, layout, singles(flat))
   conversion.apply_f32(:triangle_positions, edit flat)
   expect as_records == singles(flat)
 }
@@ -244,18 +235,18 @@ test "any layout's fields get the bits of packed arrays, and come back as they w
     original[offset] += 1
   }
 
-  there = converted(conversion, layout, original)
+  there = converted_records(conversion, layout, original)
   expect there == plain_converted(conversion, layout, original)
-  expect converted(conversion.inverse(), layout, there) == original
+  expect converted_records(conversion.inverse(), layout, there) == original
 }
 
 test "a chain over 3,000 vertices equals its steps, and its inverse restores every byte" {
   var rng = random.new(8)
-  layout = RecordLayout(48, vertex_layout().fields, is_triangles: each(false, true))
+  layout = float_vertex_layout(is_triangles: each(false, true))
   original = random_bytes(edit rng, 3000 * 48)
   (first, second) = (Conversion(gltf, unity), Conversion(unity, unreal))
-  at_once = converted(first.then(second), layout, original)
-  expect converted(second, layout, converted(first, layout, original)) == at_once
+  at_once = converted_records(first.then(second), layout, original)
+  expect converted_records(second, layout, converted_records(first, layout, original)) == at_once
   expect at_once != original
-  expect converted(first.then(second).inverse(), layout, at_once) == original
+  expect converted_records(first.then(second).inverse(), layout, at_once) == original
 }

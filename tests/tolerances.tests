@@ -2,13 +2,14 @@
 
 import axes { Convention, Conversion, Example, Kind, gltf, unity }
 import random { Rng }
+import ./helpers { example }
 
 // Keep this the same as the rule in README.md.
 fn advised_tolerance(examples: [Example], last_place: F64) -> F64 {
   var largest = 0.0
-  for example in examples {
-    if example.kind == :triangle_corners { continue }
-    for x in example.before + example.after { largest = max(largest, x.abs()) }
+  for seen in examples {
+    if seen.kind == :triangle_corners { continue }
+    for x in seen.before + seen.after { largest = max(largest, x.abs()) }
   }
 
   2.0 * last_place + largest / 1_000_000.0
@@ -93,8 +94,7 @@ test "with the advised tolerance, printing and storing never hide the real conve
   var rng = random.new(seed)
   for kind in Kind.all.filter(kind => kind != :triangle_corners) {
     before = List.filled_by(3 * kind.width, _ => drawn_number(edit rng, 10.0.powi(exponent)))
-    var after = copy before
-    real.apply_f64(kind, edit after)
+    after = example(real, kind, before).after
     seen = Example {
       kind,
       before: before.map(x => ours.shown(x)),
