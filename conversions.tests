@@ -40,6 +40,11 @@ test "a change of sense alone conjugates a quaternion" {
   expect shown(conversion, :quaternions) == "[-0, -1, -2, +3]"
 }
 
+test "a tangent's w stays last, however quaternions are stored and triangles are wound" {
+  to = Convention { ..blender, quaternion_sense: :passive, winding: :clockwise }
+  expect shown(Conversion(from: gltf, to), :tangents) == "[+0, -2, +1, +3]"
+}
+
 test "a change of layout alone transposes a matrix" {
   conversion = Conversion(from: gltf, to: Convention { ..gltf, matrix_layout: :interleaved_axes })
   expect shown(conversion, :matrices_3x4) == "[+0, +3, +6, +9, +1, +4, +7, +10, +2, +5, +8, +11]"

@@ -1,7 +1,9 @@
-// Compares the vector code with a plain loop, and checks that no bit is lost.
+// Packed arrays of floats and bytes. These compare the vector code with a plain loop, and check
+// that no bit is lost.
 
 import axes {
   Conversion, IncompleteItem, Kind, NeedsFloats, NumberType, Shuffle, blender, gltf, ros, unity,
+  unreal,
 }
 import codec
 import random
@@ -78,6 +80,12 @@ test "a 3x4 matrix changes both its axes and its layout from Unity to ROS" {
   var matrix = List.filled_by(12, i => F32(i + 1))
   Conversion(from: unity, to: ros).apply_f32(:matrices_3x4, edit matrix)
   expect matrix == [9, -3, 6, 12, -7, 1, -4, -10, 8, -2, 5, 11].map(n => F32(n))
+}
+
+test "packed tangents move as positions do, and a mirror negates w" {
+  var tangents: List<F32> = [1.0, 2.0, 3.0, 1.0, 4.0, 5.0, 6.0, -1.0]
+  Conversion(from: gltf, to: unreal).apply_f32(:tangents, edit tangents)
+  expect tangents == [3.0, -1.0, 2.0, -1.0, 6.0, -4.0, 5.0, 1.0]
 }
 
 test "zero changes its sign like any other number" {
@@ -160,6 +168,14 @@ test "a signaling NaN in bytes keeps its payload" {
   for i in 0..21 {
     expect bytes.le32(4 * i) == if i % 3 == 0 { 0xff80_1234 } else { 0x7f80_1234 }
   }
+}
+
+test "a mirror flips the sign of a tangent's w even if it's zero, infinite or a NaN" {
+  w: u32 = each(0, 0x8000_0000, 0x3f00_0000, 0x7f80_0000, 0x7f80_1234)
+  var bytes = List.filled(12, u8(0))
+  bytes.put_le32(w)
+  Conversion(from: gltf, to: unity).apply_bytes(:tangents, :f32, edit bytes)
+  expect bytes.le32(12) == w ^ 0x8000_0000
 }
 
 test "bytes are refused if they end partway through an item, or have no sign to flip" {

@@ -49,6 +49,15 @@ pub fn example(conversion: Conversion, kind: Kind, before: [F64]) -> Example {
   Example { kind, before: copy before, after }
 }
 
+pub fn corner_example(before: [F64], seen_as: [F64]) -> Example {
+  Example { kind: :triangle_corners, before: copy before, after: copy seen_as }
+}
+
+// The tangent is (1, 2, 3, 1).
+pub fn tangent_seen_as(after: [F64]) -> List<Example> {
+  [Example { kind: :tangents, before: [1.0, 2.0, 3.0, 1.0], after: copy after }]
+}
+
 // Returns the message that a call is refused with, or none if it isn't.
 pub fn refusal<T, E: Shown>(call: fn() -> T fails E) -> Text? {
   _ = call() catch e { return "{e}" }

@@ -2,7 +2,7 @@
 
 import axes { Convention, Conversion, Example, Kind, gltf, unity }
 import random { Rng }
-import ./helpers { example }
+import ../helpers { example }
 
 // Keep this the same as the rule in README.md.
 fn advised_tolerance(examples: [Example], last_place: F64) -> F64 {
