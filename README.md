@@ -1,34 +1,30 @@
 # axes
 
-A Stet package that moves positions, rotations and transforms between coordinate conventions, using only component shuffles and sign flips. You describe two conventions and say what each array holds, and it derives the SIMD shuffle and sign mask, mirrored worlds included.
+3D tools disagree about which way is up, whether space is left-handed and how rotations are stored. This Stet package converts positions, rotations, transforms and triangles from one tool's convention to another's. It only moves numbers and flips their signs, so nothing is rounded, and converting back restores every bit. It can also work out an unknown tool's convention from a few examples.
 
-Add it with `stet add PATH/TO/THIS/FOLDER geometry/axes`. demo/main.stet is a whole program to start from.
+## Converting a mesh
+Add the package to your project with `stet add PATH/TO/THIS/FOLDER geometry/axes`. Then name two conventions, and say what each array holds. This program takes one triangle from glTF to Unity, in place.
 
 ```stet
-import geometry/axes { Convention, Conversion, Example, Frame }
+import geometry/axes { Conversion }
 
 fn main() {
-  engine = Convention {
-    frame: Frame.with_handedness(:left_handed, up: :plus_z, forward: :plus_x),
-    quaternion_order: :wxyz,
-    matrix_layout: axes.MatrixLayout.from_terms(:row_major, :row_vectors),
-    winding: :clockwise,
-  }
+  var positions: List<F32> = [1.0, 2.0, 3.0, 4.0, 2.0, 3.0, 1.0, 5.0, 3.0]
+  var indexes: List<u16> = [0, 1, 2]
 
-  conversion = Conversion(from: axes.gltf, to: engine)
-  var points: List<F32> = [1.0, 2.0, 3.0], indexes: List<u16> = [0, 1, 2]
-  conversion.apply_f32(:positions, edit points)
+  conversion = Conversion(from: axes.gltf, to: axes.unity)
+  conversion.apply_f32(:positions, edit positions)
   conversion.apply_corners(edit indexes)
-  Console.print("{points} {indexes}")  // [3, -1, 2] [0, 2, 1]
 
-  // One point settles the axes, but not how the rest is stored.
-  seen = Example { kind: :positions, before: [1.0, 2.0, 3.0], after: [3.0, -1.0, 2.0] }
-  Console.print("{axes.fitting_targets([seen], from: axes.gltf).size}")  // 16
+  Console.print("{positions}")  // [-1, 2, 3, -4, 2, 3, -1, 5, 3]
+  Console.print("{indexes}")  // [0, 2, 1]
 }
 ```
 
+Unity's x points the other way, so it's negated. Its triangles go clockwise, so two corners change places, and the outside still faces out. demo/main.stet is a longer program to start from.
+
 ## Conventions
-A convention says which axes are a character's own right, up and forward, whether a quaternion has w first or last and is active or passive, how matrices are laid out, and which way a triangle's corners go round as seen from outside. There are 768, and these have names. Their quaternions are all active.
+A convention says which axes are a character's own right, up and forward, how quaternions and matrices are stored, and which way a triangle's corners go round as seen from outside. There are 768, and these six have names. Their quaternions are all active.
 
 | Preset | Right | Up | Forward | Hand | Quaternions | Translation at | Winding |
 |-|-|-|-|-|-|-|-|
@@ -39,25 +35,23 @@ A convention says which axes are a character's own right, up and forward, whethe
 | `unreal` | +y | +z | +x | left | xyzw | 12, 13, 14 | counterclockwise |
 | `ros` | -y | +z | +x | right | xyzw | 3, 7, 11 | counterclockwise |
 
-To vary one, write `Convention { ..axes.unity, winding: :counterclockwise }`. Units of length aren't converted.
+To vary one, write `axes.Convention { ..axes.unity, winding: :counterclockwise }`. You can also describe your own, in the words of its manual. Units of length aren't converted.
 
-Those places of the translation are in a 4x4 matrix. In a 3x4 one, 12, 13, 14 become 9, 10, 11. Graphics APIs often keep a 3x4 matrix's translation at 3, 7, 11 whatever the tool, and for those, set `matrix_layout: :interleaved_axes`.
+```stet
+engine = axes.Convention {
+  frame: axes.Frame.with_handedness(:left_handed, up: :plus_z, forward: :plus_x),
+  quaternion_order: :wxyz,
+  quaternion_sense: :active,
+  matrix_layout: axes.MatrixLayout.from_terms(:row_major, :row_vectors),
+  winding: :clockwise,
+}
+```
 
-## Cameras and lights
-**A camera or a light can need a further turn.** Its converted rotation is right for a model, whose vertices are converted too. But each tool fixes which of a camera's own axes it looks along, and no conversion changes that.
+The table gives the translation's places in a 4x4 matrix. In a 3x4 one, 12, 13, 14 become 9, 10, 11. Graphics APIs often keep a 3x4 matrix's translation at 3, 7, 11 whatever the tool, and for those, set `matrix_layout: :interleaved_axes`.
 
-To find the turn, take the directions that the source tool's camera looks along and has up, in its own space, and convert them as `:positions`. **The turn is the rotation that takes the target tool's own look and up directions to those two.** Apply it first, in the camera's own space, as `rotation × turn` does for active quaternions or column vectors. If the camera's node has children or an uneven scale, put the camera and its turn on a new child node. A light that points somewhere follows the same rule.
+## Kinds and calls
+An array's kind says what its items are.
 
-The cameras of glTF, OpenGL and Blender all look along their own -z, with +y up. Here's an unrotated glTF camera at (0, 0, 5), which looks at the origin. It's still unrotated once it's converted, and the turn makes it look at the origin again, upright.
-
-| For | It's at | Converted look and up | The turn |
-|-|-|-|-|
-| `opengl` | (0, 0, -5) | +z, +y | A half turn about y |
-| `blender` | (0, -5, 0) | +y, +z | A quarter turn about x that takes +y to +z |
-
-`gltf` and `opengl` have the same hand and up, but differ in what they call forward. For `gltf` it's the way that a model faces, +z, which is opposite to the way that its cameras look. For `opengl` it's the way that the camera looks, -z. So converting between them turns the whole scene half round. If you only want to draw glTF's data with OpenGL as it is, you needn't convert it.
-
-## Kinds of array
 | Kind | Numbers in an item | For |
 |-|-|-|
 | `:positions` | 3 | Points, velocities, forces and normals |
@@ -69,197 +63,133 @@ The cameras of glTF, OpenGL and Blender all look along their own -z, with +y up.
 | `:triangle_positions` | 9 | Triangles that have no indexes |
 | `:tangents` | 4 | A direction and then w, where the bitangent is w times normal × direction. A mirror negates w. |
 
-## Number types
-A buffer of bytes, or a record's field, holds little-endian numbers of one of these types.
+| Call | What it does |
+|-|-|
+| `conversion.apply_f32(kind, edit numbers)`, `apply_f64` | Converts floats. |
+| `conversion.apply_bytes(kind, :f32, edit bytes)` | Converts a little-endian buffer. Use it if a NaN's payload matters, since Stet's own floats have only one NaN. |
+| `conversion.apply_corners(edit corners)` | Puts a triangle list's corners in order. A corner may be an index or a whole vertex, and is only moved. |
+| `conversion.apply_records(layout, edit bytes)` | Converts interleaved records, as described below. |
+| `conversion.inverse()` | Returns the way back. |
+| `first.then(second)` | Combines two steps into one pass. It fails unless the second starts where the first ends. |
+| `conversion.shuffle(kind)` | Returns the shuffle for 16 lanes, with `sources()`, `sign_mask()` and `stride()` for your own SIMD code. It also has `apply_f32`, `apply_f64` and `apply_bytes`. |
 
-| `NumberType` | Bytes | For |
-|-|-|-|
-| `:f16`, `:f32`, `:f64` | 2, 4, 8 | Any kind |
-| `:i8`, `:i16` | 1, 2 | Any kind, as in a quantized mesh. They're signed, in two's complement. |
-| `:u16`, `:u32` | 2, 4 | Only `:triangle_corners`, since they have no sign |
+An array that ends partway through an item is refused. Whenever a call refuses an array, it leaves it as it was.
 
-Signed integers move as floats do, and are negated where a float would have its sign flipped. Nothing is scaled, so they can stand for fractions or for steps of a grid.
+**Items have no padding, and one element is one corner.** If an array has another shape and its size happens to divide, it's scrambled without warning.
 
-**-128 in 8 bits and -32768 in 16 have no opposite.** If a conversion would negate one, the call fails with `CannotNegate`, which gives the first one's `offset` in bytes, and the buffer is left as it was. One that only has to move is kept. If your integers are fractions, -127 and -32767 stand for the same -1, so you can raise them to those first. Steps of a grid are refused too, even if the grid uses the whole range.
+| If you have | Convert it with |
+|-|-|
+| Indexes as raw bytes | `conversion.apply_bytes(:triangle_corners, :u16, edit bytes)`, or `:u32` |
+| Whole triangles, as in a `List<[u32; 3]>` | `for edit triangle in triangles { conversion.apply_corners(edit triangle) }` |
+| Padded items, such as glTF's 8-bit normals in four bytes | `conversion.apply_records(RecordLayout(4, [Field(0, :positions, :i8)]), edit bytes)` |
 
-## Interleaved meshes
-Describe a record once, and convert a whole little-endian buffer in one call.
+### Number types
+Bytes can hold any kind as floats (`:f16`, `:f32`, `:f64`) or as signed integers in two's complement (`:i8`, `:i16`). Nothing is scaled, so integers can stand for fractions or for steps of a grid. Unsigned integers (`:u16`, `:u32`) can only be `:triangle_corners`. Any other kind fails with `NeedsFloats`, though signed integers would do too.
+
+**-128 in 8 bits and -32768 in 16 have no opposite.** If a conversion would negate one, the call fails with `CannotNegate`, which gives the first one's `offset` in bytes. One that only has to move is kept. If your integers are fractions, -127 and -32767 stand for the same -1, so you can raise them to those first. Steps of a grid are refused too, even if the grid uses the whole range.
+
+### Interleaved meshes
+A layout describes one record of a little-endian buffer, and serves every conversion. Here each vertex has a position, a normal, a tangent and then texture coordinates.
 
 ```stet
 import geometry/axes { Conversion, Field, RecordLayout }
 
-// Each vertex has a position, a normal, a tangent and then texture coordinates.
-fn to_unity(edit vertices: [u8], edit indexes: [u16]) {
-  layout = RecordLayout(
-    stride: 48,
-    fields: [Field(0, :positions, :f32), Field(12, :positions, :f32), Field(24, :tangents, :f32)],
-  )
-
-  conversion = Conversion(from: axes.gltf, to: axes.unity)
-  conversion.apply_records(layout, edit vertices)
-  conversion.apply_corners(edit indexes)
+fn convert_vertices(conversion: Conversion, edit vertices: [u8]) {
+  fields = [Field(0, :positions, :f32), Field(12, :positions, :f32), Field(24, :tangents, :f32)]
+  conversion.apply_records(RecordLayout(stride: 48, fields), edit vertices)
 }
 ```
 
-A field is one item, with an offset in bytes, a kind and a number type. Fields may be in any order, and needn't be aligned. Other bytes, such as those texture coordinates, are left alone. One layout serves every conversion.
+A field is one item, at an offset in bytes. Fields may be in any order and needn't be aligned, and other bytes are left alone. The last record may stop short, as glTF allows, but if it lacks any part of a field, the call fails with `IncompleteRecord`.
 
-The last record may stop short, as glTF allows, so long as all of its fields are whole. Any other buffer that ends partway through a record fails with `IncompleteRecord`, and is left as it was.
+For a mesh without indexes, give the layout `is_triangles: true`, which says that every three records are a triangle's corners. Reversing a triangle then exchanges its second and third records, with all of their bytes. Even if nothing is reversed, the buffer has to hold full records, in threes, or the call fails with `IncompleteRecord` or `IncompleteTriangle`.
 
-For a mesh without indexes, give the layout `is_triangles: true`, which says that every three records are a triangle's corners. If the conversion reverses triangles, the second and third then change places, with all of their bytes. Whether or not it does, the buffer has to hold full records, in threes, or it fails with `IncompleteRecord` or `IncompleteTriangle`.
+Making a layout fails with `BadLayout` if its stride is less than 1, a field lies outside the record, two fields share a byte, a field holds unsigned integers that aren't corners, or it's marked as triangles and has a field of either triangle kind. The failure names fields by their positions in your list, from 0.
 
-A layout that can't work fails with a `BadLayout` when it's made. `i` and `j` are positions in your list of fields, from 0.
+### Cameras and lights
+**A camera or a light can need a further turn.** Each tool fixes which of a camera's own axes it looks along, and no conversion changes that.
 
-| `BadLayout` | Why |
-|-|-|
-| `:bad_stride` | The stride is less than 1. |
-| `:starts_before_record(i)`, `:ends_after_record(i)` | A field isn't inside its record. |
-| `:fields_overlap(i, j)` | Two fields share a byte. |
-| `:needs_floats(i)` | A field holds unsigned integers that aren't triangle corners. |
-| `:triangle_in_corner(i)` | The layout is marked as triangles, and has a field of either triangle kind. |
+Take the directions that the source tool's camera looks along and has up, in its own space, and convert them as `:positions`. The turn is the rotation that takes the target tool's own look and up directions to those two. Apply it first, in the camera's own space, as `rotation × turn` does for active quaternions or column vectors. If the camera's node has children or an uneven scale, put the camera and its turn on a new child node.
 
-## Calls
-Except for records, arrays are tightly packed, and are converted in place. One that ends partway through an item is refused.
+The cameras of glTF, OpenGL and Blender all look along their own -z, with +y up. So a glTF camera needs a half turn about y for `opengl`, and for `blender` a quarter turn about x that takes +y to +z.
 
-| Call | What it does |
-|-|-|
-| `conversion.apply_f32(kind, edit numbers)`, `apply_f64` | Converts floats. |
-| `conversion.apply_bytes(kind, :f32, edit bytes)` | Converts a little-endian buffer of any number type. Use it if a NaN's payload matters, since Stet's own floats have only one NaN. |
-| `conversion.apply_corners(edit corners)` | Puts a triangle list's corners in order. Each element is one corner, such as an index or a whole vertex. |
-| `conversion.apply_records(layout, edit bytes)` | Converts a buffer of interleaved records, as above. |
-| `conversion.inverse()` | Returns the way back. |
-| `first.then(second)` | Combines two steps into one pass. It fails unless the second starts where the first ends. |
-| `conversion.shuffle(kind)` | Returns the shuffle for a vector of 16 lanes. It has `sources()`, `sign_mask()` and `stride()` for your own SIMD code, and the first three `apply_` calls, without their `kind`. |
-| `fitting_targets(examples, from)`, `fitting_sources(examples, to)` | Returns every convention that fits, given the other one. A `tolerance` allows for rounded numbers. |
-| `fitting_conversions(examples, from, to)` | Does the same for two lists of candidates, in their order. One that's listed twice only counts the first time. |
+Forward is the way that a model faces for `gltf`, but the way that the camera looks for `opengl`, so converting between them turns the whole scene half round. If you only want to draw glTF's data with OpenGL, you needn't convert it.
 
-**One element is one corner, and packed items have no padding.** A call can't see what you meant, so if an array has another shape and its size happens to divide, it's scrambled without warning.
+### Using more cores
+No call starts a thread. To use more cores, give each its own arrays, as in `meshes.parallel_each((_, edit mesh) => …)`.
 
-| If you have | The mistake | The right way |
-|-|-|-|
-| Indexes as raw bytes | `apply_corners` takes each byte for a corner. | `conversion.apply_bytes(:triangle_corners, :u16, edit bytes)`, or `:u32` |
-| Whole triangles, as in a `List<[u32; 3]>` | `apply_corners` takes each triangle for a corner. | `for edit triangle in triangles { conversion.apply_corners(edit triangle) }` |
-| Padded items, such as glTF's 8-bit normals in four bytes | `apply_bytes` takes the padding for numbers. | `conversion.apply_records(RecordLayout(4, [Field(0, :positions, :i8)]), edit bytes)` |
+**A refusal protects only what that one call was given,** and its `offset` counts from the start of that. Other buffers may already be converted, even in the same mesh. Leave those out when you try again, or they'll be converted twice.
 
-## Choosing a tolerance
-A search can't know how a tool rounds, so it keeps exactly to the tolerance that you give it. Give it **twice the last place that the coarser tool shows, plus a millionth of the examples' largest magnitude**, leaving out corner indexes.
+**Give a buffer with signed integers to one call, whole,** whether it's packed or holds records, or a refusal can leave it half converted. You can split any other packed array into whole items by `parallel_chunks`, but first check that it doesn't end partway through one, since only its last chunk would be refused.
 
-| Before | Seen as | Last place | Tolerance |
-|-|-|-|-|
-| (0.12, 2, 3) | (-0.13, 2, 3) | 0.01 | 0.02 + 0.000003 = 0.020003 |
-| (100.1, 2, 3) | (-100.099998, 2, 3) | 0.000001 | 0.000002 + 0.0001001 = 0.0001021 |
+## Finding a convention
+An `Example` holds the same items as two tools store them, and a search returns every convention that fits. This point settles the axes but not how the rest is stored, so 16 conventions are found.
 
-If a tool shows so many significant digits, take the last place of its largest number. If neither tool prints its numbers, the last place is 0.
+```stet
+seen = axes.Example { kind: :positions, before: [1.0, 2.0, 3.0], after: [3.0, -1.0, 2.0] }
+found = axes.fitting_targets([seen], from: axes.gltf)
+```
 
-That covers printing, and storing in 32-bit or 64-bit floats. It doesn't cover a tool's own arithmetic, or coarser storage, such as 16-bit floats, quantized integers, or 32-bit floats that are all below 1e-38, where they have fewer digits. No tolerance covers a rounded corner index, so copy those in full, and not through 32-bit floats, which round them above 16,777,216.
+`fitting_sources(examples, to)` looks for the other end. `fitting_conversions(examples, from, to)` tries two lists of candidates in their order, and one that's listed twice only counts the first time.
 
-An example of `:triangle_corners` is compared exactly, whatever the tolerance, since an index names a vertex. So (0, 1, 2), seen as (0, 2, 1), always settles the winding. A triangle may still start at any corner, 0 equals -0, and a corner that isn't a whole number is compared exactly too. Every other kind keeps the tolerance, including `:triangle_positions` and `:tangents`. Unlike a quaternion, a negated tangent is a different tangent.
+A search allows -q for a quaternion q, -0 for 0, and a triangle that starts at another corner. A negated tangent is a different tangent. It fails with `BadSearch` if an example's sizes differ or aren't whole items, one of its numbers isn't finite, or the tolerance is negative or NaN.
+
+### Choosing a tolerance
+If the numbers were rounded, give the search a `tolerance`. Use **twice the last place that the coarser tool shows, plus a millionth of the examples' largest magnitude**, leaving out corner indexes. For (0.12, 2, 3), seen as (-0.13, 2, 3), that's 0.02 + 0.000003. If a tool shows so many significant digits, take the last place of its largest number. If neither tool prints its numbers, the last place is 0.
+
+That covers printing, and storing in 32-bit or 64-bit floats. It doesn't cover a tool's own arithmetic, or coarser storage, such as 16-bit floats, quantized integers, or 32-bit floats that are all below 1e-38.
+
+`:triangle_corners` are compared exactly whatever the tolerance, even if they aren't whole numbers, and every other kind keeps the tolerance. So copy indexes in full, and not through 32-bit floats, which round them above 16,777,216.
 
 ## Speed
-A conversion looks its shuffles up in a constant table of 27 kB, so there's nothing to prepare, and no need to keep a shuffle for short arrays. These are medians for one core of a shared x86-64 server with AVX-512. They depend on the machine, and on a busy one a run can be half as fast or worse.
-
-| GB/s | In the cache (73 kB) | In memory (288 MB) |
-|-|-|-|
-| 32-bit floats, raw or not | 41 to 59 | 14 to 17 |
-| 64-bit floats, raw or not | 32 to 45 | 12 to 15 |
-| Raw 16-bit floats | 16 to 21 | 12 to 15 |
-| Raw 16-bit floats, as 3x3 matrices or flat triangles | 11 to 12 | 9 to 10 |
+Shuffles come from a constant table, so there's nothing to prepare. These times were measured together, as the best of several runs on one core of a shared x86-64 server with AVX-512. When it's busy, a run can take twice as long.
 
 | Job | Time |
 |-|-|
-| One position, quaternion, scale or 4x4 matrix of F32s | 4 ns a call, on average |
-| A search from a few examples | About 3 µs |
-| A game level of 5 million vertices, 50,000 nodes and more, in 240 MB | 16 ms |
+| 20 million packed positions of 32-bit floats, in 240 MB | 16 ms |
+| 5 million vertices of 48 bytes, with the layout above | 23 ms |
+| 5 million vertices of signed integers, in 20 bytes each | 28 ms |
+| One node's position, quaternion, scale and 4x4 matrix | 17 ns |
+| A search for targets, from a few examples | 3 µs |
+| A search between all conventions, from a mesh of 100,000 vertices | 8 ms |
 
-| A buffer of 240 MB | Time |
-|-|-|
-| Packed positions of 32-bit floats | 14 ms |
-| 5 million vertices of 48 bytes, as in the example above | 16 ms |
-| The same, marked as triangles and reversed | 20 ms |
-| 15 million colored points of 16 bytes | 18 ms |
-| 4.8 million STL triangles of 50 bytes | 14 ms |
-| 2.3 million records with a 3x4 matrix of 64-bit floats | 36 ms |
-
-A field of up to 64 bytes takes one vector shuffle, and only matrices and triangles of 64-bit floats are larger. Without AVX-512, the vertices take as long, and the STL triangles twice as long. A busy machine slows records more than it does packed arrays, and the vertices have taken 25 ms beside 16.
-
-Signed integers take two passes, since the whole buffer is searched for one that can't be negated before any of it changes. These were measured on a faster server, so floats are given again beside them.
-
-| On that server | Signed integers | 32-bit floats |
-|-|-|-|
-| 5 million vertices with a position, a normal and a tangent | 19 ms, from glTF to Unreal, in 20 bytes each with a 16-bit position and the others in 8 bits | 13 ms, in 48 bytes each |
-| Packed, in the cache | 14 to 34 GB/s | 73 to 147 GB/s |
-| Packed, in memory | 10 to 26 GB/s | 23 to 29 GB/s |
-
-A search compares an item with each different shuffle of its kind at most once, however many candidates share that shuffle. Corners have two, positions 48, and no kind more than 192. So its time grows in step with the examples, and is longest if their items rule out nothing.
-
-| A search | Time |
-|-|-|
-| Between all conventions, from a mesh of 100,000 vertices and 200,000 triangles | 10 ms |
-| Between all, from 10,000 identity matrices and then a position | 30 ms |
-| Between all, from a million items that rule out nothing | 0.6 s for positions, and up to 8 s for matrices |
-| For targets, from the corners of 10 million triangles | 0.2 s |
-
-bench/main.stet times the arrays, bench/records.stet the records, test/searches.stet large searches, and bench/level.stet the rest.
-
-## Using more cores
-No call starts a thread, since that would allocate. To use more cores, give each its own arrays, as in `meshes.parallel_each((_, edit mesh) => …)`. On another server, four cores converted the game level above nearly three times as fast as one.
-
-**A refusal protects only what that one call was given,** and its `offset` counts from the start of that. This is so even where each core has its own meshes: when one buffer is refused, other meshes may have been converted, and so may the same mesh's other buffers. Keep track of which calls succeeded, and leave those out when you try again, or they'll be converted twice.
-
-**Give a buffer with signed integers to one call, whole,** whether it's packed or holds records. If you split it, a -128 or a -32768 in one chunk leaves the other chunks converted. You can split any other packed array into whole items by `parallel_chunks`, but first check that it doesn't end partway through one, since only its last chunk would be refused.
+Signed integers take two passes, since they're all checked before any is changed. A search's time grows in step with its examples, and is longest if their items rule out nothing. A million matrices like that can take several seconds.
 
 ## What's proved
-All of this holds between any two conventions, and for arrays of any size.
+These hold between any two conventions, for arrays of any size and for any layout.
 
-**What the calls do** (conversions.stet, kernels.stet and shuffles.stet)
-- After `apply_f32`, `apply_f64` or `apply_bytes`, each number is the one that `conversion.shuffle(kind)` picks from the same item, negated if the shuffle says so. Negating a float flips its sign and no other bit. This holds whether you call them on a conversion or on its shuffle.
-- `apply_corners` moves corners as the shuffle for `:triangle_corners` does.
-- Those calls refuse an array exactly when it ends partway through an item, holds unsigned integers that aren't corners, or has a -128 or a -32768 to negate, and then leave it as it was.
-- They and `shuffle` always end, never panic and never allocate.
-- `sources()` and `sign_mask()` give the shuffle for each whole item in a vector of 16 numbers, and keep the other lanes. `stride()` is how many lanes those items fill.
+- **Each number goes where it should.** After `apply_f32`, `apply_f64`, `apply_bytes` or `apply_corners`, it's the one that `conversion.shuffle(kind)` picks from the same item, negated if the shuffle says so. Negating a float changes only its sign bit. `sources()`, `sign_mask()` and `stride()` describe that same shuffle.
+- **The data means what it did,** in exact arithmetic. A point stays as far to the right, above and ahead. Applying a quaternion, matrix, spin or scale to a point gives the same result before converting as after, and so does working out a bitangent. A triangle shows the same side, and `apply_corners` only reverses triangles that would otherwise face the wrong way.
+- **Converting there and back restores every bit,** and a combined chain gives the same bits as its steps. The way back is never refused, and nor is a chain whose steps aren't.
+- **Signed integers get the values that floats would,** and the buffer is refused if one of those doesn't fit.
+- **A record's fields get the bits that packed items would.** No other byte changes, except to move with its record when a triangle is reversed.
+- **Arrays, layouts and searches are refused for just the reasons above,** and an array that's refused is left as it was.
+- **A search returns every candidate that fits, once, and no other.** One fits if its shuffles turn each item into the one that was seen, as described above. A search never misses a candidate that made its example by `apply_f64` from finite numbers. Raising the tolerance never loses an answer, and changes nothing if all the examples are of corners.
+- **Converting and searching always end and never panic,** and converting never allocates.
 
-**Signed integers** (proved_integers.stet)
-- `apply_bytes` gives signed integers the values that `apply_f64` gives floats of the same values. If any of those answers is too large for the type, it refuses the whole buffer. Otherwise it accepts any buffer of the right size.
-
-**Round trips and chains** (proved_arrays.stet)
-- Converting there and back restores every bit of floats, bytes and corners. If the way there isn't refused, nor is the way back.
-- Two steps that are combined by `then` give the same bits as one after the other, and aren't refused unless one of the steps is. The result starts where the first does and ends where the second does, so that holds for a chain of any length.
-
-**What the numbers mean** (proved_geometry.stet). These are about the same shuffles, applied to exact numbers.
-- A point stays as far to the right, above and ahead as it was.
-- You can apply a quaternion, matrix, spin or scale to a point and then convert the answer, or convert both and then apply it. The result is the same.
-- The bitangent of a converted normal and tangent is the converted bitangent.
-- A triangle that showed its outside still does, and one that showed its inside still does, in a flat mesh or an indexed one. `apply_corners` reverses triangles only when they'd otherwise face the wrong way.
-
-**Records** (layouts.stet, records.stet and proved_records.stet). These hold for any layout.
-- A layout is refused exactly when it has one of the faults in the table above, and otherwise keeps the stride, fields and `is_triangles` that it was given.
-- `apply_records` refuses a buffer exactly when its last record lacks all or part of a field, a field has a -128 or a -32768 to negate, or the layout says `is_triangles` and the buffer isn't full records in threes. It then leaves the buffer as it was.
-- Each field gets the bits that `apply_bytes` gives it as a packed item. No other byte changes, except to move with its record. Records only move under `is_triangles`, where each triangle's second and third change places exactly when the windings differ.
-- Converting there and back restores every byte, and a chain gives the same bytes as its steps. The way back is never refused, and nor is a chain whose steps aren't.
-- Under `is_triangles`, a triangle's three positions come out as a packed item of `:triangle_positions` does, so its outside still faces out.
-- `apply_records` always ends, never panics and never allocates.
-
-**Searches** (fitting_rules.stet and proved_searches.stet)
-- A search returns every candidate that fits, once, and no other. For `fitting_targets` and `fitting_sources`, the candidates are all 768 conventions. One fits if its shuffle turns each item into the one that was seen, exactly for `:triangle_corners` and within the tolerance for other kinds, allowing for -q and for a triangle that starts at another corner.
-- Given an example that `apply_f64` made from finite numbers, `fitting_targets` and `fitting_sources` never miss the convention that made it. Nor does `fitting_conversions`, if both ends are in its lists.
-- Whatever `fitting_targets` finds from an example of `:triangle_corners` makes `apply_f64` give the very corners that were seen, in the same order round each triangle.
-- Raising the tolerance never loses an answer. If all the examples are of `:triangle_corners`, it never adds one either.
-- A search is refused exactly when an example's sizes are wrong, one of its numbers isn't finite, or the tolerance is negative or NaN. It always ends, and never panics. Nothing is proved about how long it takes.
-
-**Where the proofs stop**
-- The table's entries are checked while it's built, with one conversion for each, and a wrong one stops the build. It's proved that every other conversion that reads an entry has the same shuffle.
+The proofs have these limits.
+- They're about the source, and not the machine code. The constant tables are checked while they're built, and a wrong entry stops the build.
 - `apply_corners` is proved for corners that are `u16`, `u32` or `[F32; 8]`. Other types run the same source.
-- Stet's floats have only one NaN, so only `apply_bytes` is proved to keep a NaN's payload.
-- A program that says `must not panic` is refused if it converts floats, bytes or records, asks for a shuffle or searches, since some run-time checks remain, though they're proved never to fail. Write `must only panic explicitly` instead, and `claim never panics` on your functions that make those calls.
-- The proofs are about the source, and not the machine code.
+- Only `apply_bytes` and `apply_records` are proved to keep a NaN's payload.
+- Some run-time checks remain, though they're proved never to fail. So a program that says `must not panic` is refused if it converts floats, bytes or records, asks for a shuffle or searches. Write `must only panic explicitly` instead, and `claim never panics` on your functions that make those calls.
 
 ## What's only tested
-- That rotations in floats agree to within rounding. A conversion itself never rounds, but your own arithmetic may add its terms in another order afterward.
-- The built vector code, on the processor that runs the tests. test/large.stet compares it with a plain loop for every different shuffle and number type at up to 40 items, and for two conversions on large arrays. test/every_pair.stet tries the built table on every pair of conventions. test/records.stet tries each kind and type of field at 35 strides, and 5 million vertices, both of floats and quantized.
-- That the further turn points a camera the right way, for drawn conventions, rotations and camera axes.
-- That searches are fast. test/searches.stet gives each 10 seconds, on a mesh, a scene, and 30,000 items of each kind that settle nothing, in several orders.
-- That the advised tolerance finds the real convention. tests/tolerances.tests draws tools that store, print and round in different ways.
-- That a search lists its answers in order, and which reason a refusal gives, or which field or offset it names.
-- That each number type has the size that its name says. The claims about bytes take that size from the code.
-- That the presets are as the table above says, and what `MatrixLayout.from_terms` returns.
+- Rotations in floats agree to within rounding. A conversion never rounds, but your own arithmetic may add its terms in another order afterward.
+- The built vector code agrees with a plain loop, on the processor that runs the tests.
+- The further turn points a camera the right way, and the advised tolerance finds the real convention.
+- Searches are fast, and list their answers in order.
+- A refusal gives the right reason, field and offset.
+- Each number type has the size that its name says. The proofs about bytes take that size from the code.
+- The presets match the table above, and `MatrixLayout.from_terms` returns the right layout. The presets follow what each tool is known to do, and haven't been run against the tools themselves.
 
-The presets follow what each tool is known to do, and haven't been run against the tools themselves.
+## Where things are
+| Place | What it holds |
+|-|-|
+| axes.stet | This is all that a user imports. |
+| The other files at the top | They define the types, and conversions.stet derives each shuffle. |
+| arrays/, records/, searches/ | Each does one job. Its calls.stet makes the claims, and its rules.stet says what they mean. |
+| lookup/ | It has the constant tables of shuffles. |
+| laws/ | It has what's proved about geometry and about several calls together. proved.stet gathers these laws. |
+| tests/, test/, bench/ | They hold the tests, the scripts that check the built code on large inputs, and the benchmarks. |
+
+A file whose name ends in `_lemmas` has only steps toward the proofs in its folder, and a `.tests` file beside a source file tests that file. NOTES.md has the rules that a change must keep. To check everything, run `stet prove --thorough` and then `stet test --thorough --scripts`.
