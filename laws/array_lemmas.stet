@@ -213,9 +213,5 @@ proof fn bytes_go_back(
     staying_moves_nothing(conversion.from, kind, at % kind.width)
   }
 
-  prove every at in 0..before.size / number_type.size {
-    is_copied(number_type, before, at, before, at, false)
-  }
-
   bytes_have_one_answer(staying, kind, number_type, before, back, before)
 }

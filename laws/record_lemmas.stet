@@ -18,10 +18,7 @@ proof fn item_bytes_chain(first: Conversion, second: Conversion, field: Field, k
   claim middle % number_type.size == k % number_type.size
 
   spec lane = k / number_type.size
-  prove 0 <= lane < field.kind.width by { cases number_type }
   chained_picks(first, second, field.kind, lane)
-  prove middle / number_type.size == later[lane].source
-    and middle % number_type.size == k % number_type.size
 }
 
 proof fn record_bytes_chain(

@@ -149,6 +149,7 @@ proof fn item_moves_with_its_record(
     moved_from(conversion, layout, start + k) == other + k
       and offset_of(layout.stride, other + k) == field.offset + k
   } by {
+    // Each byte of the item is in the same record as its first, so it moves as far.
     moves_are_exchanges(conversion, layout, start + k)
   }
 }

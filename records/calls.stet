@@ -31,8 +31,10 @@ pub fn Conversion.apply_records(self, layout: RecordLayout, edit bytes: [u8])
 
   var first: Size = 0
   while first < count {
-    // Each block starts a triangle, and the records before it are finished.
+    // Each block starts a triangle.
     invariant first <= count and (first % 3 == 0 or first == count)
+
+    // The records before it are finished.
     invariant are_records_done(self, layout, before, bytes, first)
 
     spec earlier = bytes

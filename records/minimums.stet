@@ -106,7 +106,6 @@ inline fn first_minimum<I: SignedInteger>(bytes: [u8], column: Column, lane: Lan
     }
 
     proof locate(step, record, bytes.size)
-    prove column.has_item_at(at - size * lane)
     bytes.prefetch(at + prefetch_bytes)
     if reads_minimum<I>(bytes, at) { return at }
     at += step
